@@ -1,0 +1,50 @@
+fn ask(effort: Size, most_people: Size, start: Int = 0) -> Request {
+  Request { start, effort, most_people }
+}
+
+fn staffing(capacity: [Size], requests: [Request]) -> List<List<Size>> {
+  Schedule(capacity, requests).shares.map(share => share.people)
+}
+
+test "the last day takes only the people that it needs, and the rest move on" {
+  expect staffing([4, 4, 4, 4], [ask(7, 3), ask(6, 4)]) == [[3, 3, 1, 0], [1, 1, 3, 1]]
+}
+
+test "higher-ranked work that starts later pauses what's under way" {
+  expect staffing([2, 2, 2, 2], [ask(4, 2, start: 1), ask(4, 2)]) == [[0, 2, 2, 0], [2, 0, 0, 2]]
+}
+
+test "work follows the team's size, even down to nobody" {
+  expect staffing([3, 0, 1, 5], [ask(8, 4)]) == [[3, 0, 1, 4]]
+}
+
+test "work that doesn't fit has effort left, and no last day" {
+  shares = Schedule([2, 2], [ask(4, 2), ask(5, 2)]).shares
+  expect shares.map(share => share.left) == [0, 5]
+  expect shares[0].last_day() == 1 and shares[1].last_day() is none
+}
+
+type Few = Int where 0 <= it <= 6
+
+// The model goes a day at a time, as a manager would, where the code goes a request at a time.
+test "matches handing people out each morning" (sizes: List<Few>, asks: List<(Few, Few, Few)>) {
+  requests = asks.map(((effort, most, start)) => ask(effort * 3, most, start: start))
+  shares = Schedule(sizes.map(size => Size(size)), requests).shares
+  var left = requests.map(request => request.effort)
+  for day, size in sizes {
+    var given = List.filled(requests.size, 0)
+    for _ in 0..size {
+      for rank, request in requests {
+        if day >= request.start and left[rank] > 0 and given[rank] < request.most_people {
+          given[rank] += 1
+          left[rank] -= 1
+          break
+        }
+      }
+    }
+
+    expect shares.map(share => Int(share.people[day])) == given
+  }
+
+  expect shares.map(share => share.left) == left
+}
