@@ -1,0 +1,60 @@
+// Working days and quarters. People work from Monday to Friday.
+import json { Json }
+import time { Date }
+
+// Working days are numbered without gaps, so a Monday is one more than the Friday before it.
+pub type Day = Int
+
+// These bounds catch a year that's half typed, and limit how long a schedule can be.
+pub type Year = Int where 2000 <= it <= 2099
+pub type PlanDate = Date where 2000 <= it.year <= 2099
+
+// Day number 0 is a Thursday.
+fn days_since_first_monday(date: Date) -> Int { date.day_number() + 3 }
+
+pub fn on_or_after(date: Date) -> Day {
+  days = days_since_first_monday(date)
+  days.floor_div(7) * 5 + min(days.floor_mod(7), 5)
+}
+
+pub fn on_or_before(date: Date) -> Day {
+  days = days_since_first_monday(date)
+  days.floor_div(7) * 5 + min(days.floor_mod(7), 4)
+}
+
+pub fn date_of(day: Day) -> Date {
+  Date.from_day_number(day.floor_div(5) * 7 + day.floor_mod(5) - 3)
+}
+
+pub fn plan_date_of(day: Day) -> PlanDate? { PlanDate.of(date_of(day)) }
+
+pub fn is_monday(day: Day) -> Bool { day.floor_mod(5) == 0 }
+
+// A stretch of working days, which includes both of its ends.
+pub data Span { first: Day, last: Day } where first <= last
+
+pub fn Span.size(self) -> Int { @last - @first + 1 }
+
+pub fn Span.has(self, day: Day) -> Bool { @first <= day <= @last }
+
+pub data Quarter { year: Year, number: Int } where 1 <= number <= 4
+pub Quarter is Json
+
+pub fn Quarter.around(date: PlanDate) -> Quarter {
+  Quarter { year: date.year, number: (date.month + 2) / 3 }
+}
+
+pub fn Quarter.plus(self, quarters: Int) -> Quarter? {
+  index = @year * 4 + @number - 1 + quarters
+  Quarter { year: try Year.of(index.floor_div(4)), number: index.floor_mod(4) + 1 }
+}
+
+pub fn Quarter.label(self) -> Text { "Q{@number} {@year}" }
+
+pub fn Quarter.span(self) -> Span {
+  month = @number * 3
+  Span {
+    first: on_or_after(Date { year: @year, month: month - 2, day: 1 }),
+    last: on_or_before(Date { year: @year, month, day: time.days_in_month(@year, month) }),
+  }
+}
