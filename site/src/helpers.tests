@@ -1,5 +1,7 @@
 import time { Date }
-import ./workdays { Day, PlanDate }
+import ./roadmap { Crew, Effort, Id, Initiative, Roadmap, Team }
+import ./staffing { Headcount, Staffing }
+import ./workdays { Day, PlanDate, Quarter }
 
 // The tests are set in 2027, where January 4 is a Monday.
 pub fn date(month_and_day: Str) -> PlanDate {
@@ -7,3 +9,33 @@ pub fn date(month_and_day: Str) -> PlanDate {
 }
 
 pub fn day(month_and_day: Str) -> Day { workdays.on_or_after(date(month_and_day)) }
+
+// An initiative that's named by its id, as A for 1 and B for 2.
+pub fn work(
+  id: Id,
+  effort: Effort,
+  most_people: Crew,
+  start: Str,
+  promised: Str = "",
+) -> Initiative {
+  Initiative {
+    id,
+    name: "{Char(u8(64 + id))}",
+    effort,
+    most_people,
+    start: date(start),
+    promised: if promised.is_empty() { none } else { date(promised) },
+  }
+}
+
+pub fn core(size: Headcount, initiatives: [Initiative]) -> Team {
+  Team { id: 100, name: "Core", staffing: Staffing { size }, initiatives }
+}
+
+pub fn web(size: Headcount, initiatives: [Initiative]) -> Team {
+  Team { id: 101, name: "Web", staffing: Staffing { size }, initiatives }
+}
+
+pub fn first_quarter(teams: [Team], newcomer: Id? = none) -> Roadmap {
+  Roadmap { quarter: Quarter { year: 2027, number: 1 }, teams, newcomer }
+}

@@ -1,0 +1,120 @@
+// What the manager enters, and the changes that she can make to it.
+import json { Json }
+import ./staffing { Staffing }
+import ./workdays { PlanDate, Quarter }
+
+pub type Id = Size
+pub type Effort = Int where 1 <= it <= 99_999, "Enter a whole number from 1 to 99,999."
+pub type Crew = Int where 1 <= it <= 999, "Enter a whole number from 1 to 999."
+
+pub data Initiative {
+  key id: Id,
+  name: Text,
+  effort: Effort,
+  most_people: Crew,
+  start: PlanDate,
+  promised: PlanDate? = none,
+}
+
+// A team's initiatives are in order of rank, highest first.
+pub data Team { key id: Id, name: Text, staffing: Staffing, initiatives: List<Initiative> = [] }
+
+// The newcomer is the initiative that's on trial, whose cost to the others is reported.
+pub data Roadmap { quarter: Quarter, teams: List<Team>, newcomer: Id? = none }
+pub Roadmap is Json
+
+// Rank 0 is the highest.
+pub data Place { team: Id, rank: Size }
+
+pub type Change =
+  | put(Initiative, Place, is_newcomer: Bool)  // This adds one, or replaces the one with its id.
+  | revise(Initiative)
+  | move(Id, Place)
+  | remove(Id)
+  | keep_newcomer
+  | put_team(Id, name: Text, Staffing)
+  | remove_team(Id)
+  | replace_all(Roadmap)
+
+pub fn Team.rank_of(self, id: Id) -> Size? { @initiatives.find_where(work => work.id == id) }
+
+pub fn Roadmap.team(self, id: Id) -> edit Team? { @teams.first_where(team => team.id == id) }
+
+pub fn Roadmap.initiatives(self) -> List<Initiative> { @teams.flat_map(team => team.initiatives) }
+
+pub fn Roadmap.initiative(self, id: Id) -> Initiative? {
+  @initiatives().first_where(work => work.id == id)
+}
+
+pub fn Roadmap.place_of(self, id: Id) -> Place? {
+  for team in @teams {
+    if team.rank_of(id) is some(rank) { return Place { team: team.id, rank } }
+  }
+
+  none
+}
+
+fn Roadmap.ids(self) -> List<Id> {
+  @teams.map(team => team.id) + @initiatives().map(work => work.id)
+}
+
+pub fn Roadmap.unused_id(self) -> Id { (@ids().max() else 0) + 1 }
+
+// A change to something that has gone, as another tab can cause, does nothing.
+pub fn Roadmap.apply(edit self, change: Change) {
+  match change {
+    :put(work, place, is_newcomer) => @put(work, place, is_newcomer)
+    :revise(work) => if @place_of(work.id) is some(place) {
+      @put(work, place, @newcomer == work.id)
+    }
+    :move(id, place) => if @initiative(id) is some(work) { @put(work, place, @newcomer == id) }
+    :remove(id) => @remove(id)
+    :keep_newcomer => @newcomer = none
+    :put_team(id, name, staffing) => @put_team(id, name, staffing)
+    :remove_team(id) => @remove_team(id)
+    :replace_all(other) => self = other
+  }
+}
+
+pub fn Roadmap.after(self, change: Change) -> Roadmap {
+  var changed = copy self
+  changed.apply(change)
+  changed
+}
+
+fn Roadmap.put(edit self, work: Initiative, place: Place, is_newcomer: Bool) {
+  index = @teams.find_where(team => team.id == place.team) else return
+  @remove(work.id)
+  edit ranked = @teams[index].initiatives
+  ranked.insert(min(place.rank, ranked.size), work)
+  if is_newcomer { @newcomer = work.id }
+}
+
+fn Roadmap.remove(edit self, id: Id) {
+  for edit team in @teams { team.initiatives.retain(work => work.id != id) }
+  if @newcomer == id { @newcomer = none }
+}
+
+fn Roadmap.put_team(edit self, id: Id, name: Str, staffing: Staffing) {
+  if edit @team(id) is some(team) {
+    team.name = name
+    team.staffing = staffing
+  } else {
+    @teams.push(Team { id, name, staffing })
+  }
+}
+
+fn Roadmap.remove_team(edit self, id: Id) {
+  @teams.retain(team => team.id != id)
+  if @has_lost_newcomer() { @newcomer = none }
+}
+
+fn Roadmap.has_lost_newcomer(self) -> Bool { @newcomer is some(id) and @place_of(id) is none }
+
+// Reads a saved roadmap, which may have been edited by hand.
+pub fn Roadmap.parse(text: Str) -> Roadmap? {
+  found = try json.try_decode<Roadmap>(text)
+  ids = found.ids()
+  if Set.of(ids).size < ids.size or found.has_lost_newcomer() { return none }
+  found
+}

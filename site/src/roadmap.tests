@@ -1,0 +1,63 @@
+import ./helpers { core, first_quarter, web, work }
+
+fn sample() -> Roadmap {
+  ranked = [work(1, 5, 1, "01-04"), work(2, 5, 1, "01-04"), work(3, 5, 1, "01-04")]
+  first_quarter([core(2, ranked), web(1, [work(4, 5, 1, "01-04")])], newcomer: 2)
+}
+
+fn order(plan: Roadmap) -> Text {
+  plan.teams.map(team => team.initiatives.map(it => it.name).join("")).join("|")
+}
+
+test "an initiative moves within its team or to another, and is never lost" {
+  expect order(sample().after(:move(1, Place { team: 100, rank: 1 }))) == "BAC|D"
+  expect order(sample().after(:move(2, Place { team: 101, rank: 9 }))) == "AC|DB"
+  expect sample().after(:move(2, Place { team: 101, rank: 0 })).newcomer == 2
+  expect sample().after(:move(2, Place { team: 7, rank: 0 })) == sample()
+}
+
+test "a revision keeps its place, and doesn't bring back what was removed" {
+  revised = sample().after(:revise(work(2, 9, 1, "01-04")))
+  expect order(revised) == "ABC|D" and revised.initiative(2)?.effort == 9 and revised.newcomer == 2
+  expect sample().after(:revise(work(8, 9, 1, "01-04"))) == sample()
+}
+
+test "the trial ends when the newcomer is kept or goes" {
+  for change in [Change.keep_newcomer, :remove(2), :remove_team(100)] {
+    expect sample().after(change).newcomer is none
+  }
+
+  expect sample().after(:remove(1)).after(:remove_team(101)).newcomer == 2
+}
+
+test "a file that's been spoiled isn't read" {
+  text = json.encode(sample())
+  for (good, bad) in [
+    (`"id":3`, `"id":1`),
+    (`"newcomer":2`, `"newcomer":9`),
+    (`"effort":5`, `"effort":0`),
+    (`"size":2`, `"size":-2`),
+    ("2027-01-04", "0027-01-04"),
+  ] {
+    expect Roadmap.parse(text.replace(good, bad)) is none
+  }
+}
+
+type Few = Int where 0 <= it <= 5
+type Step = add(Few, Bool) | move(Few, Few, Few) | remove(Few) | add_team | remove_team(Few)
+
+test "whatever is done to a roadmap, it reads back as it was saved" (steps: List<Step>) {
+  var plan = sample()
+  for step in steps {
+    fresh = Initiative { ..work(1, 5, 1, "01-04"), id: plan.unused_id() }
+    plan.apply(match step {
+      :add(team, is_newcomer) => :put(fresh, Place { team: 100 + team, rank: 0 }, is_newcomer)
+      :move(id, team, rank) => :move(id, Place { team: 100 + team, rank })
+      :remove(id) => :remove(id)
+      :add_team => :put_team(fresh.id, "New", Staffing { size: 1 })
+      :remove_team(team) => :remove_team(100 + team)
+    })
+  }
+
+  expect Roadmap.parse(json.encode(plan)) == plan
+}

@@ -1,0 +1,35 @@
+// A team's size over time.
+import ./workdays { Day, PlanDate }
+
+pub type Headcount = Int where 0 <= it <= 999, "Enter a whole number from 0 to 999."
+
+pub data Resize { from: PlanDate, size: Headcount }
+
+// `size` holds until the earliest of the `resizes`, which may be in any order.
+pub data Staffing { size: Headcount, resizes: List<Resize> = [] }
+
+fn Resize.has_begun(self, day: Day) -> Bool { workdays.on_or_after(@from) <= day }
+
+pub fn Staffing.size_on(self, day: Day) -> Headcount {
+  var latest: Resize? = none
+  for resize in @resizes {
+    is_outdated = latest is some(other) and resize.from < other.from
+    if resize.has_begun(day) and not is_outdated { latest = resize }
+  }
+
+  latest?.size else @size
+}
+
+// Adds people from a date onward. It's none if the team would be too large.
+pub fn Staffing.with_extra(self, extra: Size, from: PlanDate) -> Staffing? {
+  var resizes = copy @resizes
+  if not resizes.any(resize => resize.from == from) {
+    resizes.push(Resize { from, size: @size_on(workdays.on_or_after(from)) })
+  }
+
+  for edit resize in resizes {
+    if resize.from >= from { resize.size = try Headcount.of(resize.size + extra) }
+  }
+
+  Staffing { size: @size, resizes: resizes.sorted_by(resize => resize.from) }
+}
