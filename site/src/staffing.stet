@@ -11,8 +11,24 @@ pub data Staffing { size: Headcount, resizes: List<Resize> = [] }
 fn Resize.has_begun(self, day: Day) -> Bool { workdays.on_or_after(@from) <= day }
 
 pub fn Staffing.size_on(self, day: Day) -> Headcount {
+  // It's the size that was set most recently.
+  claim if @resizes.all(resize => not resize.has_begun(day)) {
+    result == @size
+  } else {
+    any resize in @resizes {
+      resize.has_begun(day) and result == resize.size and every other in @resizes {
+        if other.has_begun(day) { other.from <= resize.from }
+      }
+    }
+  }
+
   var latest: Resize? = none
-  for resize in @resizes {
+  for at, resize in @resizes {
+    invariant if latest is some(found) { @resizes.has(found) and found.has_begun(day) }
+    invariant every seen in @resizes[..at] {
+      if seen.has_begun(day) { latest is some(found) and seen.from <= found.from }
+    }
+
     is_outdated = latest is some(other) and resize.from < other.from
     if resize.has_begun(day) and not is_outdated { latest = resize }
   }

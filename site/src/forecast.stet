@@ -1,0 +1,93 @@
+// Puts a team's work on the calendar, and says when each initiative finishes.
+import ./roadmap { Initiative, Team }
+import ./sharing { Request, Schedule }
+import ./workdays { Day, PlanDate, Span }
+
+// A forecast goes on for a year of working days after the last date that matters, so that work
+// which runs off the chart still gets a finish date.
+const look_ahead = 260
+
+// Work that's `beyond` still has effort `left` after the forecast's last day.
+pub type Finish = on(Day) | beyond(last: Day, left: Size)
+
+// The numbers are working days.
+pub type Standing = unpromised | kept(spare: Int) | late(days: Int) | late_by_over(days: Int)
+
+pub fn Standing.is_late(self) -> Bool { self is :late(_) | :late_by_over(_) }
+
+// Finishing on the promised day keeps the promise. One for a weekend is due on the Friday before.
+pub fn Finish.standing(self, promised: PlanDate?) -> Standing {
+  due = workdays.on_or_before(promised else return :unpromised)
+  match self {
+    :on(day) => if day <= due { :kept(due - day) } else { :late(day - due) }
+    :beyond(last, _) => :late_by_over(last - due)
+  }
+}
+
+// The days to schedule, in order to show `chart` and to judge every promise.
+pub fn span_for(team: Team, chart: Span) -> Span {
+  claim result.first <= chart.first and chart.last < result.last
+  claim every work in team.initiatives { is_covered(work, result.first, result.last) }
+
+  var first = chart.first, last = chart.last
+  for work in team.initiatives {
+    start = workdays.on_or_after(work.start)
+    first = min(first, start)
+    last = max(last, start)
+    if work.promised is some(promised) { last = max(last, workdays.on_or_before(promised)) }
+  }
+
+  Span { first, last: last + look_ahead }
+}
+
+spec fn is_covered(work: Initiative, first: Day, last: Day) -> Bool {
+  first <= workdays.on_or_after(work.start) <= last
+    and if work.promised is some(promised) { workdays.on_or_before(promised) <= last } else { true }
+}
+
+// The schedule's days are those of `span`.
+pub type Forecast { pub readonly team: Team, pub readonly span: Span, schedule: Schedule }
+  // The schedule is for the team's size on each day, and for its initiatives as they were entered.
+  claim @schedule.capacity.size == @span.size()
+  claim every offset, size in @schedule.capacity {
+    size == @team.staffing.size_on(@span.first + offset)
+  }
+  claim @schedule.requests.size == @team.initiatives.size
+  claim every rank, work in @team.initiatives {
+    @schedule.requests[rank].effort == work.effort
+      and @schedule.requests[rank].most_people == work.most_people
+      and @span.first + @schedule.requests[rank].start == workdays.on_or_after(work.start)
+  }
+
+pub fn Forecast.new(team: Team, span: Span) -> Forecast {
+  claim result.team == team and result.span == span
+
+  capacity = List.filled_by(span.size(), offset => Size(team.staffing.size_on(span.first + offset)))
+  requests = team.initiatives.map(work => Request {
+    start: workdays.on_or_after(work.start) - span.first,
+    effort: work.effort,
+    most_people: work.most_people,
+  })
+
+  Forecast { team, span, schedule: Schedule(capacity, requests) }
+}
+
+pub fn Forecast.size_on(self, day: Day) -> Size { @schedule.capacity[day - @span.first] }
+
+pub fn Forecast.people_on(self, rank: Size, day: Day) -> Size {
+  @schedule.shares[rank].people[day - @span.first]
+}
+
+// The person-days that are still to do at the end of a day.
+pub fn Forecast.left_after(self, rank: Size, day: Day) -> Int {
+  claim result >= 0
+  claim (result == 0) == (@finish(rank) is :on(last) and last <= day)
+
+  @team.initiatives[rank].effort - @schedule.shares[rank].people[..day - @span.first + 1].sum()
+}
+
+pub fn Forecast.finish(self, rank: Size) -> Finish {
+  share = @schedule.shares[rank]
+  offset = share.last_day() else return :beyond(@span.last, share.left)
+  :on(@span.first + offset)
+}

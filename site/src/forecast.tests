@@ -1,0 +1,38 @@
+import ./helpers { core, date, day, work }
+import ./staffing { Resize }
+
+fn forecast_of(team: Team) -> Forecast {
+  Forecast(team, span_for(team, Span { first: day("01-01"), last: day("03-31") }))
+}
+
+test "work skips weekends, and waits for higher-ranked work" {
+  outlook = forecast_of(core(3, [work(1, 12, 2, "01-02"), work(2, 12, 3, "01-04")]))
+  expect outlook.finish(0) == :on(day("01-11"))
+  expect outlook.finish(1) == :on(day("01-13"))
+  expect outlook.left_after(1, day("01-11")) == 6
+}
+
+test "work slows down when the team shrinks" {
+  var team = core(3, [work(1, 20, 3, "01-04")])
+  team.staffing.resizes.push(Resize { from: date("01-11"), size: 1 })
+  expect forecast_of(team).finish(0) == :on(day("01-15"))
+}
+
+test "work that began before the chart carries on from where it was" {
+  team = core(1, [work(1, 10, 1, "03-29")])
+  outlook = Forecast(team, span_for(team, Span { first: day("04-01"), last: day("06-30") }))
+  expect outlook.finish(0) == :on(day("04-09"))
+}
+
+test "a team of nobody never finishes, however far off the promise is" {
+  promised = PlanDate.of(date("01-04").plus_days(7000) else panic("no such date"))
+  team = core(0, [Initiative { ..work(1, 10, 1, "01-04"), promised }])
+  expect forecast_of(team).finish(0).standing(promised) == :late_by_over(260)
+}
+
+test "a promise is kept on its day, and one for a weekend is due on Friday" {
+  expect Finish.on(day("01-08")).standing(date("01-08")) == :kept(0)
+  expect Finish.on(day("01-08")).standing(date("01-12")) == :kept(2)
+  expect Finish.on(day("01-11")).standing(date("01-10")) == :late(1)
+  expect Finish.on(day("01-11")).standing(none) == :unpromised
+}
