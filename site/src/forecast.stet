@@ -40,7 +40,7 @@ pub fn span_for(team: Team, chart: Span) -> Span {
   Span { first, last: last + look_ahead }
 }
 
-spec fn is_covered(work: Initiative, first: Day, last: Day) -> Bool {
+pub spec fn is_covered(work: Initiative, first: Day, last: Day) -> Bool {
   first <= workdays.on_or_after(work.start) <= last
     and if work.promised is some(promised) { workdays.on_or_before(promised) <= last } else { true }
 }
@@ -80,13 +80,23 @@ pub fn Forecast.people_on(self, rank: Size, day: Day) -> Size {
 
 // The person-days that are still to do at the end of a day.
 pub fn Forecast.left_after(self, rank: Size, day: Day) -> Int {
+  require rank < @team.initiatives.size and day <= @span.last
+  claim never panics
   claim result >= 0
   claim (result == 0) == (@finish(rank) is :on(last) and last <= day)
 
-  @team.initiatives[rank].effort - @schedule.shares[rank].people[..day - @span.first + 1].sum()
+  @team.initiatives[rank].effort
+    - @schedule.shares[rank].people[..max(0, day - @span.first + 1)].sum()
 }
 
 pub fn Forecast.finish(self, rank: Size) -> Finish {
+  require rank < @team.initiatives.size
+  claim never panics
+
+  // Work that's given a finish date has had exactly its effort.
+  claim (result is :on(_))
+    == (@schedule.shares[rank].people.sum() == @team.initiatives[rank].effort)
+
   share = @schedule.shares[rank]
   offset = share.last_day() else return :beyond(@span.last, share.left)
   :on(@span.first + offset)

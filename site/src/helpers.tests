@@ -1,7 +1,7 @@
 import time { Date }
 import ./roadmap { Crew, Effort, Id, Initiative, Roadmap, Team }
 import ./staffing { Headcount, Staffing }
-import ./workdays { Day, PlanDate, Quarter }
+import ./workdays { Day, PlanDate, Quarter, Span }
 
 // The tests are set in 2027, where January 4 is a Monday.
 pub fn date(month_and_day: Str) -> PlanDate {
@@ -38,4 +38,24 @@ pub fn web(size: Headcount, initiatives: [Initiative]) -> Team {
 
 pub fn first_quarter(teams: [Team], newcomer: Id? = none) -> Roadmap {
   Roadmap { quarter: Quarter { year: 2027, number: 1 }, teams, newcomer }
+}
+
+pub fn chart() -> Span { Quarter { year: 2027, number: 1 }.span() }
+
+// Small initiatives that start and are due in January, so that generated ones compete.
+pub type Few = Int where 1 <= it <= 4
+pub type January = Int where 1 <= it <= 31
+pub data Sketch { effort: January, most_people: Few, start: January, promised: January }
+
+pub fn sketched(size: Few, sketches: [Sketch]) -> Team {
+  core(size, List.filled_by(min(sketches.size, 6), rank => {
+    it = sketches[rank]
+    work(
+      rank + 1,
+      it.effort,
+      it.most_people,
+      "01-{it.start.zero_pad(2)}",
+      promised: "01-{it.promised.zero_pad(2)}",
+    )
+  }))
 }

@@ -2,8 +2,9 @@
 import json { Json }
 import time { Date }
 
-// Working days are numbered without gaps, so a Monday is one more than the Friday before it.
-pub type Day = Int
+// Working days are numbered without gaps, so a Monday is one more than the Friday before it. The
+// range has room for every date.
+pub type Day = Int where -1_000_000 <= it <= 3_000_000
 
 // These bounds catch a year that's half typed, and limit how long a schedule can be.
 pub type Year = Int where 2000 <= it <= 2099

@@ -1,0 +1,84 @@
+// What a newcomer costs a team. That's the difference between two forecasts, with it and without.
+import ./forecast { Finish, Forecast, Standing }
+import ./roadmap { Id, Initiative, Team }
+import ./workdays { Span }
+
+// When an initiative finishes without the newcomer, and with it. For the newcomer itself, `before`
+// is the same as `after`.
+pub data Outcome { work: Initiative, before: Finish, after: Finish }
+
+pub fn Outcome.standing(self) -> Standing { @after.standing(@work.promised) }
+
+pub fn Outcome.is_delayed(self) -> Bool { @after != @before }
+
+pub fn Outcome.was_late(self) -> Bool { @before.standing(@work.promised).is_late() }
+
+pub fn Outcome.is_broken(self) -> Bool { @standing().is_late() and not @was_late() }
+
+pub fn Outcome.is_worsened(self) -> Bool { @was_late() and @is_delayed() }
+
+// If the team has no newcomer, the two forecasts are the same.
+pub type Impact {
+  pub readonly before: Forecast,
+  pub readonly after: Forecast,
+  pub readonly newcomer_rank: Size?,
+}
+  // The newcomer is the only difference between them.
+  claim @before.span == @after.span and @before.team.staffing == @after.team.staffing
+  claim if @newcomer_rank is some(rank) {
+    rank < @after.team.initiatives.size
+      and @before.team.initiatives == @after.team.initiatives.without(rank)
+  } else {
+    @before.team.initiatives == @after.team.initiatives
+  }
+  claim every work in @after.team.initiatives {
+    forecast.is_covered(work, @after.span.first, @after.span.last)
+  }
+
+pub fn Impact.new(team: Team, newcomer: Id?, chart: Span) -> Impact {
+  claim result.after.team == team
+
+  span = forecast.span_for(team, chart)
+  after = Forecast(team, span)
+  newcomer_rank = team.initiatives.find_where(work => work.id == newcomer)
+  rank = newcomer_rank else return Impact { before: after, after, newcomer_rank }
+  var others = copy team
+  others.initiatives.remove(rank)
+  Impact { before: Forecast(others, span), after, newcomer_rank }
+}
+
+// Where an initiative ranks without the newcomer. It's none for the newcomer itself.
+pub fn Impact.rank_before(self, rank: Size) -> Size? {
+  newcomer = @newcomer_rank else return rank
+  if rank < newcomer { rank } else if rank > newcomer { rank - 1 } else { none }
+}
+
+pub fn Impact.outcome(self, rank: Size) -> Outcome {
+  // The newcomer is blamed for a promise exactly when there's work left on the promised day, and
+  // there would have been none without it.
+  claim result.is_broken()
+    == (@after.team.initiatives[rank].promised is some(promised)
+      and @rank_before(rank) is some(old_rank)
+      and @after.left_after(rank, workdays.on_or_before(promised)) > 0
+      and @before.left_after(old_rank, workdays.on_or_before(promised)) == 0)
+
+  // An initiative is only ever compared with itself.
+  claim if @rank_before(rank) is some(old_rank) {
+    @before.team.initiatives[old_rank] == result.work
+  }
+
+  after = @after.finish(rank)
+  before = @rank_before(rank).map(old_rank => @before.finish(old_rank)) else after
+  Outcome { work: @after.team.initiatives[rank], before, after }
+}
+
+pub fn Impact.outcomes(self) -> List<Outcome> {
+  List.filled_by(@after.team.initiatives.size, rank => @outcome(rank))
+}
+
+pub fn Impact.newcomer(self) -> Outcome? { @outcome(try @newcomer_rank) }
+
+// Whether the newcomer breaks a promise, or makes one later that was late already.
+pub fn Impact.does_harm(self) -> Bool {
+  @outcomes().any(outcome => outcome.is_broken() or outcome.is_worsened())
+}
