@@ -38,6 +38,10 @@ pub fn Span.size(self) -> Int { @last - @first + 1 }
 
 pub fn Span.has(self, day: Day) -> Bool { @first <= day <= @last }
 
+pub fn Span.map(self, number_on: fn(Day) -> Int) -> List<Int> {
+  List.filled_by(@size(), offset => number_on(@first + offset))
+}
+
 pub data Quarter { year: Year, number: Int } where 1 <= number <= 4
 pub Quarter is Json
 

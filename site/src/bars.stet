@@ -1,0 +1,96 @@
+// What the chart shows of each initiative, which is the part of a forecast that's in one quarter.
+import ./forecast { Forecast }
+import ./impact { Impact, Outcome }
+import ./roadmap { Id }
+import ./workdays { Day, Span }
+
+// Days in a row on which an initiative has the same number of people. If it could have used more,
+// `is_short` is true and `behind` names the higher-ranked work that had them.
+pub data Stretch { span: Span, people: Size, is_short: Bool, behind: List<Text> }
+
+// `people` and `people_before` have a number for each day of the chart, with the newcomer and
+// without. `left` is the effort that runs off the chart's end.
+pub data Bar {
+  key id: Id,
+  rank: Size,
+  is_newcomer: Bool,
+  outcome: Outcome,
+  people: List<Int>,
+  people_before: List<Int>,
+  stretches: List<Stretch>,
+  left: Int,
+}
+
+pub fn Bar.new(impact: Impact, rank: Size, chart: Span) -> Bar {
+  // Work is marked as unfinished exactly when it doesn't finish by the chart's last day.
+  claim (result.left == 0) == (result.outcome.after is :on(last) and last <= chart.last)
+
+  outcome = impact.outcome(rank)
+  old_rank = impact.rank_before(rank)
+  Bar {
+    id: outcome.work.id,
+    rank,
+    is_newcomer: old_rank is none,
+    outcome,
+    people: people_in(impact.after, rank, chart),
+    people_before: old_rank.map(it => people_in(impact.before, it, chart)) else chart.map(_ => 0),
+    stretches: stretches_in(impact.after, rank, chart),
+    left: impact.after.left_after(rank, chart.last),
+  }
+}
+
+fn people_in(forecast: Forecast, rank: Size, chart: Span) -> List<Int> {
+  chart.map(day => forecast.people_on(rank, day))
+}
+
+// The stretches run from the start date to the finish, so waiting counts as a stretch of nobody.
+fn stretches_in(forecast: Forecast, rank: Size, chart: Span) -> List<Stretch> {
+  start = workdays.on_or_after(forecast.team.initiatives[rank].start)
+  end = if forecast.finish(rank) is :on(last) { min(last, chart.last) } else { chart.last }
+  var stretches = List<Stretch>()
+  for day in max(start, chart.first)..=end {
+    today = stretch_on(forecast, rank, day)
+    if edit stretches.last() is some(open) and today == Stretch { ..open, span: today.span } {
+      open.span.last = day
+    } else {
+      stretches.push(today)
+    }
+  }
+
+  stretches
+}
+
+fn stretch_on(forecast: Forecast, rank: Size, day: Day) -> Stretch {
+  ranked = forecast.team.initiatives
+  people = forecast.people_on(rank, day)
+  is_short = people < ranked[rank].most_people and forecast.left_after(rank, day) > 0
+  var behind = List<Text>()
+  for higher in 0..rank {
+    if is_short and forecast.people_on(higher, day) > 0 { behind.push(ranked[higher].name) }
+  }
+
+  Stretch { span: Span { first: day, last: day }, people, is_short, behind }
+}
+
+// One team's part of the chart. `sizes` has its size on each day.
+pub data Lane { key id: Id, name: Text, sizes: List<Int>, bars: List<Bar> }
+
+pub fn Lane.new(impact: Impact, chart: Span) -> Lane {
+  team = impact.after.team
+  Lane {
+    id: team.id,
+    name: team.name,
+    sizes: chart.map(day => impact.after.size_on(day)),
+    bars: List.filled_by(team.initiatives.size, rank => Bar(impact, rank, chart)),
+  }
+}
+
+pub fn Lane.booked(self) -> Int { @bars.sum(bar => bar.people.sum()) }
+
+pub fn Lane.peak(self) -> Int { @sizes.max() else 0 }
+
+// The most people that any bar could have. It doesn't depend on dates or ranks, so the chart's
+// scale holds still while those are dragged.
+pub fn Lane.thickest(self) -> Int {
+  min(@peak(), @bars.map(bar => Int(bar.outcome.work.most_people)).max() else 0)
+}
