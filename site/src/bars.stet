@@ -8,6 +8,10 @@ import ./workdays { Day, Span }
 // `is_short` is true and `behind` names the higher-ranked work that had them.
 pub data Stretch { span: Span, people: Size, is_short: Bool, behind: List<Text> }
 
+fn Stretch.is_like(self, other: Stretch) -> Bool {
+  @people == other.people and @is_short == other.is_short and @behind == other.behind
+}
+
 // `people` and `people_before` have a number for each day of the chart, with the newcomer and
 // without. `left` is the effort that runs off the chart's end.
 pub data Bar {
@@ -50,7 +54,7 @@ fn stretches_in(forecast: Forecast, rank: Size, chart: Span) -> List<Stretch> {
   var stretches = List<Stretch>()
   for day in max(start, chart.first)..=end {
     today = stretch_on(forecast, rank, day)
-    if edit stretches.last() is some(open) and today == Stretch { ..open, span: today.span } {
+    if edit stretches.last() is some(open) and open.is_like(today) {
       open.span.last = day
     } else {
       stretches.push(today)

@@ -1,0 +1,65 @@
+// The page's figures, put into words. A date has its year only if that isn't `year`, the chart's.
+import time
+import ./bars { Lane, Stretch }
+import ./forecast { Finish, Standing }
+import ./workdays { Day, Span }
+
+pub fn month(date: time.Date) -> Str { time.month_names[date.month - 1] }
+
+pub fn date(on: time.Date, year: Int) -> Text {
+  short = "{month(on).first_bytes(3)} {on.day}"
+  if on.year == year { short } else { "{short}, {on.year}" }
+}
+
+pub fn day(on: Day, year: Int) -> Text { date(workdays.date_of(on), year) }
+
+pub fn span(days: Span, year: Int) -> Text {
+  if days.size() == 1 { return day(days.first, year) }
+  "{day(days.first, year)} – {day(days.last, year)}"
+}
+
+pub fn people(count: Int) -> Text { count.with_noun("person", "people") }
+
+pub fn effort(count: Int) -> Text { count.with_noun("person-day", "person-days") }
+
+pub fn days(count: Int) -> Text { count.with_noun("workday", "workdays") }
+
+pub fn finish(end: Finish, year: Int) -> Text {
+  match end {
+    :on(last) => day(last, year)
+    :beyond(last, _) => "after {day(last, year)}"
+  }
+}
+
+pub fn standing(promise: Standing) -> Text {
+  match promise {
+    :unpromised => "No promise"
+    :kept(0) => "Just in time"
+    :kept(spare) => "{days(spare)} early"
+    :late(count) => "{days(count)} late"
+    :late_by_over(count) => "Over {days(count)} late"
+  }
+}
+
+pub fn list(names: [Text]) -> Text {
+  if names.size < 2 { return names.join("") }
+  "{names[..names.size - 1].join(", ")} and {names[names.size - 1]}"
+}
+
+pub fn stretch(part: Stretch, year: Int) -> Text {
+  crew = if part.people == 0 { "paused" } else { people(part.people) }
+  reason = if not part.is_short {
+    ""
+  } else if part.behind.is_empty() {
+    ", limited by the team's size"
+  } else {
+    ", behind {list(part.behind)}"
+  }
+
+  "{span(part.span, year)}: {crew}{reason}"
+}
+
+pub fn team_size(lane: Lane) -> Text {
+  least = lane.sizes.min() else 0
+  if least == lane.peak() { people(least) } else { "{least} to {lane.peak()} people" }
+}
