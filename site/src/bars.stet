@@ -1,5 +1,5 @@
 // What the chart shows of each initiative, which is the part of a forecast that's in one quarter.
-import ./forecast { Forecast }
+import ./forecast { Finish, Forecast }
 import ./impact { Impact, Outcome }
 import ./roadmap { Id }
 import ./workdays { Day, Span }
@@ -43,6 +43,17 @@ pub fn Bar.new(impact: Impact, rank: Size, chart: Span) -> Bar {
   }
 }
 
+// The chart's days that are after the promised one, up to the finish.
+pub fn Bar.overrun(self, chart: Span) -> Span? {
+  first = max(workdays.on_or_before(try @outcome.work.promised) + 1, chart.first)
+  last = end_in(@outcome.after, chart)
+  if first <= last { Span { first, last } } else { none }
+}
+
+fn end_in(finish: Finish, chart: Span) -> Day {
+  if finish is :on(last) { min(last, chart.last) } else { chart.last }
+}
+
 fn people_in(forecast: Forecast, rank: Size, chart: Span) -> List<Int> {
   chart.map(day => forecast.people_on(rank, day))
 }
@@ -50,9 +61,8 @@ fn people_in(forecast: Forecast, rank: Size, chart: Span) -> List<Int> {
 // The stretches run from the start date to the finish, so waiting counts as a stretch of nobody.
 fn stretches_in(forecast: Forecast, rank: Size, chart: Span) -> List<Stretch> {
   start = workdays.on_or_after(forecast.team.initiatives[rank].start)
-  end = if forecast.finish(rank) is :on(last) { min(last, chart.last) } else { chart.last }
   var stretches = List<Stretch>()
-  for day in max(start, chart.first)..=end {
+  for day in max(start, chart.first)..=end_in(forecast.finish(rank), chart) {
     today = stretch_on(forecast, rank, day)
     if edit stretches.last() is some(open) and open.is_like(today) {
       open.span.last = day
@@ -90,6 +100,8 @@ pub fn Lane.new(impact: Impact, chart: Span) -> Lane {
 }
 
 pub fn Lane.booked(self) -> Int { @bars.sum(bar => bar.people.sum()) }
+
+pub fn Lane.busy_on(self, offset: Size) -> Int { @bars.sum(bar => bar.people[offset]) }
 
 pub fn Lane.peak(self) -> Int { @sizes.max() else 0 }
 

@@ -1,0 +1,89 @@
+// The chart: a calendar along the top, and under it a lane for each team.
+import ./bar_view { BarRow }
+import ./bars { Lane }
+import ./plan
+import ./shapes
+import ./wording
+import ./workdays
+
+pub view Chart() {
+  <section class="chart" aria-label="Roadmap">
+    <Axis/>
+    <div class="lanes">
+      <Gridlines/>
+      for lane in plan.lanes { <TeamLane lane={lane}/> }
+    </div>
+  </section>
+}
+
+view Axis() {
+  <div class="axis chart-row" aria-hidden="true">
+    <div class="track">
+      for day in shapes.month_starts(plan.chart) {
+        <b style.left="{shapes.left(plan.chart, day)}%">{wording.month(workdays.date_of(day))}</b>
+      }
+      for day in shapes.mondays(plan.chart) {
+        <span style.left="{shapes.left(plan.chart, day)}%">"{workdays.date_of(day).day}"</span>
+      }
+    </div>
+  </div>
+}
+
+view Gridlines() {
+  live today = workdays.on_or_after(plan.today)
+
+  <div class="gridlines chart-row" aria-hidden="true">
+    <div class="track">
+      for day in shapes.mondays(plan.chart) { <i style.left="{shapes.left(plan.chart, day)}%"></i> }
+      if plan.chart.has(@today) {
+        <i class="today" style.left="{shapes.left(plan.chart, @today)}%"></i>
+      }
+    </div>
+  </div>
+}
+
+view TeamLane(lane: Lane) {
+  <section class="lane" aria-label={lane.name}>
+    <div class="chart-row team">
+      <div class="title">
+        <h2>{lane.name}</h2>
+        <small>{wording.team_size(lane)}</small>
+      </div>
+      <Load lane={lane}/>
+      <div class="result">
+        <b>"{lane.booked().with_commas()} of {lane.sizes.sum().with_commas()}"</b>
+        <small>"person-days used"</small>
+      </div>
+    </div>
+    for bar in lane.bars { <BarRow bar={bar} thickest={lane.thickest()}/> }
+  </section>
+}
+
+// The team's size, filled with the work that its people are on.
+view Load(lane: Lane) {
+  live layers = shapes.stack(lane.bars.map(bar => bar.people))
+  live height = max(lane.peak(), 5)
+
+  <div class="track load">
+    <svg
+      viewBox="0 {-@height} {plan.chart.size() * shapes.day_width} {@height}"
+      preserveAspectRatio="none"
+      aria-hidden="true"
+    >
+      <path class="capacity" d={shapes.skyline(lane.sizes)}/>
+      for rank, bar in lane.bars {
+        <path
+          class="layer tone-{bar.id % 7}"
+          class.newcomer={bar.is_newcomer}
+          d={@layers.get(rank)}
+        />
+      }
+    </svg>
+    <div class="days">
+      for offset, size in lane.sizes key offset {
+        date = wording.day(plan.chart.first + offset, plan.year)
+        <span data-tip="{date}: {lane.busy_on(offset)} of {wording.people(size)} busy"></span>
+      }
+    </div>
+  </div>
+}

@@ -1,0 +1,57 @@
+import test_tabs { css, open_tab }
+import ./helpers { date }
+import ./pages { drawn, names, open, part, result, sample, thickness }
+import ./staffing { Resize }
+
+with test_tabs
+
+test "a first visit shows the example" {
+  tab = open_tab("/")
+  expect tab.texts(css(".lane h2")) == ["Platform", "Mobile"]
+  expect result(tab, "Usage billing") == "Feb 17, 3 workdays late"
+}
+
+test "bars are as thick as their people, over a shadow of how they were" {
+  tab = open(sample())
+  expect names(tab) == "A B C D"
+  expect drawn(tab, "A") == [0, 0, 3, 3, 0, 0, 0, 0]
+  expect drawn(tab, "B") == [2, 2, 0, 0, 2, 2, 2, 0]
+  expect drawn(tab, "C") == [1, 1, 0, 0, 1, 1, 1, 3]
+  expect drawn(tab, "C", layer: ".before") == [1, 1, 1, 1, 1, 3, 0, 0]
+  expect tab.attribute(part("B", ".paused"), "data-tip") == "Jan 6 – Jan 7: paused, behind A"
+}
+
+test "each row says when it finishes, or that it doesn't" {
+  tab = open(sample())
+  expect result(tab, "A") == "Jan 7"
+  expect result(tab, "B") == "Jan 12, 2 workdays late"
+  expect result(tab, "C") == "Jan 13, Just in time"
+  expect result(tab, "D") == "Unfinished, 6 person-days left, Ends Apr 8"
+  expect tab.count(css(".work .runs-off")) == 1 and tab.count(part("D", ".runs-off")) == 1
+}
+
+test "a team's strip shows its size, and how much of it is used" {
+  var shrinking = sample()
+  shrinking.teams[0].staffing.resizes.push(Resize { from: date("01-13"), size: 2 })
+  tab = open(shrinking)
+  expect tab.texts(css(".team .title small")) == ["2 to 3 people", "1 person"]
+  expect tab.texts(css(".team .result b")) == ["24 of 136", "5 of 64"]
+  expect thickness(tab, css("[aria-label=Core] .capacity"))[6..10] == [3, 3, 2, 2]
+  expect thickness(tab, css(".layer.tone-3"))[6..11] == [1, 1, 2, 1, 0]
+  expect tab.attribute(css("[aria-label=Core] .days :nth-child(10)"), "data-tip")
+    == "Jan 14: 1 of 2 people busy"
+}
+
+test "the promise, the overrun and the bar line up with the calendar" {
+  tab = open(sample())
+  monday = tab.bounding_boxes(css(".axis .track span"))[1].x  // January 11
+  day = tab.bounding_box(part("B", ".track")).width / 64.0
+  diamond = tab.bounding_box(part("B", ".promise.missed"))
+  overrun = tab.bounding_box(part("B", ".overrun"))
+  expect (diamond.x + diamond.width / 2.0 - monday).abs() < 1.0
+  expect (overrun.x - monday).abs() < 1.0 and (overrun.width - 2.0 * day).abs() < 1.0
+
+  // An outline has points for every day, so its days line up if it just fills the calendar.
+  ribbon = tab.bounding_box(part("B", ".ribbon"))
+  expect (ribbon.x + 6.0 * day - monday).abs() < 1.0 and (ribbon.width - 64.0 * day).abs() < 1.0
+}

@@ -1,0 +1,51 @@
+// What the page tests share.
+import json
+import test_tabs { BrowserTab, css, open_blank_tab }
+import ./helpers { core, first_quarter, web, work }
+import ./roadmap { Roadmap }
+
+// A is the newcomer. These are the people on each day, worked out by hand:
+//
+//     January    4  5  6  7  8 11 12 13        Without A    4  5  6  7  8 11
+//     A          .  .  3  3  .  .  .  .
+//     B          2  2  .  .  2  2  2  .                     2  2  2  2  2  .
+//     C          1  1  .  .  1  1  1  3                     1  1  1  1  1  3
+pub fn sample() -> Roadmap {
+  ranked = [
+    work(1, 6, 3, "01-06"),
+    work(2, 10, 2, "01-04", promised: "01-08"),
+    work(3, 8, 3, "01-04", promised: "01-13"),
+  ]
+
+  first_quarter([core(3, ranked), web(1, [work(4, 11, 1, "03-25")])], newcomer: 1)
+}
+
+pub fn open(plan: Roadmap) -> BrowserTab {
+  tab = open_blank_tab()
+  tab.store(:local, "roadmap", json.encode(plan))
+  tab.resize(1400, 1000)
+  tab.visit("/")
+  tab
+}
+
+// Part of the chart's row for the initiative with this name.
+pub fn part(name: Str, selector: Str) -> Text { css(".work[data-name='{name}'] {selector}") }
+
+pub fn result(tab: BrowserTab, name: Str) -> Text {
+  tab.texts(part(name, ".result > *")).join(", ")
+}
+
+pub fn names(tab: BrowserTab) -> Text { tab.texts(css(".work .name")).join(" ") }
+
+// Measures how thick a drawn outline is on each day of the chart.
+pub fn thickness(tab: BrowserTab, path: Str) -> List<Int> {
+  outline = tab.attribute(path, "d") else panic("nothing is drawn")
+  points = outline.replace("M", "").replace("Z", "").split('L').list()
+  heights = points.map(point => (point.cut(' ').1 else "").to_int() else panic("not a point"))
+  List.filled_by(heights.size / 4, day => heights[heights.size - 1 - day * 2] - heights[day * 2])
+}
+
+// The people that a bar shows from January 4 to 13.
+pub fn drawn(tab: BrowserTab, name: Str, layer: Str = ".ribbon") -> List<Int> {
+  thickness(tab, part(name, layer))[1..9].map(height => height / 2)
+}
