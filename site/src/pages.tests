@@ -49,3 +49,5 @@ pub fn thickness(tab: BrowserTab, path: Str) -> List<Int> {
 pub fn drawn(tab: BrowserTab, name: Str, layer: Str = ".ribbon") -> List<Int> {
   thickness(tab, part(name, layer))[1..9].map(height => height / 2)
 }
+
+pub fn headline(tab: BrowserTab) -> Text { tab.texts(css("h1")).join("") }

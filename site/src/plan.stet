@@ -5,6 +5,7 @@ import time
 import ./bars { Lane }
 import ./example
 import ./impact { Impact }
+import ./report { Report }
 import ./roadmap { Roadmap }
 import ./workdays { PlanDate, Quarter }
 
@@ -19,6 +20,7 @@ pub live year = @quarter.year
 pub live chart = @quarter.span()
 pub live impacts = @saved.teams.map(team => Impact(team, @saved.newcomer, @chart))
 pub live lanes = @impacts.map(impact => Lane(impact, @chart))
+pub live report = Report(@impacts, @quarter)
 
 // A device whose clock is far out gets the first date that a roadmap can have.
 fn local_today() -> PlanDate {

@@ -1,0 +1,96 @@
+// The answer to "can we squeeze it in?", for the page to show and for the manager to pass on.
+import ./impact { Impact, Outcome }
+import ./wording
+import ./workdays { Quarter }
+
+pub table Trouble | heading: Str {
+  broken          | "Promises it breaks"
+  worsened        | "Already late, now later"
+  delayed         | "Also delayed"
+  late_anyway     | "Late in any case"
+}
+
+fn trouble_of(outcome: Outcome) -> Trouble? {
+  // No broken promise gets a milder heading, and no late one goes unmentioned.
+  claim (result == :broken) == outcome.is_broken()
+  claim if outcome.standing().is_late() { result is not none }
+
+  if outcome.is_broken() { return :broken }
+  if outcome.is_worsened() { return :worsened }
+  if outcome.is_delayed() { return :delayed }
+  if outcome.was_late() { :late_anyway } else { none }
+}
+
+// `others` has every team's initiatives, apart from the newcomer.
+pub data Report { quarter: Quarter, newcomer: Outcome?, others: List<Outcome> }
+
+pub fn Report.new(impacts: [Impact], quarter: Quarter) -> Report {
+  newcomer = impacts.filter_map(impact => impact.newcomer()).first()
+  all = impacts.flat_map(impact => impact.outcomes())
+  Report { quarter, newcomer, others: all.filter(it => it.work.id != newcomer?.work.id) }
+}
+
+pub fn Report.under(self, trouble: Trouble) -> List<Outcome> {
+  @others.filter(outcome => trouble_of(outcome) == trouble)
+}
+
+pub fn Report.has_bad_news(self) -> Bool {
+  newcomer = @newcomer else return not @under(:late_anyway).is_empty()
+  newcomer.standing().is_late() or @others.any(it => it.is_broken() or it.is_worsened())
+}
+
+// If there's a newcomer, this follows its name.
+pub fn Report.verdict(self) -> Text {
+  newcomer = @newcomer else return @overview()
+  broken = @under(:broken).size
+  worsened = @under(:worsened).size
+  if broken > 0 { return "breaks {broken.with_noun("promise", "promises")}" }
+  if worsened > 0 {
+    return "makes {worsened.with_noun("late promise", "late promises")} later"
+  }
+
+  if newcomer.standing().is_late() { return "misses only its own promise" }
+  if newcomer.after is :on(last) and last <= @quarter.span().last {
+    return "fits, and breaks no promises"
+  }
+
+  "breaks nothing, but runs past Q{@quarter.number}"
+}
+
+fn Report.overview(self) -> Text {
+  promised = @others.count(outcome => outcome.work.promised is not none)
+  late = @under(:late_anyway).size
+  if @others.is_empty() { return "Nothing is planned yet" }
+  if promised == 0 { return "No dates are promised yet" }
+  if late == 0 { return "Every promise holds" }
+  "{late} of {promised.with_noun("promise", "promises")} will be missed"
+}
+
+pub fn Report.detail(self, outcome: Outcome) -> Text {
+  year = @quarter.year
+  promise = outcome.work.promised.map(date => "Promised for {wording.date(date, year)}. ") else ""
+  after = wording.finish(outcome.after, year)
+  before = wording.finish(outcome.before, year)
+  if after == before {
+    "{promise}Ends {after}."
+  } else {
+    "{promise}Ends {after} instead of {before}."
+  }
+}
+
+pub fn Report.as_text(self) -> Text {
+  subject = @newcomer.map(it => "{it.work.name} ") else ""
+  var lines: List<Text> = ["{@quarter.label()}: {subject}{@verdict()}."]
+  if @newcomer is some(newcomer) { lines.push(@line(newcomer)) }
+  for trouble in Trouble.all {
+    outcomes = @under(trouble)
+    if @newcomer is not none and not outcomes.is_empty() { lines.push("\n{trouble.heading}:") }
+    for outcome in outcomes { lines.push(@line(outcome)) }
+  }
+
+  lines.join("\n")
+}
+
+fn Report.line(self, outcome: Outcome) -> Text {
+  "- {outcome.work.name}: {wording.standing(outcome.standing())}. {@detail(outcome)}"
+}

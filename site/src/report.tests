@@ -1,0 +1,45 @@
+import ./helpers { chart, core, work }
+import ./roadmap { Id, Initiative }
+
+// One person does everything, in order.
+fn report_on(ranked: [Initiative], newcomer: Id? = 1) -> Report {
+  Report([Impact(core(1, ranked), newcomer, chart())], Quarter { year: 2027, number: 1 })
+}
+
+fn week(id: Id, promised: Str) -> Initiative { work(id, 5, 1, "01-04", promised: promised) }
+
+test "the verdict gives the worst that the newcomer does" {
+  expect report_on([week(1, "01-04"), week(2, "01-08")]).verdict() == "breaks 1 promise"
+  expect report_on([week(1, ""), week(2, "01-07")]).verdict() == "makes 1 late promise later"
+  expect report_on([week(2, "01-07"), week(1, "01-14")]).verdict() == "misses only its own promise"
+  expect report_on([work(1, 63, 1, "01-04")]).verdict() == "fits, and breaks no promises"
+  expect report_on([work(1, 64, 1, "01-04")]).verdict() == "breaks nothing, but runs past Q1"
+}
+
+test "with no newcomer, the verdict is on the whole roadmap" {
+  expect report_on([]).verdict() == "Nothing is planned yet"
+  expect report_on([week(2, "")]).verdict() == "No dates are promised yet"
+  expect report_on([week(2, "01-08")]).verdict() == "Every promise holds"
+  late = report_on([week(2, "01-08"), week(3, "01-08"), week(4, "")])
+  expect late.verdict() == "1 of 2 promises will be missed" and late.has_bad_news()
+}
+
+test "the text has each initiative under the right heading" {
+  ranked = [week(2, "01-07"), week(1, ""), week(3, "01-19"), week(4, "01-21"), week(5, "02-08")]
+  expect report_on(ranked).as_text() == """
+    Q1 2027: A breaks 1 promise.
+    - A: No promise. Ends Jan 15.
+
+    Promises it breaks:
+    - C: 3 workdays late. Promised for Jan 19. Ends Jan 22 instead of Jan 15.
+
+    Already late, now later:
+    - D: 6 workdays late. Promised for Jan 21. Ends Jan 29 instead of Jan 22.
+
+    Also delayed:
+    - E: 1 workday early. Promised for Feb 8. Ends Feb 5 instead of Jan 29.
+
+    Late in any case:
+    - B: 1 workday late. Promised for Jan 7. Ends Jan 8.
+    """
+}

@@ -1,0 +1,69 @@
+// The headline over the chart, and the panel beside it that says what the newcomer costs.
+import icons { Icon }
+import widgets/toasts
+import ./impact { Outcome }
+import ./plan
+import ./report { Trouble }
+import ./wording
+
+pub view Headline() {
+  <h1 class="headline" aria-live="polite" aria-atomic="true">
+    if plan.report.newcomer is some(newcomer) {
+      <span class="subject">{newcomer.work.name}</span> " "
+    }
+    <span class.danger={plan.report.has_bad_news()}>{plan.report.verdict()}</span>
+  </h1>
+}
+
+pub view ReportPanel() {
+  <aside class="report" aria-label="Report" tabindex="-1">
+    if plan.report.newcomer is some(newcomer) { <Newcomer outcome={newcomer}/> }
+    for trouble in Trouble.all { <Troubles trouble={trouble}/> }
+    <button class="ghost small" on.click={copy_report()}>
+      <Icon name={icons.clipboard}/>"Copy this report"
+    </button>
+  </aside>
+}
+
+view Newcomer(outcome: Outcome) {
+  <section class="on-trial">
+    <h2>"The newcomer"</h2>
+    <ul><Line outcome={outcome}/></ul>
+  </section>
+}
+
+view Troubles(trouble: Trouble) {
+  live outcomes = plan.report.under(trouble)
+
+  if @outcomes.is_empty() { return }
+  <section data-trouble={trouble}>
+    <h2>
+      if plan.report.newcomer is none { "Missed promises" } else { {trouble.heading} }
+    </h2>
+    <ul>
+      for outcome in @outcomes key outcome.work.id { <Line outcome={outcome}/> }
+    </ul>
+  </section>
+}
+
+view Line(outcome: Outcome) {
+  live standing = outcome.standing()
+
+  <li>
+    <b>{outcome.work.name}</b>
+    if @standing != :unpromised {
+      <span class="badge" class.danger={@standing.is_late()}>{wording.standing(@standing)}</span>
+    }
+    <small>{plan.report.detail(outcome)}</small>
+  </li>
+}
+
+action copy_report() {
+  skip if running
+
+  if await Clipboard.write(plan.report.as_text()) {
+    toasts.show("Copied the report.", kind: :success)
+  } else {
+    toasts.show("This browser wouldn't copy it.", kind: :error)
+  }
+}
