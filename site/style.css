@@ -18,3 +18,16 @@ main {
 
   > hgroup { grid-column: 1 / -1; min-width: 0; }
 }
+
+.toolbar {
+  display: flex;
+  flex-wrap: wrap;
+  align-items: center;
+  gap: 0.25rem;
+  padding-block: 0.75rem;
+
+  .logo { display: flex; align-items: center; gap: 0.55rem; margin-right: 1rem; font-weight: 700; }
+  .logo img { width: 1.6rem; }
+  .quarters { display: flex; align-items: center; margin-right: auto; }
+  > .primary { margin-left: 0.5rem; }
+}

@@ -1,11 +1,37 @@
 // A quarterly roadmap whose bars get their length from effort and shared team capacity.
+import widgets/shortcuts { Command }
 import widgets/toasts { ToastList }
 import widgets/tooltips { Tooltips }
 import ./chart_view { Chart }
+import ./plan
 import ./report_view { Headline, ReportPanel }
+import ./toolbar { Toolbar }
+
+type Shortcut = undo | redo
+
+const commands: List<Command<Shortcut>> = [
+  Command { id: :undo, label: "Undo", keys: "mod+z" },
+  Command { id: :redo, label: "Redo", keys: "mod+shift+z" },
+]
 
 view Page() {
-  <div class="app">
+  var listener = shortcuts.Listener()
+
+  fn press(event: KeyEvent) {
+    shortcut = @listener.press(event, commands) else return
+    match shortcut {
+      :undo => plan.step_back()
+      :redo => plan.step_forward()
+    }
+  }
+
+  <div class="app" on.keydown={press(event)}>
+    <Toolbar/>
+    if plan.is_unreadable {
+      <p class="alert warning" role="alert">
+        "The roadmap saved in this browser couldn't be read, so this is the example."
+      </p>
+    }
     <main>
       <hgroup><Headline/></hgroup>
       <Chart/>

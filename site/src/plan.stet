@@ -2,25 +2,56 @@
 import locale
 import storage
 import time
+import extra/undo { History }
 import ./bars { Lane }
 import ./example
 import ./impact { Impact }
 import ./report { Report }
-import ./roadmap { Roadmap }
+import ./roadmap { Change, Roadmap }
 import ./workdays { PlanDate, Quarter }
 
 pub var today = local_today()
+var history = History<Roadmap>.new(max_steps: 200)
 
-live store =
-  storage.slot("roadmap", example.in_quarter(Quarter.around(@today)), from_text: Roadmap.parse)
+live store = storage.slot(
+  "roadmap",
+  example.in_quarter(Quarter.around(@today)),
+  from_text: Roadmap.parse,
+  on.outside_change: @history.clear(),
+)
 
 pub live saved = @store.value
+pub live is_unreadable = @store.is_unreadable
+pub live can_undo = @history.can_undo()
+pub live can_redo = @history.can_redo()
+
 pub live quarter = @saved.quarter
 pub live year = @quarter.year
 pub live chart = @quarter.span()
 pub live impacts = @saved.teams.map(team => Impact(team, @saved.newcomer, @chart))
 pub live lanes = @impacts.map(impact => Lane(impact, @chart))
 pub live report = Report(@impacts, @quarter)
+
+pub fn apply(change: Change) {
+  before = @store.change(it => replace(edit it, it.after(change)))
+  if before != @saved { @history.record(before) }
+}
+
+pub fn step_back() {
+  var restored = copy @saved
+  if @history.undo(edit restored) { @store.set(restored) }
+}
+
+pub fn step_forward() {
+  var restored = copy @saved
+  if @history.redo(edit restored) { @store.set(restored) }
+}
+
+// Looking at another quarter isn't a step to undo.
+pub fn turn_page(quarters: Int) {
+  next = @quarter.plus(quarters) else return
+  @store.change(it => it.quarter = next)
+}
 
 // A device whose clock is far out gets the first date that a roadmap can have.
 fn local_today() -> PlanDate {

@@ -29,6 +29,10 @@ view Newcomer(outcome: Outcome) {
   <section class="on-trial">
     <h2>"The newcomer"</h2>
     <ul><Line outcome={outcome}/></ul>
+    <div class="row">
+      <button class="small" on.click={plan.apply(:keep_newcomer)}>"Keep it"</button>
+      <button class="small" on.click={plan.apply(:remove(outcome.work.id))}>"Drop it"</button>
+    </div>
   </section>
 }
 

@@ -1,0 +1,50 @@
+import test_tabs { css, open_blank_tab, open_tab, role }
+import ./pages { headline, names, open, result, sample }
+
+with test_tabs
+
+test "dropping the newcomer restores the others, and can be undone and redone" {
+  tab = open(sample())
+  expect tab.is_disabled("Undo")
+  tab.click("Drop it")
+  expect names(tab) == "B C D" and headline(tab) == "Every promise holds"
+  expect result(tab, "B") == "Jan 8, Just in time"
+  tab.click("Undo")
+  expect headline(tab) == "A breaks 1 promise" and tab.is_disabled("Undo")
+  tab.click("Redo")
+  expect names(tab) == "B C D"
+  tab.press("ctrl+z")
+  expect names(tab) == "A B C D"
+}
+
+test "keeping the newcomer leaves its damage in view, even after a reload" {
+  tab = open(sample())
+  tab.click("Keep it")
+  tab.reload()
+  expect headline(tab) == "1 of 2 promises will be missed"
+  expect tab.texts(css("[data-trouble] :is(h2, b)")) == ["Missed promises", "B"]
+}
+
+test "unfinished work carries on in the next quarter" {
+  tab = open(sample())
+  tab.click("Next quarter")
+  expect tab.is_visible("Q2 2027") and tab.is_disabled("Undo")
+  expect tab.texts(css(".axis b")) == ["April", "May", "June"]
+  expect result(tab, "D") == "Apr 8"
+  expect tab.texts(css(".team .result b")) == ["0 of 195", "6 of 65"]
+}
+
+test "Undo can't erase what another tab did" {
+  first = open(sample())
+  first.click("Keep it")
+  first.click("Undo")
+  open_tab("/").click("Drop it")
+  expect names(first) == "B C D" and first.is_disabled("Undo") and first.is_disabled("Redo")
+}
+
+test "the page says so if what was saved can't be read" {
+  tab = open_blank_tab()
+  tab.store(:local, "roadmap", "[")
+  tab.visit("/")
+  expect tab.has_text(role(:alert), "couldn't be read")
+}
