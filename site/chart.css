@@ -99,9 +99,51 @@
 .ribbon { fill: var(--tone); }
 .before { fill: var(--tone); opacity: 0.18; }
 
-.stretch {
+.start {
+  inset-block: 8px;
+  display: flex;
+  border-radius: 3px;
+  cursor: grab;
+  user-select: none;
+
+  /* This gives a very short bar enough width to grab. */
+  &::before { content: ""; position: absolute; inset: 0 -6px; }
+  &:hover { outline: 1px dashed var(--tone); outline-offset: 2px; }
+}
+
+.date-tag {
+  display: none;
   position: absolute;
-  inset-block: 0;
+  bottom: 100%;
+  z-index: 4;
+  padding: 0.1rem 0.4rem;
+  border-radius: 5px;
+  background: var(--foreground);
+  color: var(--card);
+  font-size: 0.72rem;
+  white-space: nowrap;
+  pointer-events: none;
+
+  .promise > & { right: 0; }
+  :is(:hover, :active, :focus-visible) > & { display: block; }
+}
+
+.sliding {
+  cursor: grabbing;
+
+  .stretch { pointer-events: none; }
+  .start { cursor: inherit; }
+}
+
+/* Stretches come and go during a drag, and a touch that began on one would be lost with it. */
+@media (pointer: coarse) {
+  .stretch { pointer-events: none; }
+}
+
+.stretch {
+  position: relative;
+  flex-basis: 0;
+  min-width: 0;
   display: grid;
   place-content: center;
   color: var(--on-tone, var(--card));
@@ -119,6 +161,8 @@
   width: 24px;
   height: 24px;
   margin-left: -12px;
+  cursor: ew-resize;
+  user-select: none;
   color: var(--foreground);
 
   &::before, &::after { content: ""; position: absolute; background: currentColor; }

@@ -3,15 +3,17 @@ import widgets/shortcuts { Command }
 import widgets/toasts { ToastList }
 import widgets/tooltips { Tooltips }
 import ./chart_view { Chart }
+import ./gestures
 import ./plan
 import ./report_view { Headline, ReportPanel }
 import ./toolbar { Toolbar }
 
-type Shortcut = undo | redo
+type Shortcut = undo | redo | abandon
 
 const commands: List<Command<Shortcut>> = [
   Command { id: :undo, label: "Undo", keys: "mod+z" },
   Command { id: :redo, label: "Redo", keys: "mod+shift+z" },
+  Command { id: :abandon, label: "Abandon a drag", keys: "escape" },
 ]
 
 view Page() {
@@ -22,6 +24,7 @@ view Page() {
     match shortcut {
       :undo => plan.step_back()
       :redo => plan.step_forward()
+      :abandon => gestures.abandon()
     }
   }
 

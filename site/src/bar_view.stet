@@ -1,9 +1,11 @@
 // One initiative's row of the chart.
 import ./bars { Bar, Stretch }
+import ./gestures
 import ./plan
+import ./roadmap { Id, Milestone }
 import ./shapes
 import ./wording
-import ./workdays { Span }
+import ./workdays { PlanDate }
 
 // `thickest` is how many people fill the row's height.
 pub view BarRow(bar: Bar, thickest: Int) {
@@ -19,11 +21,9 @@ pub view BarRow(bar: Bar, thickest: Int) {
       <small>"{wording.effort(@work.effort)} · up to {@work.most_people}"</small>
     </div>
     <div class="track">
-      if bar.overrun(plan.chart) is some(days) { <Across days={days} class="overrun"/> }
+      <Overrun bar={bar}/>
       <Ribbon bar={bar} height={max(thickest, 4)}/>
-      for i, stretch in bar.stretches key i {
-        <StretchLabel stretch={stretch} thickest={thickest}/>
-      }
+      <Start bar={bar} thickest={thickest}/>
       <Promise bar={bar}/>
       if bar.left > 0 { <span class="runs-off"></span> }
     </div>
@@ -42,43 +42,85 @@ view Ribbon(bar: Bar, height: Int) {
   </svg>
 }
 
-// Lies over some of the chart's days.
-view Across(days: Span, children: view(), ...span) {
+view Overrun(bar: Bar) {
+  days = bar.overrun(plan.chart) else return
+
   <span
-    ...
+    class="overrun"
     style.left="{shapes.left(plan.chart, days.first)}%"
     style.width="{shapes.width(plan.chart, days.size())}%"
-  >
-    children()
-  </span>
+  ></span>
 }
 
 view StretchLabel(stretch: Stretch, thickest: Int) {
   live has_room = stretch.span.size() > 1 and stretch.people * 5 >= max(thickest, 1)
 
-  <Across
-    days={stretch.span}
+  <span
     class="stretch"
     class.paused={stretch.people == 0}
+    style.flex-grow={stretch.span.size()}
     data-tip={wording.stretch(stretch, plan.year)}
   >
     if @has_room { "{stretch.people}" }
-  </Across>
+  </span>
 }
 
-// A diamond at the end of the promised day, and a line from there to a late finish.
+// A date that's moved by dragging or by the arrow keys.
+view Slider(id: Id, milestone: Milestone, date: PlanDate, children: view(), ...div) {
+  live day = workdays.on_or_after(date)
+
+  <div
+    ...
+    role="slider"
+    tabindex="0"
+    aria-valuemin={min(plan.chart.first, @day)}
+    aria-valuemax={max(plan.chart.last, @day)}
+    aria-valuenow={@day}
+    aria-valuetext={wording.date(date, plan.year)}
+    on.pointerdown={gestures.grab(id, milestone, event)}
+    on.keydown={gestures.nudge(id, milestone, event)}
+    on.touchmove={if gestures.is_sliding { event.prevent_default() }}
+  >
+    children()
+  </div>
+}
+
+// The whole bar is the handle for its start date.
+view Start(bar: Bar, thickest: Int) {
+  work = bar.outcome.work
+  first = bar.stretches.first() else return
+
+  <Slider
+    id={bar.id}
+    milestone={:start}
+    date={work.start}
+    class="start"
+    aria-label="Start of {work.name}"
+    style.left="{shapes.left(plan.chart, first.span.first)}%"
+    style.width="{shapes.width(plan.chart, bar.stretches.sum(it => it.span.size()))}%"
+  >
+    for i, stretch in bar.stretches key i { <StretchLabel stretch={stretch} thickest={thickest}/> }
+    <span class="date-tag">"Starts {wording.date(work.start, plan.year)}"</span>
+  </Slider>
+}
+
+// A diamond at the end of the promised day.
 view Promise(bar: Bar) {
   promised = bar.outcome.work.promised else return
   due = workdays.on_or_before(promised)
 
-  if plan.chart.has(due) {
-    <span
-      class="promise"
-      class.missed={bar.outcome.standing().is_late()}
-      style.left="{shapes.left(plan.chart, due + 1)}%"
-      data-tip="Promised for {wording.date(promised, plan.year)}"
-    ></span>
-  }
+  if not plan.chart.has(due) { return }
+  <Slider
+    id={bar.id}
+    milestone={:promise}
+    date={promised}
+    class="promise"
+    class.missed={bar.outcome.standing().is_late()}
+    aria-label="Promise for {bar.outcome.work.name}"
+    style.left="{shapes.left(plan.chart, due + 1)}%"
+  >
+    <span class="date-tag">"Promised for {wording.date(promised, plan.year)}"</span>
+  </Slider>
 }
 
 view Result(bar: Bar) {

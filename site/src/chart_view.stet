@@ -1,13 +1,14 @@
 // The chart: a calendar along the top, and under it a lane for each team.
 import ./bar_view { BarRow }
 import ./bars { Lane }
+import ./gestures
 import ./plan
 import ./shapes
 import ./wording
 import ./workdays
 
 pub view Chart() {
-  <section class="chart" aria-label="Roadmap">
+  <section class="chart" class.sliding={gestures.is_sliding} aria-label="Roadmap">
     <Axis/>
     <div class="lanes">
       <Gridlines/>

@@ -5,6 +5,7 @@ import time
 import extra/undo { History }
 import ./bars { Lane }
 import ./example
+import ./gestures
 import ./impact { Impact }
 import ./report { Report }
 import ./roadmap { Change, Roadmap }
@@ -28,7 +29,11 @@ pub live can_redo = @history.can_redo()
 pub live quarter = @saved.quarter
 pub live year = @quarter.year
 pub live chart = @quarter.span()
-pub live impacts = @saved.teams.map(team => Impact(team, @saved.newcomer, @chart))
+
+// During a drag, this is the roadmap as it would be after the drop.
+live shown = gestures.pending.map(change => @saved.after(change)) else @saved
+
+live impacts = @shown.teams.map(team => Impact(team, @shown.newcomer, @chart))
 pub live lanes = @impacts.map(impact => Lane(impact, @chart))
 pub live report = Report(@impacts, @quarter)
 

@@ -26,9 +26,11 @@ pub Roadmap is Json
 // Rank 0 is the highest.
 pub data Place { team: Id, rank: Size }
 
+pub type Milestone = start | promise
+
 pub type Change =
   | put(Initiative, Place, is_newcomer: Bool)  // This adds one, or replaces the one with its id.
-  | revise(Initiative)
+  | shift(Id, Milestone, days: Int)
   | move(Id, Place)
   | remove(Id)
   | keep_newcomer
@@ -64,9 +66,7 @@ pub fn Roadmap.unused_id(self) -> Id { (@ids().max() else 0) + 1 }
 pub fn Roadmap.apply(edit self, change: Change) {
   match change {
     :put(work, place, is_newcomer) => @put(work, place, is_newcomer)
-    :revise(work) => if @place_of(work.id) is some(place) {
-      @put(work, place, @newcomer == work.id)
-    }
+    :shift(id, milestone, days) => @shift(id, milestone, days)
     :move(id, place) => if @initiative(id) is some(work) { @put(work, place, @newcomer == id) }
     :remove(id) => @remove(id)
     :keep_newcomer => @newcomer = none
@@ -88,6 +88,20 @@ fn Roadmap.put(edit self, work: Initiative, place: Place, is_newcomer: Bool) {
   edit ranked = @teams[index].initiatives
   ranked.insert(min(place.rank, ranked.size), work)
   if is_newcomer { @newcomer = work.id }
+}
+
+fn Roadmap.shift(edit self, id: Id, milestone: Milestone, days: Int) {
+  chart = @quarter.span()
+  for edit team in @teams {
+    edit work = team.initiatives[team.rank_of(id) else continue]
+    match milestone {
+      :start => work.start = chart.slide(workdays.on_or_after(work.start), days) else return
+      :promise => {
+        due = workdays.on_or_before(work.promised else return)
+        work.promised = chart.slide(due, days) else return
+      }
+    }
+  }
 }
 
 fn Roadmap.remove(edit self, id: Id) {

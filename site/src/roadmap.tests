@@ -16,10 +16,12 @@ test "an initiative moves within its team or to another, and is never lost" {
   expect sample().after(:move(2, Place { team: 7, rank: 0 })) == sample()
 }
 
-test "a revision keeps its place, and doesn't bring back what was removed" {
-  revised = sample().after(:revise(work(2, 9, 1, "01-04")))
-  expect order(revised) == "ABC|D" and revised.initiative(2)?.effort == 9 and revised.newcomer == 2
-  expect sample().after(:revise(work(8, 9, 1, "01-04"))) == sample()
+test "a date on a weekend shifts from the working day that it counts as" {
+  plan = first_quarter([core(1, [work(1, 5, 1, "01-09", promised: "01-16")])])
+  expect plan.after(:shift(1, :start, 1)).initiative(1) == work(1, 5, 1, "01-12", promised: "01-16")
+  expect plan.after(:shift(1, :promise, 1)).initiative(1)
+    == work(1, 5, 1, "01-09", promised: "01-18")
+  expect plan.after(:shift(1, :start, 0)) == plan and plan.after(:shift(8, :start, 1)) == plan
 }
 
 test "the trial ends when the newcomer is kept or goes" {

@@ -38,6 +38,13 @@ pub fn Span.size(self) -> Int { @last - @first + 1 }
 
 pub fn Span.has(self, day: Day) -> Bool { @first <= day <= @last }
 
+// The date that's some working days from another, stopping where it would leave this span or get
+// further from it. It's none if that's no move at all.
+pub fn Span.slide(self, from: Day, days: Int) -> PlanDate? {
+  to = (from + days).clamp(min(@first, from), max(@last, from))
+  if to == from { none } else { plan_date_of(to) }
+}
+
 pub fn Span.map(self, number_on: fn(Day) -> Int) -> List<Int> {
   List.filled_by(@size(), offset => number_on(@first + offset))
 }
