@@ -87,9 +87,18 @@
   .days span:hover { background: color-mix(in srgb, var(--foreground) 15%, transparent); }
 }
 
+.ranking {
+  gap: 0;
+  min-height: 1.5rem;
+
+  .sortable-row { position: relative; padding: 0; border: 0; border-radius: 0; background: none; }
+  .sortable-handle { position: absolute; left: 0.1rem; z-index: 1; margin: 0; }
+}
+
 .work {
   min-height: 4.25rem;
 
+  .title { padding-left: 2.1rem; }
   .title b { display: flex; gap: 0.4rem; min-width: 0; }
   .rank { color: var(--tone); }
   .name { overflow: hidden; text-overflow: ellipsis; white-space: nowrap; }

@@ -1,4 +1,5 @@
 // The chart: a calendar along the top, and under it a lane for each team.
+import extra/sortable
 import ./bar_view { BarRow }
 import ./bars { Lane }
 import ./gestures
@@ -12,7 +13,7 @@ pub view Chart() {
     <Axis/>
     <div class="lanes">
       <Gridlines/>
-      for lane in plan.lanes { <TeamLane lane={lane}/> }
+      for index, lane in plan.lanes { <TeamLane lane={lane} index={index}/> }
     </div>
   </section>
 }
@@ -43,7 +44,7 @@ view Gridlines() {
   </div>
 }
 
-view TeamLane(lane: Lane) {
+view TeamLane(lane: Lane, index: Size) {
   <section class="lane" aria-label={lane.name}>
     <div class="chart-row team">
       <div class="title">
@@ -56,7 +57,17 @@ view TeamLane(lane: Lane) {
         <small>"person-days used"</small>
       </div>
     </div>
-    for bar in lane.bars { <BarRow bar={bar} thickest={lane.thickest()}/> }
+    <sortable.Column
+      board={gestures.ranking}
+      index={index}
+      label="Priorities of {lane.name}"
+      by_handle_only
+      class="ranking"
+    >
+      view row(id) {
+        if plan.bars_by_id.get(id) is some(bar) { <BarRow bar={bar} thickest={lane.thickest()}/> }
+      }
+    </sortable.Column>
   </section>
 }
 

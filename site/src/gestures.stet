@@ -1,9 +1,10 @@
 // Dragging on the chart. A drag changes nothing until it's dropped, and meanwhile the page shows
 // what it would do.
 import page
+import extra/sortable
 import extra/sortable/dragging
 import ./plan
-import ./roadmap { Change, Id, Milestone }
+import ./roadmap { Change, Id, Milestone, Place }
 
 // `from_x` is where the pointer went down.
 data Grip { id: Id, milestone: Milestone, from_x: F64, day_width: F64 }
@@ -18,10 +19,30 @@ live drag = dragging.drag<Grip>(
   on.cancel: @held = none,
 )
 
+live ranked_ids = plan.saved.teams.map(team => team.initiatives.map(work => work.id))
+
+pub live ranking = sortable.board(
+  @ranked_ids,
+  id => id,
+  id => plan.saved.initiative(id)?.name else "",
+  on.move: if change_for(value) is some(change) { plan.apply(change) },
+)
+
 pub live is_sliding = @held is not none
 
 // The change that letting go would make.
-pub live pending: Change? = @held.map(grip => Change.shift(grip.id, grip.milestone, @days_moved))
+pub live pending: Change? = if @held is some(grip) {
+  :shift(grip.id, grip.milestone, @days_moved)
+} else if @ranking.planned is some(move) {
+  change_for(move)
+} else {
+  none
+}
+
+fn change_for(move: sortable.Move<Id>) -> Change? {
+  team = try plan.saved.teams.get(move.to.list)
+  :move(move.id, Place { team: team.id, rank: move.to.index })
+}
 
 pub fn grab(id: Id, milestone: Milestone, event: PointerEvent) {
   calendar = page.rect(".axis .track") else return

@@ -71,3 +71,32 @@ test "work that began last quarter doesn't jump into this one when it's nudged" 
   tab.press_in("Start of D", "right")
   expect tab.attribute("Start of D", "aria-valuetext") == "Mar 26"
 }
+
+test "ranking the newcomer lower by the keys shows its effect before the drop" {
+  tab = open(sample())
+  tab.press_in("Move A", "space")
+  tab.press("down")
+  expect drawn(tab, "A") == [0, 0, 1, 1, 1, 3, 0, 0] and tab.is_disabled("Undo")
+  tab.press("escape")
+  expect names(tab) == "A B C D" and headline(tab) == "A breaks 1 promise"
+  tab.press_in("Move A", "space")
+  tab.press("down")
+  tab.press("space")
+  tab.reload()
+  expect names(tab) == "B A C D" and headline(tab) == "A fits, and breaks no promises"
+}
+
+test "dragging a row to another team gives it that team's people" {
+  tab = open(sample())
+  tab.hover("Move A")
+  tab.pointer_down()
+  for name in ["B", "D", "D"] {
+    tab.point_at(part(name, ".title"), 15.0, 5.0)
+    wait(300ms)
+  }
+
+  tab.pointer_up()
+  wait(1s)
+  expect tab.texts(css("[aria-label=Core] .name")) == ["B", "C"]
+  expect drawn(tab, "A") == [0, 0, 1, 1, 1, 1, 1, 1] and tab.is_enabled("Undo")
+}

@@ -35,6 +35,7 @@ live shown = gestures.pending.map(change => @saved.after(change)) else @saved
 
 live impacts = @shown.teams.map(team => Impact(team, @shown.newcomer, @chart))
 pub live lanes = @impacts.map(impact => Lane(impact, @chart))
+pub live bars_by_id = Map.of(@lanes.flat_map(lane => lane.bars), bar => (bar.id, bar))
 pub live report = Report(@impacts, @quarter)
 
 pub fn apply(change: Change) {
