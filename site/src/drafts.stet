@@ -1,0 +1,107 @@
+// Forms that may be half filled, and the change that each one makes once it's complete.
+import time { Date }
+import ./roadmap { Change, Crew, Effort, Id, Initiative, Place, Roadmap, Team }
+import ./staffing { Headcount, Resize, Staffing }
+import ./workdays { PlanDate }
+
+pub data Problem { message: Text }
+
+// A new initiative has no id yet.
+pub data WorkDraft {
+  id: Id? = none,
+  name: Text = "",
+  team: Id,
+  rank: Size,
+  effort: Effort? = 20,
+  most_people: Crew? = 2,
+  start: Date?,
+  promised: Date? = none,
+  is_newcomer: Bool = false,
+}
+
+pub fn WorkDraft.existing(plan: Roadmap, id: Id) -> WorkDraft? {
+  work = try plan.initiative(id)
+  place = try plan.place_of(id)
+  WorkDraft {
+    id,
+    name: work.name,
+    team: place.team,
+    rank: place.rank,
+    effort: work.effort,
+    most_people: work.most_people,
+    start: work.start,
+    promised: work.promised,
+    is_newcomer: plan.newcomer == id,
+  }
+}
+
+pub fn WorkDraft.change(self, plan: Roadmap) -> Change {
+  if plan.team(@team) is none { fail Problem { message: "Choose a team." } }
+  work = Initiative {
+    // Another tab may have deleted it while the form was open.
+    id: if @id is some(id) and plan.initiative(id) is not none { id } else { plan.unused_id() },
+    name: name_or(@name, "New initiative"),
+    effort: @effort
+      else fail Problem { message: "Enter the effort, from 1 to 99,999 person-days." },
+    most_people: @most_people
+      else fail Problem { message: "Enter how many people it can use, from 1 to 999." },
+    start: checked(@start, "a start date"),
+    promised: if @promised is none { none } else { checked(@promised, "a promised date") },
+  }
+
+  :put(work, Place { team: @team, rank: @rank }, @is_newcomer)
+}
+
+pub data ResizeDraft { key row: Int, from: Date?, size: Headcount? }
+
+pub data TeamDraft {
+  id: Id? = none,
+  name: Text = "",
+  size: Headcount? = 4,
+  resizes: List<ResizeDraft> = [],
+}
+
+pub fn TeamDraft.existing(team: Team) -> TeamDraft {
+  var draft = TeamDraft { id: team.id, name: team.name, size: team.staffing.size }
+  for row, resize in team.staffing.resizes {
+    draft.resizes.push(ResizeDraft { row, from: resize.from, size: resize.size })
+  }
+
+  draft
+}
+
+pub fn TeamDraft.add_resize(edit self) {
+  last = @resizes.last()
+  row = last.map(it => it.row + 1) else 0
+  size = if last is some(resize) { resize.size } else { @size }
+  @resizes.push(ResizeDraft { row, from: none, size })
+}
+
+pub fn TeamDraft.change(self, plan: Roadmap) -> Change {
+  var staffing = Staffing { size: headcount(@size) }
+  for draft in @resizes {
+    from = checked(draft.from, "a date for each change")
+    if staffing.resizes.any(other => other.from == from) {
+      fail Problem { message: "Two changes have the same date." }
+    }
+
+    staffing.resizes.push(Resize { from, size: headcount(draft.size) })
+  }
+
+  staffing.resizes.sort_by(resize => resize.from)
+  id = if @id is some(known) and plan.team(known) is not none { known } else { plan.unused_id() }
+  :put_team(id, name_or(@name, "New team"), staffing)
+}
+
+fn name_or(typed: Str, default: Str) -> Text {
+  if typed.is_blank() { default } else { typed.trim() }
+}
+
+fn headcount(typed: Headcount?) -> Headcount {
+  typed else fail Problem { message: "Enter each size as a whole number from 0 to 999." }
+}
+
+fn checked(typed: Date?, what: Str) -> PlanDate {
+  if typed is some(date) and PlanDate.of(date) is some(valid) { return valid }
+  fail Problem { message: "Enter {what}, in the years 2000 to 2099." }
+}

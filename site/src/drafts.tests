@@ -1,0 +1,39 @@
+import ./helpers { core, date, first_quarter, work }
+
+fn sample() -> Roadmap {
+  var team = core(2, [work(1, 5, 1, "01-04"), work(2, 7, 3, "01-09", promised: "02-06")])
+  team.staffing.resizes.push(Resize { from: date("02-01"), size: 0 })
+  first_quarter([team], newcomer: 2)
+}
+
+fn draft_of(id: Id) -> WorkDraft {
+  WorkDraft.existing(sample(), id) else panic("no such initiative")
+}
+
+test "saving a form that wasn't touched changes nothing" {
+  for id in [1, 2] {
+    expect sample().after(draft_of(id).change(sample())) == sample()
+  }
+
+  expect sample().after(TeamDraft.existing(sample().teams[0]).change(sample())) == sample()
+}
+
+test "an initiative needs a team, its numbers and believable dates" {
+  typo = Date { year: 27, month: 1, day: 4 }
+  for draft in [
+    WorkDraft { ..draft_of(1), team: 7 },
+    WorkDraft { ..draft_of(1), effort: none },
+    WorkDraft { ..draft_of(1), most_people: none },
+    WorkDraft { ..draft_of(1), start: none },
+    WorkDraft { ..draft_of(1), promised: typo },
+  ] {
+    expect draft.change(sample()) fails Problem { .. }
+  }
+}
+
+test "a team can't have two sizes from one date" {
+  var draft = TeamDraft.existing(sample().teams[0])
+  draft.add_resize()
+  draft.resizes[1].from = date("02-01")
+  expect draft.change(sample()) fails Problem { message: "Two changes have the same date." }
+}
