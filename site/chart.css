@@ -24,6 +24,7 @@
   .title, .result { display: grid; align-content: center; min-width: 0; line-height: 1.25; }
   .title { grid-area: title; padding: 0 0.5rem 0 1rem; text-align: start; }
   .result { grid-area: result; padding-left: 1.1rem; font-variant-numeric: tabular-nums; }
+  button.title { height: auto; gap: 0; justify-content: stretch; cursor: pointer; }
   b { font-weight: 600; }
   small { font-size: 0.75rem; color: var(--muted-foreground); }
   small.danger { color: var(--destructive); font-weight: 600; }
@@ -67,6 +68,8 @@
 }
 
 .lane { position: relative; padding-bottom: 0.5rem; border-bottom: 1px solid var(--border); }
+
+.add { margin-left: 0.4rem; color: var(--muted-foreground); }
 
 .team {
   min-height: 5rem;

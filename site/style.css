@@ -1,5 +1,6 @@
 @import "stet/look";
 @import "./chart.css";
+@import "./editor.css";
 @import "./report.css";
 
 @palette { color: #3563d9; gray: warm; buttons: ink }

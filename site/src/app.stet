@@ -1,8 +1,11 @@
 // A quarterly roadmap whose bars get their length from effort and shared team capacity.
+import widgets/dialog { ConfirmDialog }
 import widgets/shortcuts { Command }
 import widgets/toasts { ToastList }
 import widgets/tooltips { Tooltips }
+import ./bar_view { BarInWords }
 import ./chart_view { Chart }
+import ./editor { Editor }
 import ./gestures
 import ./plan
 import ./report_view { Headline, ReportPanel }
@@ -40,6 +43,8 @@ view Page() {
       <Chart/>
       <ReportPanel/>
     </main>
+    <Editor details={BarInWords}/>
+    <ConfirmDialog/>
     <Tooltips/>
     <ToastList/>
   </div>

@@ -1,9 +1,11 @@
 // One initiative's row of the chart.
 import ./bars { Bar, Stretch }
+import ./editor
 import ./gestures
 import ./plan
 import ./roadmap { Id, Milestone }
 import ./shapes
+import ./shown
 import ./wording
 import ./workdays { PlanDate }
 
@@ -16,10 +18,10 @@ pub view BarRow(bar: Bar, thickest: Int) {
     class.newcomer={bar.is_newcomer}
     data-name={@work.name}
   >
-    <div class="title">
+    <button class="title plain" aria-label="Edit {@work.name}" on.click={editor.edit_work(bar.id)}>
       <b><span class="rank">"{bar.rank + 1}"</span><span class="name">{@work.name}</span></b>
       <small>"{wording.effort(@work.effort)} · up to {@work.most_people}"</small>
-    </div>
+    </button>
     <div class="track">
       <Overrun bar={bar}/>
       <Ribbon bar={bar} height={max(thickest, 4)}/>
@@ -139,4 +141,17 @@ view Result(bar: Bar) {
       <small class.danger={@standing.is_late()}>{wording.standing(@standing)}</small>
     }
   </div>
+}
+
+// The bar in words, for anyone who can't point at it.
+pub view BarInWords(id: Id) {
+  bar = shown.bars_by_id.get(id) else return
+
+  if bar.stretches.is_empty() { return }
+  <details>
+    <summary>"Its people in {plan.quarter.label()}"</summary>
+    <ul class="hint">
+      for i, stretch in bar.stretches key i { <li>{wording.stretch(stretch, plan.year)}</li> }
+    </ul>
+  </details>
 }

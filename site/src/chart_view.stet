@@ -1,10 +1,13 @@
 // The chart: a calendar along the top, and under it a lane for each team.
+import icons { Icon }
 import extra/sortable
 import ./bar_view { BarRow }
 import ./bars { Lane }
+import ./editor
 import ./gestures
 import ./plan
 import ./shapes
+import ./shown
 import ./wording
 import ./workdays
 
@@ -13,7 +16,7 @@ pub view Chart() {
     <Axis/>
     <div class="lanes">
       <Gridlines/>
-      for index, lane in plan.lanes { <TeamLane lane={lane} index={index}/> }
+      for index, lane in shown.lanes { <TeamLane lane={lane} index={index}/> }
     </div>
   </section>
 }
@@ -65,9 +68,16 @@ view TeamLane(lane: Lane, index: Size) {
       class="ranking"
     >
       view row(id) {
-        if plan.bars_by_id.get(id) is some(bar) { <BarRow bar={bar} thickest={lane.thickest()}/> }
+        if shown.bars_by_id.get(id) is some(bar) { <BarRow bar={bar} thickest={lane.thickest()}/> }
       }
     </sortable.Column>
+    <button
+      class="ghost small add"
+      aria-label="Add an initiative to {lane.name}"
+      on.click={editor.add_work(lane.id)}
+    >
+      <Icon name={icons.plus}/>"Add an initiative"
+    </button>
   </section>
 }
 

@@ -3,6 +3,7 @@
 import page
 import extra/sortable
 import extra/sortable/dragging
+import ./editor
 import ./plan
 import ./roadmap { Change, Id, Milestone, Place }
 
@@ -19,12 +20,12 @@ live drag = dragging.drag<Grip>(
   on.cancel: @held = none,
 )
 
-live ranked_ids = plan.saved.teams.map(team => team.initiatives.map(work => work.id))
+live ranked_ids = editor.drafted.teams.map(team => team.initiatives.map(work => work.id))
 
 pub live ranking = sortable.board(
   @ranked_ids,
   id => id,
-  id => plan.saved.initiative(id)?.name else "",
+  id => editor.drafted.initiative(id)?.name else "",
   on.move: if change_for(value) is some(change) { plan.apply(change) },
 )
 

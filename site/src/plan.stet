@@ -1,13 +1,9 @@
-// The page's state: the roadmap, which is saved in the browser, and all that follows from it.
+// The roadmap that's saved in the browser, and its history.
 import locale
 import storage
 import time
 import extra/undo { History }
-import ./bars { Lane }
 import ./example
-import ./gestures
-import ./impact { Impact }
-import ./report { Report }
 import ./roadmap { Change, Roadmap }
 import ./workdays { PlanDate, Quarter }
 
@@ -29,14 +25,6 @@ pub live can_redo = @history.can_redo()
 pub live quarter = @saved.quarter
 pub live year = @quarter.year
 pub live chart = @quarter.span()
-
-// During a drag, this is the roadmap as it would be after the drop.
-live shown = gestures.pending.map(change => @saved.after(change)) else @saved
-
-live impacts = @shown.teams.map(team => Impact(team, @shown.newcomer, @chart))
-pub live lanes = @impacts.map(impact => Lane(impact, @chart))
-pub live bars_by_id = Map.of(@lanes.flat_map(lane => lane.bars), bar => (bar.id, bar))
-pub live report = Report(@impacts, @quarter)
 
 pub fn apply(change: Change) {
   before = @store.change(it => replace(edit it, it.after(change)))

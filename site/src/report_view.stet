@@ -4,20 +4,21 @@ import widgets/toasts
 import ./impact { Outcome }
 import ./plan
 import ./report { Trouble }
+import ./shown
 import ./wording
 
 pub view Headline() {
   <h1 class="headline" aria-live="polite" aria-atomic="true">
-    if plan.report.newcomer is some(newcomer) {
+    if shown.report.newcomer is some(newcomer) {
       <span class="subject">{newcomer.work.name}</span> " "
     }
-    <span class.danger={plan.report.has_bad_news()}>{plan.report.verdict()}</span>
+    <span class.danger={shown.report.has_bad_news()}>{shown.report.verdict()}</span>
   </h1>
 }
 
 pub view ReportPanel() {
   <aside class="report" aria-label="Report" tabindex="-1">
-    if plan.report.newcomer is some(newcomer) { <Newcomer outcome={newcomer}/> }
+    if shown.report.newcomer is some(newcomer) { <Newcomer outcome={newcomer}/> }
     for trouble in Trouble.all { <Troubles trouble={trouble}/> }
     <button class="ghost small" on.click={copy_report()}>
       <Icon name={icons.clipboard}/>"Copy this report"
@@ -37,12 +38,12 @@ view Newcomer(outcome: Outcome) {
 }
 
 view Troubles(trouble: Trouble) {
-  live outcomes = plan.report.under(trouble)
+  live outcomes = shown.report.under(trouble)
 
   if @outcomes.is_empty() { return }
   <section data-trouble={trouble}>
     <h2>
-      if plan.report.newcomer is none { "Missed promises" } else { {trouble.heading} }
+      if shown.report.newcomer is none { "Missed promises" } else { {trouble.heading} }
     </h2>
     <ul>
       for outcome in @outcomes key outcome.work.id { <Line outcome={outcome}/> }
@@ -58,14 +59,14 @@ view Line(outcome: Outcome) {
     if @standing != :unpromised {
       <span class="badge" class.danger={@standing.is_late()}>{wording.standing(@standing)}</span>
     }
-    <small>{plan.report.detail(outcome)}</small>
+    <small>{shown.report.detail(outcome)}</small>
   </li>
 }
 
 action copy_report() {
   skip if running
 
-  if await Clipboard.write(plan.report.as_text()) {
+  if await Clipboard.write(shown.report.as_text()) {
     toasts.show("Copied the report.", kind: :success)
   } else {
     toasts.show("This browser wouldn't copy it.", kind: :error)

@@ -1,5 +1,6 @@
 // The bar along the top of the page.
 import icons { Icon }
+import ./editor
 import ./plan
 
 pub view Toolbar() {
@@ -31,6 +32,9 @@ pub view Toolbar() {
       on.click={plan.step_forward()}
     >
       <Icon name={icons.redo_2}/>
+    </button>
+    <button class="primary" disabled={plan.saved.teams.is_empty()} on.click={editor.squeeze_in()}>
+      <Icon name={icons.plus}/>"Squeeze one in"
     </button>
   </header>
 }

@@ -1,0 +1,13 @@
+/* The chart stays in clear view behind a form, since it shows what the form would do. */
+dialog.editor {
+  width: min(23.5rem, 100vw);
+  max-width: none;
+
+  &::backdrop { background: rgb(0 0 0 / 4%); backdrop-filter: none; }
+  h2 { margin: 0; }
+  input, select { min-width: 0; max-width: 100%; }
+  .pair { display: grid; grid-template-columns: repeat(2, minmax(0, 1fr)); gap: 0.75rem; }
+  .pair input { width: 100%; }
+  .hint { margin: 0; color: var(--muted-foreground); font-size: 0.8rem; }
+  footer .danger { margin-right: auto; }
+}

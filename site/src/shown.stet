@@ -1,0 +1,14 @@
+// What the page draws. That's the saved roadmap, with whatever an open form or a drag would change.
+import ./bars { Lane }
+import ./editor
+import ./gestures
+import ./impact { Impact }
+import ./plan
+import ./report { Report }
+
+live roadmap = gestures.pending.map(change => editor.drafted.after(change)) else editor.drafted
+live impacts = @roadmap.teams.map(team => Impact(team, @roadmap.newcomer, plan.chart))
+
+pub live lanes = @impacts.map(impact => Lane(impact, plan.chart))
+pub live bars_by_id = Map.of(@lanes.flat_map(lane => lane.bars), bar => (bar.id, bar))
+pub live report = Report(@impacts, plan.quarter)

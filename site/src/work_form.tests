@@ -1,0 +1,95 @@
+import test_tabs { BrowserTab, css, open_tab, role }
+import ./pages { drawn, headline, names, open, result, sample }
+
+with test_tabs
+
+fn begin_squeezing(tab: BrowserTab) {
+  tab.click("Squeeze one in")
+  tab.type("Name", " Rush ")
+  tab.type("Effort in person-days", "9")
+  tab.type("Most people at once", "3")
+  tab.type("Start", "2027-01-04")
+}
+
+test "the chart shows a newcomer's cost while it's typed, and keeps it once saved" {
+  tab = open(sample())
+  tab.click("Drop it")
+  begin_squeezing(tab)
+  expect headline(tab) == "Rush breaks 2 promises"
+  expect drawn(tab, "B") == [0, 0, 0, 2, 2, 2, 2, 2]
+  tab.click("Save")
+  tab.reload()
+  expect names(tab) == "Rush B C D"
+  expect tab.texts(css("[data-trouble=broken] .badge")) == ["3 workdays late", "1 workday late"]
+}
+
+test "a second newcomer isn't blamed for what the first one broke" {
+  tab = open(sample())
+  begin_squeezing(tab)
+  expect tab.has_text(css("p.hint"), "A will count as part of the plan.")
+  tab.click("Save")
+  expect tab.texts(css("[data-trouble=broken] b")) == ["C"]
+  expect tab.texts(css("[data-trouble=worsened] b")) == ["B"]
+}
+
+test "Escape asks before it loses a half-filled form" {
+  tab = open(sample())
+  begin_squeezing(tab)
+  tab.press("escape")
+  tab.click("Keep editing")
+  expect tab.value("Effort in person-days") == "9"
+  tab.press("escape")
+  tab.click("Discard")
+  expect names(tab) == "A B C D" and tab.is_disabled("Undo")
+  tab.click("Squeeze one in")
+  expect tab.value("Name") == ""
+  tab.press("escape")
+  expect tab.count(role(:dialog)) == 0
+}
+
+test "a form with a mistake stays open, and says what's wrong" {
+  tab = open(sample())
+  tab.click("Edit B")
+  tab.type("Effort in person-days", "")
+  tab.click("Save")
+  expect tab.is_visible("Enter the effort, from 1 to 99,999 person-days.")
+  tab.type("Effort in person-days", "4")
+  tab.type("Start", "0027-01-04")
+  tab.click("Save")
+  expect tab.is_visible("Enter a start date, in the years 2000 to 2099.")
+  tab.click("Cancel")
+  expect result(tab, "B") == "Jan 12, 2 workdays late" and tab.is_disabled("Undo")
+}
+
+test "an initiative can change its team and rank, and lose its promise" {
+  tab = open(sample())
+  tab.click("Edit C")
+  tab.type("Team", "Web")
+  expect names(tab) == "A B D C" and tab.value("Rank") == "1"
+  tab.type("Rank", "1, at the top")
+  tab.type("Promised (optional)", "")
+  tab.click("Save")
+  expect names(tab) == "A B C D" and result(tab, "C") == "Jan 13"
+}
+
+test "ordinary work goes to the bottom of its team, and can be deleted" {
+  tab = open(sample())
+  tab.click("Add an initiative to Core")
+  tab.type("Name", "E")
+  tab.press("enter")
+  expect names(tab) == "A B C E D" and headline(tab) == "A breaks 1 promise"
+  tab.click("Edit E")
+  tab.click("Delete")
+  expect names(tab) == "A B C D"
+}
+
+test "two tabs that add at the same time both keep their work" {
+  first = open(sample())
+  second = open_tab("/")
+  begin_squeezing(first)
+  second.click("Add an initiative to Web")
+  second.type("Name", "E")
+  second.click("Save")
+  first.click("Save")
+  expect names(first) == "Rush A B C D E" and names(second) == names(first)
+}
