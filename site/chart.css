@@ -14,6 +14,8 @@
   background: var(--card);
   border: 1px solid var(--border);
   border-radius: 14px;
+
+  > footer { display: flex; flex-wrap: wrap; justify-content: space-between; gap: 0.5rem; padding-block: 0.5rem; }
 }
 
 .chart-row {
@@ -77,6 +79,9 @@
   background: color-mix(in srgb, var(--foreground) 3%, transparent);
 
   h2 { margin: 0; font-size: 1.05rem; overflow-wrap: anywhere; }
+  .link { display: flex; gap: 0.35rem; justify-self: start; padding-block: 0.2rem; }
+  .link small { color: inherit; }
+  .link svg { width: 0.75rem; }
 }
 
 .load {

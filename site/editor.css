@@ -7,7 +7,8 @@ dialog.editor {
   h2 { margin: 0; }
   input, select { min-width: 0; max-width: 100%; }
   .pair { display: grid; grid-template-columns: repeat(2, minmax(0, 1fr)); gap: 0.75rem; }
-  .pair input { width: 100%; }
+  :is(.pair, .resize) input { width: 100%; }
+  .resize { display: grid; grid-template-columns: minmax(0, 1fr) 5rem auto; gap: 0.5rem; align-items: end; }
   .hint { margin: 0; color: var(--muted-foreground); font-size: 0.8rem; }
   footer .danger { margin-right: auto; }
 }

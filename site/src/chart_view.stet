@@ -18,6 +18,11 @@ pub view Chart() {
       <Gridlines/>
       for index, lane in shown.lanes { <TeamLane lane={lane} index={index}/> }
     </div>
+    <footer>
+      <button class="ghost small add" on.click={editor.add_team()}>
+        <Icon name={icons.users}/>"Add a team"
+      </button>
+    </footer>
   </section>
 }
 
@@ -52,7 +57,13 @@ view TeamLane(lane: Lane, index: Size) {
     <div class="chart-row team">
       <div class="title">
         <h2>{lane.name}</h2>
-        <small>{wording.team_size(lane)}</small>
+        <button
+          class="link"
+          aria-label="Edit team {lane.name}"
+          on.click={editor.edit_team(lane.id)}
+        >
+          <small>{wording.team_size(lane)}</small><Icon name={icons.pencil}/>
+        </button>
       </div>
       <Load lane={lane}/>
       <div class="result">

@@ -3,13 +3,15 @@ import widgets/dialog
 import ./drafts { TeamDraft, WorkDraft }
 import ./plan
 import ./roadmap { Change, Id }
+import ./team_form { TeamFields }
 import ./work_form { WorkFields }
 import ./workdays
 
 var work: WorkDraft? = none
+var team: TeamDraft? = none
 
 // What the form held when it opened, to tell whether closing it would lose anything.
-var untouched: WorkDraft? = none
+var untouched: (WorkDraft?, TeamDraft?) = (none, none)
 
 var has_tried_to_save = false
 
@@ -27,30 +29,46 @@ live problem: Text? = {
 
 fn change() -> Change? {
   if @work is some(draft) { return draft.change(plan.saved) }
+  if @team is some(draft) { return draft.change(plan.saved) }
   none
 }
 
-fn show(draft: WorkDraft?) {
-  (@work, @untouched, @has_tried_to_save) = (draft, draft, false)
+fn show(work_draft: WorkDraft? = none, team_draft: TeamDraft? = none) {
+  (@work, @team) = (work_draft, team_draft)
+  @untouched = (@work, @team)
+  @has_tried_to_save = false
 }
 
-pub fn edit_work(id: Id) { show(WorkDraft.existing(plan.saved, id)) }
+fn close() { show() }
 
-pub fn add_work(team: Id) {
-  rank = plan.saved.team(team)?.initiatives.size else return
-  show(WorkDraft { team, rank, start: workdays.date_of(plan.chart.first) })
+pub fn add_team() { show(team_draft: TeamDraft {}) }
+
+pub fn edit_team(id: Id) {
+  show(team_draft: plan.saved.team(id).map(it => TeamDraft.existing(it)))
+}
+
+pub fn edit_work(id: Id) { show(work_draft: WorkDraft.existing(plan.saved, id)) }
+
+pub fn add_work(team_id: Id) {
+  rank = plan.saved.team(team_id)?.initiatives.size else return
+  show(work_draft: WorkDraft { team: team_id, rank, start: workdays.date_of(plan.chart.first) })
 }
 
 // Something that has to be squeezed in is usually wanted first, and now.
 pub fn squeeze_in() {
-  team = plan.saved.teams.first() else return
+  first_team = plan.saved.teams.first() else return
   today = workdays.on_or_after(plan.today)
   start = if plan.chart.has(today) { today } else { plan.chart.first }
-  show(WorkDraft { team: team.id, rank: 0, start: workdays.date_of(start), is_newcomer: true })
+  show(work_draft: WorkDraft {
+    team: first_team.id,
+    rank: 0,
+    start: workdays.date_of(start),
+    is_newcomer: true,
+  })
 }
 
 fn finish(with_change: Change) {
-  show(none)
+  close()
   plan.apply(with_change)
 }
 
@@ -63,9 +81,9 @@ fn save() {
 action dismiss() {
   skip if running
 
-  if @work == @untouched
+  if (@work, @team) == @untouched
       or await dialog.confirm("Discard your changes?", accept: "Discard", decline: "Keep editing") {
-    show(none)
+    close()
   }
 }
 
@@ -76,6 +94,12 @@ pub view Editor(details: view(Id)) {
     <Form title={title} deletion={draft.id.map(id => Change.remove(id))}>
       <WorkFields draft={edit draft}/>
       if draft.id is some(id) { details(id) }
+    </Form>
+  }
+  if @team is some(draft) {
+    title = if draft.id is none { "New team" } else { "Edit team" }
+    <Form title={title} deletion={draft.id.map(id => Change.remove_team(id))}>
+      <TeamFields draft={edit draft}/>
     </Form>
   }
 }
@@ -92,7 +116,7 @@ view Form(title: Str, deletion: Change?, children: view()) {
         if deletion is some(delete) {
           <button type="button" class="ghost danger" on.click={finish(delete)}>"Delete"</button>
         }
-        <button type="button" on.click={show(none)}>"Cancel"</button>
+        <button type="button" on.click={close()}>"Cancel"</button>
         <button class="primary">"Save"</button>
       </footer>
     </form>

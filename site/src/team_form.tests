@@ -1,0 +1,49 @@
+import test_tabs { css }
+import ./pages { drawn, headline, names, open, result, sample }
+
+with test_tabs
+
+test "a day off pauses the whole team" {
+  tab = open(sample())
+  tab.click("Edit team Core")
+  for number, (from, size) in [("2027-01-06", "3"), ("2027-01-04", "9"), ("2027-01-05", "0")] {
+    tab.click("Add a change of size")
+    tab.type("From, change {number + 1}", from)
+    tab.type("People, change {number + 1}", size)
+  }
+
+  tab.click("Remove change 2")
+  tab.click("Save")
+  expect drawn(tab, "B") == [2, 0, 0, 0, 2, 2, 2, 2]
+  tab.click("Edit team Core")
+  expect tab.value("From, change 1") == "2027-01-05"
+}
+
+test "a change of size needs its date" {
+  tab = open(sample())
+  tab.click("Edit team Web")
+  tab.click("Add a change of size")
+  tab.click("Save")
+  expect tab.is_visible("Enter a date for each change, in the years 2000 to 2099.")
+}
+
+test "a team of nobody finishes nothing" {
+  tab = open(sample())
+  tab.click("Edit team Web")
+  tab.type("People to begin with", "0")
+  tab.click("Save")
+  expect result(tab, "D") == "Unfinished, 11 person-days left, Ends after Mar 29, 2028"
+}
+
+test "a team can be added, or deleted with its work" {
+  tab = open(sample())
+  tab.click("Add a team")
+  tab.type("Name", "Data")
+  tab.click("Save")
+  tab.click("Edit team Core")
+  tab.click("Delete")
+  expect tab.texts(css(".lane h2")) == ["Web", "Data"]
+  expect names(tab) == "D" and headline(tab) == "No dates are promised yet"
+  tab.click("Undo")
+  expect names(tab) == "A B C D"
+}
