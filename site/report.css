@@ -46,3 +46,25 @@
   .on-trial { border-color: var(--newcomer); background: color-mix(in srgb, var(--newcomer) 9%, var(--card)); }
   [data-trouble="broken"] h2 { color: var(--destructive); }
 }
+
+.remedies {
+  > div { margin: 0 -0.5rem -0.3rem; }
+
+  button {
+    display: grid;
+    grid-template-columns: 1fr auto;
+    align-items: center;
+    gap: 0 0.5rem;
+    width: 100%;
+    padding: 0.35rem 0.5rem;
+    border-radius: 8px;
+    line-height: 1.3;
+    text-align: start;
+    cursor: pointer;
+  }
+
+  button:hover { background: var(--selected); }
+  button small { grid-column: 1; }
+  b, svg { color: var(--primary-text); }
+  svg { grid-area: 1 / 2 / 3; }
+}

@@ -3,6 +3,7 @@ import icons { Icon }
 import widgets/toasts
 import ./impact { Outcome }
 import ./plan
+import ./remedies_view { Remedies }
 import ./report { Trouble }
 import ./shown
 import ./wording
@@ -19,7 +20,11 @@ pub view Headline() {
 pub view ReportPanel() {
   <aside class="report" aria-label="Report" tabindex="-1">
     if shown.report.newcomer is some(newcomer) { <Newcomer outcome={newcomer}/> }
-    for trouble in Trouble.all { <Troubles trouble={trouble}/> }
+    <Troubles trouble={:broken}/>
+    <Troubles trouble={:worsened}/>
+    <Remedies/>
+    <Troubles trouble={:delayed}/>
+    <Troubles trouble={:late_anyway}/>
     <button class="ghost small" on.click={copy_report()}>
       <Icon name={icons.clipboard}/>"Copy this report"
     </button>

@@ -9,6 +9,7 @@ import ./report { Report }
 live roadmap = gestures.pending.map(change => editor.drafted.after(change)) else editor.drafted
 live impacts = @roadmap.teams.map(team => Impact(team, @roadmap.newcomer, plan.chart))
 
+pub live is_preview = @roadmap != plan.saved
 pub live lanes = @impacts.map(impact => Lane(impact, plan.chart))
 pub live bars_by_id = Map.of(@lanes.flat_map(lane => lane.bars), bar => (bar.id, bar))
 pub live report = Report(@impacts, plan.quarter)

@@ -1,0 +1,87 @@
+// Looks for single changes after which the newcomer harms no other promise.
+import ./impact { Impact, Outcome }
+import ./roadmap { Change, Crew, Effort, Initiative, Place, Roadmap }
+import ./workdays { PlanDate }
+
+// Waiting over half a year, or hiring a crowd, isn't squeezing it in.
+const longest_wait = 130
+const most_extra_people = 20
+
+pub type Remedy = rank(Size) | start(PlanDate) | crew(Crew) | effort(Effort) | extra_people(Size)
+
+// `newcomer` is how the newcomer itself fares after the change.
+pub data Offer { remedy: Remedy, change: Change, newcomer: Outcome }
+
+type Search { plan: Roadmap, work: Initiative, place: Place }
+
+// The mildest remedy of each kind that works. There are none if the newcomer does no harm.
+pub fn offers(plan: Roadmap) -> List<Offer> {
+  id = plan.newcomer else return []
+  (some(work), some(place), some(impact)) =
+    (plan.initiative(id), plan.place_of(id), impact_in(plan)) else return []
+  if not impact.does_harm() { return [] }
+
+  search = Search { plan, work, place }
+  start = workdays.on_or_after(work.start)
+  ranks_below = impact.after.team.initiatives.size - place.rank - 1
+  peak = impact.after.span.map(day => impact.after.people_on(place.rank, day)).max() else 0
+  found = [
+    search.first_of(ranks_below, step => :rank(place.rank + step)),
+    search.first_of(longest_wait, step => :start(try workdays.plan_date_of(start + step))),
+    search.first_of(peak - 1, step => :crew(peak - step)),
+    search.largest_effort(),
+    search.first_of(most_extra_people, step => :extra_people(step)),
+  ]
+
+  found.filter_map(offer => offer)
+}
+
+fn impact_in(plan: Roadmap) -> Impact? {
+  place = try plan.place_of(try plan.newcomer)
+  Impact(try plan.team(place.team), plan.newcomer, plan.quarter.span())
+}
+
+fn Search.first_of(self, steps: Int, remedy_at: fn(Int) -> Remedy?) -> Offer? {
+  for step in 1..=steps {
+    if @attempt(try remedy_at(step)) is some(offer) { return offer }
+  }
+
+  none
+}
+
+// Less effort never takes more from the others, so the range can be halved.
+fn Search.largest_effort(self) -> Offer? {
+  var best: Offer? = none
+  var fits = 0, too_much = Int(@work.effort)
+  while too_much - fits > 1 {
+    middle = (fits + too_much) / 2
+    if @attempt(:effort(middle)) is some(offer) {
+      (best, fits) = (offer, middle)
+    } else {
+      too_much = middle
+    }
+  }
+
+  best
+}
+
+// Every offer comes from here, so each one has been tried on the roadmap.
+fn Search.attempt(self, remedy: Remedy) -> Offer? {
+  change = try @change_for(remedy)
+  impact = try impact_in(@plan.after(change))
+  if impact.does_harm() { return none }
+  Offer { remedy, change, newcomer: try impact.newcomer() }
+}
+
+fn Search.change_for(self, remedy: Remedy) -> Change? {
+  match remedy {
+    :rank(rank) => :move(@work.id, Place { ..@place, rank })
+    :start(start) => :put(Initiative { ..@work, start }, @place, true)
+    :crew(most_people) => :put(Initiative { ..@work, most_people }, @place, true)
+    :effort(effort) => :put(Initiative { ..@work, effort }, @place, true)
+    :extra_people(extra) => {
+      team = try @plan.team(@place.team)
+      :put_team(team.id, team.name, try team.staffing.with_extra(extra, @work.start))
+    }
+  }
+}

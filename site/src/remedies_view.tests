@@ -1,0 +1,38 @@
+import test_tabs { css }
+import ./helpers { date }
+import ./pages { headline, open, result, sample }
+
+with test_tabs
+
+const offered: List<(Text, Text)> = [
+  ("Move it down to rank 2", "Jan 11"),
+  ("Start it on Jan 11", "Jan 12"),
+  ("Limit it to 1 person", "Jan 13"),
+  ("Cut it to 1 person-day", "Jan 6"),
+  ("Add 2 people to the team from Jan 6", "Jan 7"),
+]
+
+test "each way to fit the newcomer does what it says" {
+  tab = open(sample())
+  expect tab.texts(css(".remedies small")) == offered.map(((_, end)) => "It ends {end}")
+  for (label, end) in offered {
+    tab.click(css(".remedies b", text: label))
+    expect headline(tab) == "A fits, and breaks no promises" and result(tab, "A") == end
+    expect tab.count(css(".remedies")) == 0
+    tab.click("Undo")
+  }
+}
+
+test "an offer says if the newcomer would miss its own promise" {
+  var promised = sample()
+  promised.teams[0].initiatives[0].promised = date("01-11")
+  expect open(promised).texts(css(".remedies .danger")) == ["1 workday late", "2 workdays late"]
+}
+
+test "offers aren't shown beside a preview that they weren't worked out for" {
+  tab = open(sample())
+  tab.click("Edit A")
+  expect tab.count(css(".remedies")) == 1
+  tab.type("Effort in person-days", "60")
+  expect tab.count(css(".remedies")) == 0
+}
