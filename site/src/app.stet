@@ -6,6 +6,7 @@ import widgets/tooltips { Tooltips }
 import ./bar_view { BarInWords }
 import ./chart_view { Chart }
 import ./editor { Editor }
+import ./file_menu
 import ./gestures
 import ./plan
 import ./report_view { Headline, ReportPanel }
@@ -39,7 +40,7 @@ view Page() {
       </p>
     }
     <main>
-      <hgroup><Headline/></hgroup>
+      <hgroup><Headline/><Hint/></hgroup>
       <Chart/>
       <ReportPanel/>
     </main>
@@ -48,4 +49,14 @@ view Page() {
     <Tooltips/>
     <ToastList/>
   </div>
+}
+
+view Hint() {
+  <p>
+    "Drag a bar to move its start, drag a row's handle to rank it, or click a name to edit it."
+    if plan.is_first_visit {
+      " This is an example. "
+      <button class="link" on.click={file_menu.start_blank()}>"Start your own"</button>
+    }
+  </p>
 }

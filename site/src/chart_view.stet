@@ -12,6 +12,19 @@ import ./wording
 import ./workdays
 
 pub view Chart() {
+  if shown.lanes.is_empty() { <NoTeams/> } else { <Lanes/> }
+}
+
+view NoTeams() {
+  <section class="chart empty">
+    <Icon name={icons.users}/>
+    <h2>"Begin with who's available"</h2>
+    <p>"Add a team and its size, and then the initiatives that share its people."</p>
+    <button on.click={editor.add_team()}>"Add your first team"</button>
+  </section>
+}
+
+view Lanes() {
   <section class="chart" class.sliding={gestures.is_sliding} aria-label="Roadmap">
     <Axis/>
     <div class="lanes">

@@ -18,6 +18,8 @@ live store = storage.slot(
 )
 
 pub live saved = @store.value
+pub live is_first_visit = @store.found is none
+pub live has_own_work = not @is_first_visit and not @saved.teams.is_empty()
 pub live is_unreadable = @store.is_unreadable
 pub live can_undo = @history.can_undo()
 pub live can_redo = @history.can_redo()

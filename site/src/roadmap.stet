@@ -60,7 +60,12 @@ fn Roadmap.ids(self) -> List<Id> {
   @teams.map(team => team.id) + @initiatives().map(work => work.id)
 }
 
-pub fn Roadmap.unused_id(self) -> Id { (@ids().max() else 0) + 1 }
+pub fn Roadmap.unused_id(self) -> Id {
+  used = Set.of(@ids())
+  var id: Id = 1
+  while used.has(id) { id += 1 }
+  id
+}
 
 // A change to something that has gone, as another tab can cause, does nothing.
 pub fn Roadmap.apply(edit self, change: Change) {

@@ -45,6 +45,11 @@ test "a file that's been spoiled isn't read" {
   }
 }
 
+test "a file with the largest id still leaves one to use" {
+  last = Initiative { ..work(1, 5, 1, "01-04"), id: 1 << 56 }
+  expect first_quarter([core(1, [last])]).unused_id() == 1
+}
+
 type Few = Int where 0 <= it <= 5
 type Step = add(Few, Bool) | move(Few, Few, Few) | remove(Few) | add_team | remove_team(Few)
 
@@ -52,12 +57,14 @@ test "whatever is done to a roadmap, it reads back as it was saved" (steps: List
   var plan = sample()
   for step in steps {
     fresh = Initiative { ..work(1, 5, 1, "01-04"), id: plan.unused_id() }
+    teams = plan.teams.map(team => team.id)
     plan.apply(match step {
-      :add(team, is_newcomer) => :put(fresh, Place { team: 100 + team, rank: 0 }, is_newcomer)
-      :move(id, team, rank) => :move(id, Place { team: 100 + team, rank })
+      :add(team, is_newcomer) =>
+        :put(fresh, Place { team: teams.get(team) else 0, rank: 0 }, is_newcomer)
+      :move(id, team, rank) => :move(id, Place { team: teams.get(team) else 0, rank })
       :remove(id) => :remove(id)
       :add_team => :put_team(fresh.id, "New", Staffing { size: 1 })
-      :remove_team(team) => :remove_team(100 + team)
+      :remove_team(team) => :remove_team(teams.get(team) else 0)
     })
   }
 

@@ -1,6 +1,7 @@
 // The bar along the top of the page.
 import icons { Icon }
 import ./editor
+import ./file_menu { FileMenu }
 import ./plan
 
 pub view Toolbar() {
@@ -33,6 +34,7 @@ pub view Toolbar() {
     >
       <Icon name={icons.redo_2}/>
     </button>
+    <FileMenu/>
     <button class="primary" disabled={plan.saved.teams.is_empty()} on.click={editor.squeeze_in()}>
       <Icon name={icons.plus}/>"Squeeze one in"
     </button>

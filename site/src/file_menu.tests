@@ -1,0 +1,54 @@
+import test_tabs { BrowserTab, css, open_tab }
+import ./pages { headline, names, sample }
+
+with test_tabs
+
+fn choose(tab: BrowserTab, item: Str) {
+  tab.click("More")
+  tab.click(item)
+}
+
+fn open_file(tab: BrowserTab, contents: [u8]) {
+  tab.add_file("plan.json", "application/json", contents)
+  tab.type("Open a roadmap", "plan.json")
+}
+
+test "a downloaded roadmap opens in another browser" {
+  mine = pages.open(sample())
+  choose(mine, "Download this roadmap")
+  file = mine.downloads()[0]
+  expect file.name == "roadmap-2027-q1.json"
+  theirs = open_tab("/", browser: "colleague")
+  open_file(theirs, file.body)
+  expect names(theirs) == "A B C D" and headline(theirs) == "A breaks 1 promise"
+}
+
+test "a file that isn't a roadmap changes nothing" {
+  tab = pages.open(sample())
+  open_file(tab, "[1, 2]")
+  expect tab.is_visible("That file isn't a roadmap that this page can read.")
+  expect names(tab) == "A B C D"
+}
+
+test "replacing one's own work asks first, and can be undone" {
+  tab = pages.open(sample())
+  choose(tab, "Load the example")
+  tab.click("Cancel")
+  expect names(tab) == "A B C D"
+  choose(tab, "Start a blank roadmap")
+  tab.click("Replace")
+  expect headline(tab) == "Nothing is planned yet" and tab.is_disabled("Squeeze one in")
+  tab.click("Undo")
+  expect names(tab) == "A B C D"
+}
+
+test "a visitor can clear the example, and plan from nothing" {
+  tab = open_tab("/")
+  tab.click("Start your own")
+  tab.click("Add your first team")
+  tab.click("Save")
+  tab.click("Squeeze one in")
+  tab.click("Save")
+  expect headline(tab) == "New initiative fits, and breaks no promises"
+  expect tab.texts(css(".team .result b")) == ["20 of 256"]
+}
