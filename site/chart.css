@@ -66,8 +66,9 @@
 
   .track { border-right: 1px solid var(--input); }
   i { height: 100%; border-left: 1px solid color-mix(in srgb, var(--border) 65%, transparent); }
-  .today { border-left: 1px dashed var(--primary-text); }
 }
+
+.chart i.today { border-left: 1px dashed var(--primary-text); }
 
 .lane { position: relative; padding-bottom: 0.5rem; border-bottom: 1px solid var(--border); }
 
@@ -100,6 +101,7 @@
   min-height: 1.5rem;
 
   .sortable-row { position: relative; padding: 0; border: 0; border-radius: 0; background: none; }
+  .sortable-row.lifted { background: var(--card); }
   .sortable-handle { position: absolute; left: 0.1rem; z-index: 1; margin: 0; }
 }
 
@@ -109,7 +111,8 @@
   .title { padding-left: 2.1rem; }
   .title b { display: flex; gap: 0.4rem; min-width: 0; }
   .rank { color: var(--tone); }
-  .name { overflow: hidden; text-overflow: ellipsis; white-space: nowrap; }
+  .name { min-width: 0; overflow-wrap: anywhere; white-space: normal; }
+  &.newcomer .rank { color: var(--warning); }
   &.newcomer { background: color-mix(in srgb, var(--newcomer) 9%, transparent); }
 }
 
@@ -201,4 +204,22 @@
   width: 9px;
   background: var(--warning-mark);
   clip-path: polygon(0 0, 100% 12.5%, 25% 25%, 100% 37.5%, 25% 50%, 100% 62.5%, 25% 75%, 100% 87.5%, 0 100%);
+}
+
+.legend {
+  --tone: var(--muted-foreground);
+  display: flex;
+  flex-wrap: wrap;
+  gap: 0.25rem 1rem;
+  margin: 0;
+  padding: 0 1rem;
+  color: var(--muted-foreground);
+  font-size: 0.75rem;
+
+  li { display: flex; align-items: center; gap: 0.4rem; margin: 0; }
+  i { height: 12px; }
+  .people, .shadow, .paused { width: 18px; }
+  .people { background: var(--tone); clip-path: polygon(0 0, 50% 0, 50% 30%, 100% 30%, 100% 70%, 50% 70%, 50% 100%, 0 100%); }
+  .shadow { background: var(--tone); opacity: 0.25; }
+  .diamond { width: 9px; height: 9px; rotate: 45deg; border-radius: 2px; background: var(--foreground); }
 }

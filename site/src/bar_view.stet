@@ -14,7 +14,7 @@ pub view BarRow(bar: Bar, thickest: Int) {
   live work = bar.outcome.work
 
   <div
-    class="chart-row work tone-{bar.id % 7}"
+    class="chart-row work tone-{bar.tone}"
     class.newcomer={bar.is_newcomer}
     data-name={@work.name}
   >

@@ -1,8 +1,11 @@
 // What the chart shows of each initiative, which is the part of a forecast that's in one quarter.
 import ./forecast { Finish, Forecast }
 import ./impact { Impact, Outcome }
-import ./roadmap { Id }
+import ./roadmap { Id, Team }
 import ./workdays { Day, Span }
+
+// The style sheet has this many colors for bars.
+const tone_count = 7
 
 // Days in a row on which an initiative has the same number of people. If it could have used more,
 // `is_short` is true and `behind` names the higher-ranked work that had them.
@@ -17,6 +20,7 @@ fn Stretch.is_like(self, other: Stretch) -> Bool {
 pub data Bar {
   key id: Id,
   rank: Size,
+  tone: Int,
   is_newcomer: Bool,
   outcome: Outcome,
   people: List<Int>,
@@ -34,6 +38,7 @@ pub fn Bar.new(impact: Impact, rank: Size, chart: Span) -> Bar {
   Bar {
     id: outcome.work.id,
     rank,
+    tone: tone_of(impact.after.team, outcome.work.id),
     is_newcomer: old_rank is none,
     outcome,
     people: people_in(impact.after, rank, chart),
@@ -41,6 +46,19 @@ pub fn Bar.new(impact: Impact, rank: Size, chart: Span) -> Bar {
     stretches: stretches_in(impact.after, rank, chart),
     left: impact.after.left_after(rank, chart.last),
   }
+}
+
+// A color goes by id, so it doesn't change with rank. A team repeats one only when all are taken.
+fn tone_of(team: Team, id: Id) -> Int {
+  var taken = Set<Int>()
+  for other in team.initiatives.map(work => work.id).sorted() {
+    var tone = Int(other) % tone_count
+    while taken.has(tone) and taken.size < tone_count { tone = (tone + 1) % tone_count }
+    if other == id { return tone }
+    taken.add(tone)
+  }
+
+  panic("the initiative isn't this team's")
 }
 
 // The chart's days that are after the promised one, up to the finish.

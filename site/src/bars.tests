@@ -34,3 +34,8 @@ test "what's drawn and what's left add up to the effort" (size: Few, sketches: L
     expect bar.stretches.sum(it => it.people * it.span.size()) == bar.people.sum()
   }
 }
+
+test "a team's bars have different colors" {
+  team = core(1, [work(8, 1, 1, "01-04"), work(2, 1, 1, "01-04"), work(1, 1, 1, "01-04")])
+  expect team.initiatives.map(it => tone_of(team, it.id)) == [3, 2, 1]
+}

@@ -35,8 +35,20 @@ view Lanes() {
       <button class="ghost small add" on.click={editor.add_team()}>
         <Icon name={icons.users}/>"Add a team"
       </button>
+      <Legend/>
     </footer>
   </section>
+}
+
+view Legend() {
+  <ul class="legend" aria-label="Key">
+    <li><i class="people"></i>"People on it"</li>
+    if shown.report.newcomer is not none { <li><i class="shadow"></i>"Without the newcomer"</li> }
+    <li><i class="paused"></i>"Paused"</li>
+    <li><i class="diamond"></i>"Promised"</li>
+    <li><i class="runs-off"></i>"Unfinished"</li>
+    <li><i class="today"></i>"Today"</li>
+  </ul>
 }
 
 view Axis() {
@@ -118,11 +130,7 @@ view Load(lane: Lane) {
     >
       <path class="capacity" d={shapes.skyline(lane.sizes)}/>
       for rank, bar in lane.bars {
-        <path
-          class="layer tone-{bar.id % 7}"
-          class.newcomer={bar.is_newcomer}
-          d={@layers.get(rank)}
-        />
+        <path class="layer tone-{bar.tone}" class.newcomer={bar.is_newcomer} d={@layers.get(rank)}/>
       }
     </svg>
     <div class="days">

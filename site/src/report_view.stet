@@ -19,7 +19,11 @@ pub view Headline() {
 
 pub view ReportPanel() {
   <aside class="report" aria-label="Report" tabindex="-1">
-    if shown.report.newcomer is some(newcomer) { <Newcomer outcome={newcomer}/> }
+    if shown.report.newcomer is some(newcomer) {
+      <Newcomer outcome={newcomer}/>
+    } else {
+      <Invitation/>
+    }
     <Troubles trouble={:broken}/>
     <Troubles trouble={:worsened}/>
     <Remedies/>
@@ -39,6 +43,17 @@ view Newcomer(outcome: Outcome) {
       <button class="small" on.click={plan.apply(:keep_newcomer)}>"Keep it"</button>
       <button class="small" on.click={plan.apply(:remove(outcome.work.id))}>"Drop it"</button>
     </div>
+  </section>
+}
+
+view Invitation() {
+  <section>
+    <h2>"Asked for one more thing?"</h2>
+    <p>
+      "Choose "
+      <b>"Squeeze one in"</b>
+      " to see which promised dates it would break, and by how much."
+    </p>
   </section>
 }
 
