@@ -2,6 +2,7 @@
 @import "./chart.css";
 @import "./editor.css";
 @import "./report.css";
+@import "./sizes.css";
 
 @palette { color: #3563d9; gray: warm; buttons: ink }
 

@@ -9,8 +9,9 @@ import ./editor { Editor }
 import ./file_menu
 import ./gestures
 import ./plan
-import ./report_view { Headline, ReportPanel }
+import ./report_view { Headline, ReportPanel, Verdict }
 import ./toolbar { Toolbar }
+import ./roadmap { Id }
 
 type Shortcut = undo | redo | abandon
 
@@ -40,20 +41,27 @@ view Page() {
       </p>
     }
     <main>
-      <hgroup><Headline/><Hint/></hgroup>
+      <hgroup>
+        <Headline/>if not plan.saved.teams.is_empty() { <Hint/> }
+      </hgroup>
       <Chart/>
-      <ReportPanel/>
+      if not plan.saved.teams.is_empty() { <ReportPanel/> }
     </main>
-    <Editor details={BarInWords}/>
+    <Editor effects={Effects}/>
     <ConfirmDialog/>
     <Tooltips/>
     <ToastList/>
   </div>
 }
 
+view Effects(id: Id?) {
+  <p class="verdict" role="status"><Verdict/></p>
+  if id is some(edited) { <BarInWords id={edited}/> }
+}
+
 view Hint() {
   <p>
-    "Drag a bar to move its start, drag a row's handle to rank it, or click a name to edit it."
+    "Drag a bar to move its start, drag a row's handle to rank it, or click its name to edit it."
     if plan.is_first_visit {
       " This is an example. "
       <button class="link" on.click={file_menu.start_blank()}>"Start your own"</button>

@@ -87,19 +87,20 @@ action dismiss() {
   }
 }
 
-// `details` draws more about an initiative, under its fields.
-pub view Editor(details: view(Id)) {
+// `effects` draws what a complete form would do. It's given the initiative that's being edited.
+pub view Editor(effects: view(Id?)) {
   if @work is some(draft) {
     title = if draft.id is none { "New initiative" } else { "Edit initiative" }
     <Form title={title} deletion={draft.id.map(id => Change.remove(id))}>
       <WorkFields draft={edit draft}/>
-      if draft.id is some(id) { details(id) }
+      if @pending is not none { effects(draft.id) }
     </Form>
   }
   if @team is some(draft) {
     title = if draft.id is none { "New team" } else { "Edit team" }
     <Form title={title} deletion={draft.id.map(id => Change.remove_team(id))}>
       <TeamFields draft={edit draft}/>
+      if @pending is not none { effects(none) }
     </Form>
   }
 }

@@ -9,12 +9,14 @@ import ./shown
 import ./wording
 
 pub view Headline() {
-  <h1 class="headline" aria-live="polite" aria-atomic="true">
-    if shown.report.newcomer is some(newcomer) {
-      <span class="subject">{newcomer.work.name}</span> " "
-    }
-    <span class.danger={shown.report.has_bad_news()}>{shown.report.verdict()}</span>
-  </h1>
+  <h1 class="headline" aria-live="polite" aria-atomic="true"><Verdict/></h1>
+}
+
+pub view Verdict() {
+  if shown.report.newcomer is some(newcomer) {
+    <span class="subject">{newcomer.work.name}</span> " "
+  }
+  <span class.danger={shown.report.has_bad_news()}>{shown.report.verdict()}</span>
 }
 
 pub view ReportPanel() {
