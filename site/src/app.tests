@@ -1,5 +1,8 @@
 import test_tabs { css, open_blank_tab, open_tab, wait }
+import time { Date }
+import ./helpers { core, first_quarter, work }
 import ./pages { headline, open, part, result, sample }
+import ./roadmap { Initiative, Roadmap, Team }
 
 with test_tabs
 
@@ -43,4 +46,34 @@ test "a form repeats the verdict, since on a phone it covers the chart" {
 test "nothing breaks under random use" {
   set_time_limit(120s)
   open_tab("/").run_random_steps(150)
+}
+
+// Four teams of eight, each with more than twice the work that fits in the quarter.
+fn large() -> Roadmap {
+  teams = List.filled_by(4, team => Team {
+    ..core(8, List.filled_by(25, rank => Initiative {
+      ..work(1, 50, 3, "01-04", promised: "02-26"),
+      id: team * 25 + rank + 1,
+      name: "Work {team}.{rank}",
+    })),
+    id: 200 + team,
+  })
+
+  first_quarter(teams, newcomer: 1)
+}
+
+test "the page copes with a hundred initiatives" {
+  set_time_limit(120s)
+  tab = open(large())
+  for _ in 0..10 { tab.press_in("Start of Work 0.0", "right") }
+  expect result(tab, "Work 0.0") == "Feb 9, 13 workdays early"
+}
+
+test "the page copes with a promise at the end of the century" {
+  set_time_limit(120s)
+  var distant = large()
+  distant.teams[0].initiatives[24].promised = Date { year: 2099, month: 12, day: 31 }
+  tab = open(distant)
+  tab.press_in("Start of Work 0.0", "right")
+  expect result(tab, "Work 0.0") == "Jan 27, 22 workdays early"
 }

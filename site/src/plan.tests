@@ -48,3 +48,14 @@ test "the page says so if what was saved can't be read" {
   tab.visit("/")
   expect tab.has_text(role(:alert), "couldn't be read")
 }
+
+test "when the browser can't save, the page says so and goes on working" {
+  tab = open(sample())
+  tab.set_storage_full(true)
+  tab.click("Add an initiative to Web")
+  tab.click("Save")
+  expect tab.screen().contains("Your changes couldn't be saved on this device.")
+  expect names(tab) == "A B C D New initiative"
+  tab.click("Undo")
+  expect names(tab) == "A B C D"
+}
