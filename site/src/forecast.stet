@@ -17,6 +17,11 @@ pub fn Standing.is_late(self) -> Bool { self is :late(_) | :late_by_over(_) }
 
 // Finishing on the promised day keeps the promise. One for a weekend is due on the Friday before.
 pub fn Finish.standing(self, promised: PlanDate?) -> Standing {
+  // The days late are the working days from the promise to the finish.
+  claim if self is :on(day) and promised is some(date) and day > workdays.on_or_before(date) {
+    result is :late(days) and workdays.on_or_before(date) + days == day
+  }
+
   due = workdays.on_or_before(promised else return :unpromised)
   match self {
     :on(day) => if day <= due { :kept(due - day) } else { :late(day - due) }

@@ -37,6 +37,11 @@ pub type Impact {
 
 pub fn Impact.new(team: Team, newcomer: Id?, chart: Span) -> Impact {
   claim result.after.team == team
+  claim if result.newcomer_rank is some(rank) {
+    team.initiatives[rank].id == newcomer
+  } else {
+    every work in team.initiatives { work.id != newcomer }
+  }
 
   span = forecast.span_for(team, chart)
   after = Forecast(team, span)
