@@ -53,8 +53,11 @@ pub fn Schedule.new(capacity: [Size], requests: [Request]) -> Schedule {
   var shares = List<Share>()
   for done, request in requests {
     invariant shares.size == done and free.size == capacity.size
-    invariant every share in shares { share.people.size == capacity.size }
+
+    // Everyone is either busy or free.
     invariant every day, size in capacity { busy(shares, day) + free[day] == size }
+
+    // Once any work has gone short on a day, that day has nobody left to give.
     invariant every rank, share in shares {
       every day in 0..capacity.size {
         if share.people[day] < can_use(requests[rank], share.people, day) {
