@@ -1,5 +1,6 @@
 // The form that's open, if any. The chart shows what saving it would do.
 import widgets/dialog
+import widgets/toasts
 import ./drafts { TeamDraft, WorkDraft }
 import ./plan
 import ./roadmap { Change, Id }
@@ -72,6 +73,12 @@ fn finish(with_change: Change) {
   plan.apply(with_change)
 }
 
+fn delete(deletion: Change) {
+  what = if deletion is :remove_team(_) { "the team and its initiatives" } else { "the initiative" }
+  finish(deletion)
+  toasts.show("Deleted {what}. You can undo that.")
+}
+
 fn save() {
   @has_tried_to_save = true
   if @pending is some(ready) { finish(ready) }
@@ -114,8 +121,8 @@ view Form(title: Str, deletion: Change?, children: view()) {
         <p class="alert danger" role="alert">{message}</p>
       }
       <footer>
-        if deletion is some(delete) {
-          <button type="button" class="ghost danger" on.click={finish(delete)}>"Delete"</button>
+        if deletion is some(removal) {
+          <button type="button" class="ghost danger" on.click={delete(removal)}>"Delete"</button>
         }
         <button type="button" on.click={close()}>"Cancel"</button>
         <button class="primary">"Save"</button>

@@ -42,6 +42,7 @@ test "a team can be added, or deleted with its work" {
   tab.click("Save")
   tab.click("Edit team Core")
   tab.click("Delete")
+  expect tab.is_visible("Deleted the team and its initiatives. You can undo that.")
   expect tab.texts(css(".lane h2")) == ["Web", "Data"]
   expect names(tab) == "D" and headline(tab) == "No dates are promised yet"
   tab.click("Undo")
