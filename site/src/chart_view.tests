@@ -55,3 +55,21 @@ test "the promise, the overrun and the bar line up with the calendar" {
   ribbon = tab.bounding_box(part("B", ".ribbon"))
   expect (ribbon.x + 6.0 * day - monday).abs() < 1.0 and (ribbon.width - 64.0 * day).abs() < 1.0
 }
+
+test "a row gives its rank and its estimate, and its bar counts its people" {
+  tab = open(sample())
+  expect tab.texts(css(".work .rank")) == ["1", "2", "3", "1"]
+  expect tab.texts(part("C", ".title small")) == ["8 person-days · up to 3"]
+  expect tab.texts(part("B", ".stretch:not(.paused)")) == ["2", "2"]
+}
+
+test "a pause and today's line are on their days" {
+  tab = open(sample())
+  mondays = tab.bounding_boxes(css(".axis .track span"))
+  day = (mondays[1].x - mondays[0].x) / 5.0
+  pause = tab.bounding_box(part("B", ".paused"))
+  expect (pause.x - mondays[0].x - 2.0 * day).abs() < 1.0 and (pause.width - 2.0 * day).abs() < 1.0
+
+  // A test's clock starts on March 1.
+  expect (tab.bounding_box(css(".gridlines .today")).x - mondays[8].x).abs() < 1.0
+}

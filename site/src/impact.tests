@@ -58,3 +58,8 @@ test "the quarter that's shown makes no difference" (
   autumn = Span { first: day("10-01"), last: day("12-31") }
   expect Impact(team, newcomer, chart()).outcomes() == Impact(team, newcomer, autumn).outcomes()
 }
+
+test "making a late promise later is harm too" {
+  team = core(1, [work(1, 1, 1, "01-04"), work(2, 5, 1, "01-04", promised: "01-05")])
+  expect Impact(team, 1, chart()).does_harm()
+}

@@ -43,3 +43,8 @@ test "the text has each initiative under the right heading" {
     - B: 1 workday late. Promised for Jan 7. Ends Jan 8.
     """
 }
+
+test "a newcomer that's late is bad news, but one that changes nothing isn't" {
+  expect report_on([week(1, "01-04")]).has_bad_news()
+  expect not report_on([week(2, "01-04"), week(1, "")]).has_bad_news()
+}

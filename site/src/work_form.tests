@@ -93,3 +93,21 @@ test "two tabs that add at the same time both keep their work" {
   first.click("Save")
   expect names(first) == "Rush A B C D E" and names(second) == names(first)
 }
+
+test "a newcomer starts today, unless another quarter is shown" {
+  tab = open(sample())
+  tab.click("Squeeze one in")
+  expect tab.value("Start") == "2027-03-01"
+  tab.click("Cancel")
+  tab.click("Next quarter")
+  tab.click("Squeeze one in")
+  expect tab.value("Start") == "2027-04-01"
+}
+
+test "the form tells a bar's story in words" {
+  tab = open(sample())
+  tab.click("Edit B")
+  tab.click("Its people in Q1 2027")
+  expect tab.texts(css("details li"))
+    == ["Jan 4 – Jan 5: 2 people", "Jan 6 – Jan 7: paused, behind A", "Jan 8 – Jan 12: 2 people"]
+}
