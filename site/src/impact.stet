@@ -54,6 +54,8 @@ pub fn Impact.new(team: Team, newcomer: Id?, chart: Span) -> Impact {
 
 // Where an initiative ranks without the newcomer. It's none for the newcomer itself.
 pub fn Impact.rank_before(self, rank: Size) -> Size? {
+  claim (result is none) == (@newcomer_rank == rank)
+
   newcomer = @newcomer_rank else return rank
   if rank < newcomer { rank } else if rank > newcomer { rank - 1 } else { none }
 }
