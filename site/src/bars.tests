@@ -1,4 +1,4 @@
-import ./helpers { Few, Sketch, chart, core, day, sketched, work }
+import ./helpers { Sketch, chart, core, day, sketched, work }
 
 fn stretch(first: Str, last: Str, people: Size, behind: List<Text> = []) -> Stretch {
   Stretch {
@@ -27,10 +27,12 @@ test "work that ends on the chart's last day is finished, and a day more isn't" 
   expect lane.bars[2].stretches.is_empty() and lane.booked() == 6
 }
 
-test "what's drawn and what's left add up to the effort" (size: Few, sketches: List<Sketch>) {
+test "what's drawn and what's left add up to the effort" (sketch: Sketch) {
   january = Span { first: day("01-01"), last: day("01-29") }
-  for bar in Lane(Impact(sketched(size, sketches), 2, january), january).bars {
-    expect bar.people.sum() + bar.left == bar.outcome.work.effort
+  december = Span { first: january.first - 23, last: january.first - 1 }
+  earlier = Lane(Impact(sketched(sketch), 2, december), december).bars
+  for rank, bar in Lane(Impact(sketched(sketch), 2, january), january).bars {
+    expect earlier[rank].people.sum() + bar.people.sum() + bar.left == bar.outcome.work.effort
     expect bar.stretches.sum(it => it.people * it.span.size()) == bar.people.sum()
   }
 }

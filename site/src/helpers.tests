@@ -1,6 +1,6 @@
 import time { Date }
 import ./roadmap { Crew, Effort, Id, Initiative, Roadmap, Team }
-import ./staffing { Headcount, Staffing }
+import ./staffing { Headcount, Resize, Staffing }
 import ./workdays { Day, PlanDate, Quarter, Span }
 
 // The tests are set in 2027, where January 4 is a Monday.
@@ -42,20 +42,45 @@ pub fn first_quarter(teams: [Team], newcomer: Id? = none) -> Roadmap {
 
 pub fn chart() -> Span { Quarter { year: 2027, number: 1 }.span() }
 
-// Small initiatives that start and are due in January, so that generated ones compete.
 pub type Few = Int where 1 <= it <= 4
-pub type January = Int where 1 <= it <= 31
-pub data Sketch { effort: January, most_people: Few, start: January, promised: January }
+pub type FewOrNobody = Int where 0 <= it <= 4
+pub type Several = Int where 1 <= it <= 31
 
-pub fn sketched(size: Few, sketches: [Sketch]) -> Team {
-  core(size, List.filled_by(min(sketches.size, 6), rank => {
-    it = sketches[rank]
-    work(
-      rank + 1,
-      it.effort,
-      it.most_people,
-      "01-{it.start.zero_pad(2)}",
-      promised: "01-{it.promised.zero_pad(2)}",
-    )
+// The highest rolls choose the unusual cases.
+pub type Roll = Int where 0 <= it <= 9
+
+pub data When { day: Several, roll: Roll }
+
+// Most dates are in January, so that generated work competes. The rest are before the chart, around
+// its end, or over a year away.
+fn When.date(self) -> PlanDate {
+  skipped = match @roll {
+    7 => -31
+    8 => 440
+    9 => 70
+    else => 0
+  }
+
+  date("01-01").plus_days(skipped + @day - 1) else panic("not a date")
+}
+
+// Now and then the effort is multiplied, so that the work may outlast the forecast.
+pub data WorkSketch { effort: Several, roll: Roll, most_people: Few, start: When, promised: When? }
+
+pub data Sketch { size: FewOrNobody, resizes: List<(When, FewOrNobody)>, ranked: List<WorkSketch> }
+
+// A small team, whose initiatives are numbered from 1 in order of rank.
+pub fn sketched(sketch: Sketch) -> Team {
+  var team = core(sketch.size, List.filled_by(min(sketch.ranked.size, 6), rank => {
+    it = sketch.ranked[rank]
+    effort = if it.roll == 9 { it.effort * 40 } else { Int(it.effort) }
+    Initiative {
+      ..work(rank + 1, effort, it.most_people, "01-01"),
+      start: it.start.date(),
+      promised: it.promised?.date(),
+    }
   }))
+
+  team.staffing.resizes = sketch.resizes.map(((from, size)) => Resize { from: from.date(), size })
+  team
 }

@@ -37,26 +37,41 @@ test "a newcomer that never lets go breaks a promise by more than the forecast c
   expect outcome.is_broken() and outcome.standing() == :late_by_over(260)
 }
 
-test "a newcomer speeds nothing up, and leaves higher ranks alone" (
-  size: Few,
-  sketches: List<Sketch>,
-  newcomer: Few,
-) {
-  found = Impact(sketched(size, sketches), newcomer, chart())
-  for outcome in found.outcomes() {
-    (:on(before), :on(after)) = (outcome.before, outcome.after) else panic("small work finishes")
+// Orders finishes by their day, and those beyond the forecast by the effort that's left.
+fn lateness(finish: Finish) -> (Int, Int) {
+  match finish {
+    :on(last) => (last, 0)
+    :beyond(last, left) => (last, left)
+  }
+}
+
+test "a newcomer speeds nothing up, and leaves higher ranks alone" (sketch: Sketch, newcomer: Few) {
+  for outcome in Impact(sketched(sketch), newcomer, chart()).outcomes() {
+    (before, after) = (lateness(outcome.before), lateness(outcome.after))
     expect if outcome.work.id <= newcomer { after == before } else { after >= before }
   }
 }
 
-test "the quarter that's shown makes no difference" (
-  size: Few,
-  sketches: List<Sketch>,
+// Whether a forecast that looks `further` bears out one that stops `sooner`.
+fn bears_out(sooner: Finish, further: Finish) -> Bool {
+  match (sooner, further) {
+    (:on(_), _) => further == sooner
+    (:beyond(last, _), :on(finish)) => finish > last
+    (:beyond(last, left), :beyond(later, still_left)) => later >= last and still_left <= left
+  }
+}
+
+test "the quarter that's shown changes only how far the forecast looks" (
+  sketch: Sketch,
   newcomer: Few,
 ) {
-  team = sketched(size, sketches)
   autumn = Span { first: day("10-01"), last: day("12-31") }
-  expect Impact(team, newcomer, chart()).outcomes() == Impact(team, newcomer, autumn).outcomes()
+  further = Impact(sketched(sketch), newcomer, autumn).outcomes()
+  for rank, outcome in Impact(sketched(sketch), newcomer, chart()).outcomes() {
+    expect outcome.work == further[rank].work and outcome.is_broken() == further[rank].is_broken()
+    expect bears_out(outcome.before, further[rank].before)
+    expect bears_out(outcome.after, further[rank].after)
+  }
 }
 
 test "making a late promise later is harm too" {

@@ -1,4 +1,4 @@
-import ./helpers { Few, Sketch, core, first_quarter, sketched, work }
+import ./helpers { Sketch, core, first_quarter, sketched, work }
 
 test "there's nothing to offer for a newcomer that does no harm, or for none" {
   team = core(1, [work(1, 5, 1, "01-04"), work(2, 5, 1, "01-04", promised: "01-15")])
@@ -6,11 +6,8 @@ test "there's nothing to offer for a newcomer that does no harm, or for none" {
   expect offers(first_quarter([team])).is_empty()
 }
 
-test "every offer works, and a harmful newcomer always gets one" (
-  size: Few,
-  sketches: List<Sketch>,
-) {
-  plan = first_quarter([sketched(size, sketches)], newcomer: 1)
+test "every offer works, and a harmful newcomer always gets one" (sketch: Sketch) {
+  plan = first_quarter([sketched(sketch)], newcomer: 1)
   impact = impact_in(plan) else return
   found = offers(plan)
   expect found.is_empty() != impact.does_harm()
