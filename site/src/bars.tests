@@ -1,4 +1,6 @@
-import ./helpers { Sketch, chart, core, day, sketched, work }
+import time { Date }
+import ./helpers { Few, Sketch, chart, core, date, day, sketched, work }
+import ./model
 
 fn stretch(first: Str, last: Str, people: Size, behind: List<Text> = []) -> Stretch {
   Stretch {
@@ -40,4 +42,50 @@ test "what's drawn and what's left add up to the effort" (sketch: Sketch) {
 test "a team's bars have different colors" {
   team = core(1, [work(8, 1, 1, "01-04"), work(2, 1, 1, "01-04"), work(1, 1, 1, "01-04")])
   expect team.initiatives.map(it => tone_of(team, it.id)) == [3, 2, 1]
+}
+
+test "a lane's sizes, bars and shadows are as the model has them" (sketch: Sketch, newcomer: Few) {
+  team = sketched(sketch)
+  dates = model.weekdays(date("01-01"), date("03-31"))
+  fates = model.fates(team, newcomer, date("03-31"))
+  lane = Lane(Impact(team, newcomer, chart()), chart())
+  expect lane.sizes == dates.map(on => model.size_on(team, on))
+  expect lane.bars.map(bar => bar.id) == team.initiatives.map(it => it.id)
+  busy = dates.map(on => fates.sum(fate => fate.after.people_on(on)))
+  expect List.filled_by(dates.size, offset => lane.busy_on(offset)) == busy
+  expect lane.booked() == busy.sum()
+  for rank, bar in lane.bars {
+    fate = fates[rank]
+    expect bar.people == dates.map(on => fate.after.people_on(on))
+    expect bar.people_before == dates.map(on => fate.before?.people_on(on) else 0)
+    expect bar.left == fate.after.left_after(date("03-31"))
+    expect (bar.people + bar.people_before).all(people => people <= lane.thickest())
+  }
+}
+
+test "a bar's stretches and overrun are as the model has them" (sketch: Sketch) {
+  team = sketched(sketch)
+  dates = model.weekdays(date("01-01"), date("03-31"))
+  diaries = model.fates(team, none, date("03-31")).map(fate => fate.after)
+  for rank, bar in Lane(Impact(team, none, chart()), chart()).bars {
+    diary = diaries[rank]
+    unfinished = dates.filter(on => on <= (diary.finish() else diary.horizon))
+    expect bar.stretches.flat_map(it => dates_in(it.span))
+      == unfinished.filter(on => on >= diary.work.start)
+    expect (bar.overrun(chart()).map(dates_in) else [])
+      == unfinished.filter(on => diary.work.promised is some(promised) and on > promised)
+    for part in bar.stretches {
+      for on in dates_in(part.span) {
+        people = diary.people_on(on)
+        is_short = people < min(diary.work.most_people, diary.left_after(on) + people)
+        rivals = diaries[..rank].filter(it => is_short and it.people_on(on) > 0)
+        expect part.people == people and part.is_short == is_short
+        expect part.behind == rivals.map(it => it.work.name)
+      }
+    }
+  }
+}
+
+fn dates_in(span: Span) -> List<Date> {
+  List.filled_by(span.size(), offset => workdays.date_of(span.first + offset))
 }

@@ -1,4 +1,5 @@
-import ./helpers { Few, Sketch, chart, core, day, sketched, work }
+import ./helpers { Few, Sketch, chart, core, date, day, sketched, work }
+import ./model { Diary }
 
 // Two people do a week of each in turn. B is the newcomer, and takes three days.
 fn crowded() -> Impact {
@@ -77,4 +78,40 @@ test "the quarter that's shown changes only how far the forecast looks" (
 test "making a late promise later is harm too" {
   team = core(1, [work(1, 1, 1, "01-04"), work(2, 5, 1, "01-04", promised: "01-05")])
   expect Impact(team, 1, chart()).does_harm()
+}
+
+fn agrees(finish: Finish, diary: Diary) -> Bool {
+  match finish {
+    :on(last) => diary.finish() == workdays.date_of(last)
+    :beyond(last, left) => workdays.date_of(last) == diary.horizon
+      and left == diary.left_after(diary.horizon)
+      and left > 0
+  }
+}
+
+test "every finish, and who's to blame for it, is as the model has it" (
+  sketch: Sketch,
+  newcomer: Few,
+) {
+  outcomes = Impact(sketched(sketch), newcomer, chart()).outcomes()
+  fates = model.fates(sketched(sketch), newcomer, date("03-31"))
+  expect outcomes.map(it => it.work) == fates.map(it => it.after.work)
+  for rank, fate in fates {
+    outcome = outcomes[rank]
+    expect agrees(outcome.after, fate.after)
+    expect agrees(outcome.before, fate.before else fate.after)
+    expect outcome.standing() == fate.after.standing()
+    expect outcome.is_broken() == fate.is_broken()
+    expect outcome.is_worsened() == fate.is_worsened()
+    expect outcome.is_delayed() == fate.is_delayed()
+  }
+}
+
+test "work that outlasts the forecast either way is later only if it has more left by then" {
+  long = work(2, 400, 1, "01-04", promised: "03-31")
+  starved = work(3, 5, 1, "01-04", promised: "03-31")
+  outcomes = Impact(core(1, [work(1, 10, 1, "01-04"), long, starved]), 1, chart()).outcomes()
+  end = chart().last + 260
+  expect outcomes[1].before == :beyond(end, 77) and outcomes[1].after == :beyond(end, 87)
+  expect outcomes.map(it => it.is_worsened()) == [false, true, false]
 }
