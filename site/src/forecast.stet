@@ -17,6 +17,9 @@ pub fn Standing.is_late(self) -> Bool { self is :late(_) | :late_by_over(_) }
 
 // Finishing on the promised day keeps the promise. One for a weekend is due on the Friday before.
 pub fn Finish.standing(self, promised: PlanDate?) -> Standing {
+  claim (result is :unpromised) == (promised is none)
+  claim if promised is some(date) { measures(result, self, workdays.on_or_before(date)) }
+
   // The days late are the working days from the promise to the finish.
   claim if self is :on(day) and promised is some(date) and day > workdays.on_or_before(date) {
     result is :late(days) and workdays.on_or_before(date) + days == day
@@ -29,10 +32,26 @@ pub fn Finish.standing(self, promised: PlanDate?) -> Standing {
   }
 }
 
+// Counting a standing's days from the promise leads to the finish, or to the forecast's last day.
+pub spec fn measures(standing: Standing, finish: Finish, due: Day) -> Bool {
+  match standing {
+    :unpromised => false
+    :kept(spare) => spare >= 0 and finish is :on(day) and day == due - spare
+    :late(days) => days > 0 and finish is :on(day) and day == due + days
+    :late_by_over(days) => finish is :beyond(last, _) and last == due + days
+  }
+}
+
 // The days to schedule, in order to show `chart` and to judge every promise.
 pub fn span_for(team: Team, chart: Span) -> Span {
   claim result.first <= chart.first and chart.last < result.last
   claim every work in team.initiatives { is_covered(work, result.first, result.last) }
+
+  // It ends 260 working days after the latest start or promise, or after the chart if that's later.
+  claim chart.last + 260 <= result.last
+  claim every work in team.initiatives { latest_date(work) + 260 <= result.last }
+  claim result.last == chart.last + 260
+    or any work in team.initiatives { result.last == latest_date(work) + 260 }
 
   var first = chart.first, last = chart.last
   for work in team.initiatives {
@@ -43,6 +62,11 @@ pub fn span_for(team: Team, chart: Span) -> Span {
   }
 
   Span { first, last: last + look_ahead }
+}
+
+pub spec fn latest_date(work: Initiative) -> Int {
+  start = workdays.on_or_after(work.start)
+  if work.promised is some(promised) { max(start, workdays.on_or_before(promised)) } else { start }
 }
 
 pub spec fn is_covered(work: Initiative, first: Day, last: Day) -> Bool {

@@ -36,7 +36,7 @@ pub type Impact {
   }
 
 pub fn Impact.new(team: Team, newcomer: Id?, chart: Span) -> Impact {
-  claim result.after.team == team
+  claim result.after.team == team and result.after.span == forecast.span_for(team, chart)
   claim if result.newcomer_rank is some(rank) {
     team.initiatives[rank].id == newcomer
   } else {
@@ -61,6 +61,20 @@ pub fn Impact.rank_before(self, rank: Size) -> Size? {
 }
 
 pub fn Impact.outcome(self, rank: Size) -> Outcome {
+  claim result.work == @after.team.initiatives[rank] and result.after == @after.finish(rank)
+  claim result.before
+    == if @rank_before(rank) is some(old_rank) { @before.finish(old_rank) } else { result.after }
+
+  // A promise is late exactly when there's work left on its day, and its days early or late are
+  // measured with the newcomer in the plan.
+  claim if result.work.promised is some(promised) {
+    due = workdays.on_or_before(promised)
+    result.standing().is_late() == (@after.left_after(rank, due) > 0)
+      and forecast.measures(result.standing(), @after.finish(rank), due)
+  } else {
+    result.standing() is :unpromised
+  }
+
   // The newcomer is blamed for a promise exactly when there's work left on the promised day, and
   // there would have been none without it.
   claim result.is_broken()
