@@ -101,9 +101,29 @@ pub fn Forecast.new(team: Team, span: Span) -> Forecast {
   Forecast { team, span, schedule: Schedule(capacity, requests) }
 }
 
-pub fn Forecast.size_on(self, day: Day) -> Size { @schedule.capacity[day - @span.first] }
+// The people that the schedule gives an initiative on a day. Outside its span, that's nobody.
+pub spec fn Forecast.given_on(self, rank: Int, day: Int) -> Int {
+  require 0 <= rank < @team.initiatives.size
+
+  @schedule.shares[rank].people.get(day - @span.first) else 0
+}
+
+// The person-days that the schedule gives an initiative, up to the end of a day.
+pub spec fn Forecast.given_through(self, rank: Int, day: Int) -> Int {
+  require 0 <= rank < @team.initiatives.size
+
+  range_list(@span.first, day + 1).sum(earlier => @given_on(rank, earlier))
+}
+
+pub fn Forecast.size_on(self, day: Day) -> Size {
+  claim result == @team.staffing.size_on(day)
+
+  @schedule.capacity[day - @span.first]
+}
 
 pub fn Forecast.people_on(self, rank: Size, day: Day) -> Size {
+  claim result == @given_on(rank, day)
+
   @schedule.shares[rank].people[day - @span.first]
 }
 
@@ -112,6 +132,7 @@ pub fn Forecast.left_after(self, rank: Size, day: Day) -> Int {
   require rank < @team.initiatives.size and day <= @span.last
   claim never panics
   claim result >= 0
+  claim @given_through(rank, day) + result == @team.initiatives[rank].effort
   claim (result == 0) == (@finish(rank) is :on(last) and last <= day)
 
   @team.initiatives[rank].effort
@@ -125,6 +146,18 @@ pub fn Forecast.finish(self, rank: Size) -> Finish {
   // Work that's given a finish date has had exactly its effort.
   claim (result is :on(_))
     == (@schedule.shares[rank].people.sum() == @team.initiatives[rank].effort)
+
+  // That date is the last on which anyone works on it.
+  claim if result is :on(last) {
+    @given_on(rank, last) > 0 and every day in last + 1..=@span.last { @given_on(rank, day) == 0 }
+  }
+
+  // Any other work still has effort left when the forecast ends.
+  claim if result is :beyond(last, left) {
+    last == @span.last
+      and left > 0
+      and @schedule.shares[rank].people.sum() + left == @team.initiatives[rank].effort
+  }
 
   share = @schedule.shares[rank]
   offset = share.last_day() else return :beyond(@span.last, share.left)
