@@ -29,19 +29,45 @@ pub data Bar {
   left: Int,
 }
 
+// Whether `people` is what a forecast gives an initiative on each of the chart's days.
+pub spec fn follows(people: [Int], forecast: Forecast, rank: Size, chart: Span) -> Bool {
+  rank < forecast.team.initiatives.size
+    and people.size == chart.size()
+    and every offset, count in people { count == forecast.given_on(rank, chart.first + offset) }
+}
+
 pub fn Bar.new(impact: Impact, rank: Size, chart: Span) -> Bar {
+  claim result.outcome == impact.outcome(rank)
+  claim result.id == result.outcome.work.id and result.rank == rank
+  claim result.is_newcomer == (impact.newcomer_rank == rank)
+
+  // The bar is the schedule with the newcomer, and its shadow is the schedule without.
+  claim follows(result.people, impact.after, rank, chart)
+  claim if impact.rank_before(rank) is some(old_rank) {
+    follows(result.people_before, impact.before, old_rank, chart)
+  } else {
+    result.people_before.size == chart.size() and result.people_before.all(count => count == 0)
+  }
+
+  // What was done before the chart, what's in the bar and what's left are exactly the effort.
+  claim impact.after.given_through(rank, chart.first - 1) + result.people.sum() + result.left
+    == result.outcome.work.effort
+  claim result.left >= 0
+
   // Work is marked as unfinished exactly when it doesn't finish by the chart's last day.
   claim (result.left == 0) == (result.outcome.after is :on(last) and last <= chart.last)
 
   outcome = impact.outcome(rank)
   old_rank = impact.rank_before(rank)
+  people = people_in(impact.after, rank, chart)
+  proof forecast.totals_carry_on(impact.after, rank, chart.first, people)
   Bar {
     id: outcome.work.id,
     rank,
     tone: tone_of(impact.after.team, outcome.work.id),
     is_newcomer: old_rank is none,
     outcome,
-    people: people_in(impact.after, rank, chart),
+    people,
     people_before: old_rank.map(it => people_in(impact.before, it, chart)) else chart.map(_ => 0),
     stretches: stretches_in(impact.after, rank, chart),
     left: impact.after.left_after(rank, chart.last),
@@ -73,6 +99,8 @@ fn end_in(finish: Finish, chart: Span) -> Day {
 }
 
 fn people_in(forecast: Forecast, rank: Size, chart: Span) -> List<Int> {
+  claim follows(result, forecast, rank, chart)
+
   chart.map(day => forecast.people_on(rank, day))
 }
 
@@ -108,6 +136,15 @@ fn stretch_on(forecast: Forecast, rank: Size, day: Day) -> Stretch {
 pub data Lane { key id: Id, name: Text, sizes: List<Int>, bars: List<Bar> }
 
 pub fn Lane.new(impact: Impact, chart: Span) -> Lane {
+  claim result.sizes.size == chart.size()
+  claim every offset, size in result.sizes {
+    size == impact.after.team.staffing.size_on(chart.first + offset)
+  }
+
+  // Every initiative has its bar, in order of rank.
+  claim result.bars.size == impact.after.team.initiatives.size
+  claim every rank, bar in result.bars { bar == Bar(impact, rank, chart) }
+
   team = impact.after.team
   Lane {
     id: team.id,

@@ -115,6 +115,18 @@ pub spec fn Forecast.given_through(self, rank: Int, day: Int) -> Int {
   range_list(@span.first, day + 1).sum(earlier => @given_on(rank, earlier))
 }
 
+// Adding the people on some days in a row carries the total on to the last of those days.
+pub proof fn totals_carry_on(forecast: Forecast, rank: Size, first: Day, people: [Int]) {
+  require rank < forecast.team.initiatives.size
+  require every offset, count in people { count == forecast.given_on(rank, first + offset) }
+  claim forecast.given_through(rank, first - 1) + people.sum()
+    == forecast.given_through(rank, first + people.size - 1)
+
+  if people.size > 0 {
+    totals_carry_on(forecast, rank, first, people[..people.size - 1])
+  }
+}
+
 pub fn Forecast.size_on(self, day: Day) -> Size {
   claim result == @team.staffing.size_on(day)
 
