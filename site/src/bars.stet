@@ -36,23 +36,27 @@ pub spec fn follows(people: [Int], forecast: Forecast, rank: Size, chart: Span) 
     and every offset, count in people { count == forecast.given_on(rank, chart.first + offset) }
 }
 
+// The bar has the forecast's people. With what was done before the chart and what's left after it,
+// those are exactly the effort.
+pub spec fn accounts_for(bar: Bar, forecast: Forecast, rank: Size, chart: Span) -> Bool {
+  follows(bar.people, forecast, rank, chart)
+    and bar.outcome.work == forecast.team.initiatives[rank]
+    and forecast.given_through(rank, chart.first - 1) + bar.people.sum() + bar.left
+      == bar.outcome.work.effort
+}
+
 pub fn Bar.new(impact: Impact, rank: Size, chart: Span) -> Bar {
   claim result.outcome == impact.outcome(rank)
   claim result.id == result.outcome.work.id and result.rank == rank
   claim result.is_newcomer == (impact.newcomer_rank == rank)
+  claim accounts_for(result, impact.after, rank, chart) and result.left >= 0
 
-  // The bar is the schedule with the newcomer, and its shadow is the schedule without.
-  claim follows(result.people, impact.after, rank, chart)
+  // The shadow is the schedule without the newcomer, so the newcomer has none.
   claim if impact.rank_before(rank) is some(old_rank) {
     follows(result.people_before, impact.before, old_rank, chart)
   } else {
     result.people_before.size == chart.size() and result.people_before.all(count => count == 0)
   }
-
-  // What was done before the chart, what's in the bar and what's left are exactly the effort.
-  claim impact.after.given_through(rank, chart.first - 1) + result.people.sum() + result.left
-    == result.outcome.work.effort
-  claim result.left >= 0
 
   // Work is marked as unfinished exactly when it doesn't finish by the chart's last day.
   claim (result.left == 0) == (result.outcome.after is :on(last) and last <= chart.last)
@@ -135,7 +139,61 @@ fn stretch_on(forecast: Forecast, rank: Size, day: Day) -> Stretch {
 // One team's part of the chart. `sizes` has its size on each day.
 pub data Lane { key id: Id, name: Text, sizes: List<Int>, bars: List<Bar> }
 
+// The most people that a bar's work could use on one of the chart's days.
+pub spec fn wanted(bar: Bar, chart: Span, offset: Int) -> Int {
+  require 0 <= offset < bar.people.size
+
+  work = bar.outcome.work
+  if chart.first + offset < workdays.on_or_after(work.start) { return 0 }
+  min(work.most_people, bar.people[offset..].sum() + bar.left)
+}
+
+// On this day the bars fit in the team, and none has more people than it could use. If one has
+// fewer, then nobody is idle and no bar below it has anyone.
+pub spec fn is_fair(lane: Lane, chart: Span, offset: Int) -> Bool {
+  require 0 <= offset < lane.sizes.size and every bar in lane.bars { offset < bar.people.size }
+
+  busy = lane.bars.sum(bar => bar.people[offset])
+  busy <= lane.sizes[offset] and every rank, bar in lane.bars {
+    bar.people[offset] == wanted(bar, chart, offset)
+      or (bar.people[offset] < wanted(bar, chart, offset)
+        and busy == lane.sizes[offset]
+        and every lower in rank + 1..lane.bars.size { lane.bars[lower].people[offset] == 0 })
+  }
+}
+
+// Counting back from the effort that's left agrees with counting on from the estimate.
+proof fn wanted_as_scheduled(bar: Bar, after: Forecast, rank: Size, chart: Span, offset: Size) {
+  require accounts_for(bar, after, rank, chart) and offset < chart.size()
+  claim wanted(bar, chart, offset) == after.can_use(rank, chart.first + offset)
+
+  forecast.totals_carry_on(after, rank, chart.first, bar.people[..offset])
+  prove bar.people.sum() == bar.people[..offset].sum() + bar.people[offset..].sum()
+}
+
+proof fn fair_as_scheduled(lane: Lane, after: Forecast, chart: Span, offset: Size) {
+  require offset < chart.size() and after.span.has(chart.first + offset)
+  require lane.sizes.get(offset) == after.team.staffing.size_on(chart.first + offset)
+  require lane.bars.size == after.team.initiatives.size
+  require every rank, bar in lane.bars { accounts_for(bar, after, rank, chart) }
+  claim is_fair(lane, chart, offset)
+
+  prove every rank, bar in lane.bars {
+    wanted(bar, chart, offset) == after.can_use(rank, chart.first + offset)
+  } by {
+    wanted_as_scheduled(bar, after, rank, chart, offset)
+  }
+
+  forecast.goes_by_rank(after, chart.first + offset)
+  prove every rank, bar in lane.bars {
+    bar.people[offset] == after.given_on(rank, chart.first + offset)
+  }
+
+  prove lane.bars.sum(bar => bar.people[offset]) == after.busy_on(chart.first + offset)
+}
+
 pub fn Lane.new(impact: Impact, chart: Span) -> Lane {
+  require impact.after.span.has(chart.first) and impact.after.span.has(chart.last)
   claim result.sizes.size == chart.size()
   claim every offset, size in result.sizes {
     size == impact.after.team.staffing.size_on(chart.first + offset)
@@ -145,13 +203,23 @@ pub fn Lane.new(impact: Impact, chart: Span) -> Lane {
   claim result.bars.size == impact.after.team.initiatives.size
   claim every rank, bar in result.bars { bar == Bar(impact, rank, chart) }
 
+  // Someone who checks the chart by its own numbers finds that it keeps the brief's rules.
+  claim every offset in 0..chart.size() { is_fair(result, chart, offset) }
+
   team = impact.after.team
-  Lane {
+  lane = Lane {
     id: team.id,
     name: team.name,
     sizes: chart.map(day => impact.after.size_on(day)),
     bars: List.filled_by(team.initiatives.size, rank => Bar(impact, rank, chart)),
   }
+
+  prove every rank, bar in lane.bars { accounts_for(bar, impact.after, rank, chart) }
+  prove every offset in 0..chart.size() { is_fair(lane, chart, offset) } by {
+    fair_as_scheduled(lane, impact.after, chart, offset)
+  }
+
+  lane
 }
 
 pub fn Lane.booked(self) -> Int { @bars.sum(bar => bar.people.sum()) }

@@ -115,6 +115,41 @@ pub spec fn Forecast.given_through(self, rank: Int, day: Int) -> Int {
   range_list(@span.first, day + 1).sum(earlier => @given_on(rank, earlier))
 }
 
+// The most people that an initiative could put to work on a day.
+pub spec fn Forecast.can_use(self, rank: Int, day: Int) -> Int {
+  require 0 <= rank < @team.initiatives.size
+
+  work = @team.initiatives[rank]
+  if day < workdays.on_or_after(work.start) { return 0 }
+  min(work.most_people, work.effort - @given_through(rank, day - 1))
+}
+
+pub spec fn Forecast.busy_on(self, day: Day) -> Int {
+  require @span.has(day)
+
+  sharing.busy(@schedule.shares, day - @span.first)
+}
+
+// The schedule's rules for sharing people, on a day of the calendar.
+pub proof fn goes_by_rank(forecast: Forecast, day: Day) {
+  require forecast.span.has(day)
+
+  spec size = forecast.team.staffing.size_on(day)
+  spec count = forecast.team.initiatives.size
+  claim forecast.busy_on(day) <= size
+  claim every rank in 0..count { forecast.given_on(rank, day) <= forecast.can_use(rank, day) }
+  claim every rank in 0..count {
+    if forecast.given_on(rank, day) < forecast.can_use(rank, day) {
+      forecast.busy_on(day) == size
+        and every lower in rank + 1..count { forecast.given_on(lower, day) == 0 }
+    }
+  }
+
+  prove every rank, share in forecast.schedule.shares {
+    forecast.given_through(rank, day - 1) == share.people[..day - forecast.span.first].sum()
+  }
+}
+
 // Adding the people on some days in a row carries the total on to the last of those days.
 pub proof fn totals_carry_on(forecast: Forecast, rank: Size, first: Day, people: [Int]) {
   require rank < forecast.team.initiatives.size
