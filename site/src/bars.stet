@@ -45,11 +45,19 @@ pub spec fn accounts_for(bar: Bar, forecast: Forecast, rank: Size, chart: Span) 
       == bar.outcome.work.effort
 }
 
+// A stretch is labeled with the people that the forecast gives on each of its days.
+pub spec fn is_true_to(stretch: Stretch, forecast: Forecast, rank: Size) -> Bool {
+  rank < forecast.team.initiatives.size and every day in stretch.span.first..=stretch.span.last {
+    forecast.given_on(rank, day) == stretch.people
+  }
+}
+
 pub fn Bar.new(impact: Impact, rank: Size, chart: Span) -> Bar {
   claim result.outcome == impact.outcome(rank)
   claim result.id == result.outcome.work.id and result.rank == rank
   claim result.is_newcomer == (impact.newcomer_rank == rank)
   claim accounts_for(result, impact.after, rank, chart) and result.left >= 0
+  claim every stretch in result.stretches { is_true_to(stretch, impact.after, rank) }
 
   // The shadow is the schedule without the newcomer, so the newcomer has none.
   claim if impact.rank_before(rank) is some(old_rank) {
@@ -110,9 +118,14 @@ fn people_in(forecast: Forecast, rank: Size, chart: Span) -> List<Int> {
 
 // The stretches run from the start date to the finish, so waiting counts as a stretch of nobody.
 fn stretches_in(forecast: Forecast, rank: Size, chart: Span) -> List<Stretch> {
+  claim every stretch in result { is_true_to(stretch, forecast, rank) }
+
   start = workdays.on_or_after(forecast.team.initiatives[rank].start)
   var stretches = List<Stretch>()
   for day in max(start, chart.first)..=end_in(forecast.finish(rank), chart) {
+    invariant every stretch in stretches { is_true_to(stretch, forecast, rank) }
+    invariant if stretches.last() is some(latest) { latest.span.last == day - 1 }
+
     today = stretch_on(forecast, rank, day)
     if edit stretches.last() is some(open) and open.is_like(today) {
       open.span.last = day
@@ -125,6 +138,9 @@ fn stretches_in(forecast: Forecast, rank: Size, chart: Span) -> List<Stretch> {
 }
 
 fn stretch_on(forecast: Forecast, rank: Size, day: Day) -> Stretch {
+  claim result.span.first == day and result.span.last == day
+  claim result.people == forecast.given_on(rank, day)
+
   ranked = forecast.team.initiatives
   people = forecast.people_on(rank, day)
   is_short = people < ranked[rank].most_people and forecast.left_after(rank, day) > 0
