@@ -1,4 +1,5 @@
 // Puts a team's work on the calendar, and says when each initiative finishes.
+import ./crowding
 import ./roadmap { Initiative, Team }
 import ./sharing { Request, Schedule }
 import ./workdays { Day, PlanDate, Span }
@@ -9,6 +10,14 @@ const look_ahead = 260
 
 // Work that's `beyond` still has effort `left` after the forecast's last day.
 pub type Finish = on(Day) | beyond(last: Day, left: Size)
+
+// Of two finishes that are beyond the same forecast, the later is the one with more effort left.
+pub spec fn Finish.is_later_than(self, other: Finish) -> Bool {
+  match self {
+    :on(day) => other is :on(other_day) and day > other_day
+    :beyond(_, left) => if other is :beyond(_, other_left) { left > other_left } else { true }
+  }
+}
 
 // The numbers are working days.
 pub type Standing = unpromised | kept(spare: Int) | late(days: Int) | late_by_over(days: Int)
@@ -181,6 +190,7 @@ pub fn Forecast.left_after(self, rank: Size, day: Day) -> Int {
   claim result >= 0
   claim @given_through(rank, day) + result == @team.initiatives[rank].effort
   claim (result == 0) == (@finish(rank) is :on(last) and last <= day)
+  claim if @finish(rank) is :beyond(last, left) and day == last { result == left }
 
   @team.initiatives[rank].effort
     - @schedule.shares[rank].people[..max(0, day - @span.first + 1)].sum()
@@ -209,4 +219,64 @@ pub fn Forecast.finish(self, rank: Size) -> Finish {
   share = @schedule.shares[rank]
   offset = share.last_day() else return :beyond(@span.last, share.left)
   :on(@span.first + offset)
+}
+
+// `after` is `before` with one more initiative, at the rank `newcomer`.
+pub spec fn has_one_more(after: Forecast, before: Forecast, newcomer: Size) -> Bool {
+  after.span == before.span
+    and after.team.staffing == before.team.staffing
+    and newcomer < after.team.initiatives.size
+    and after.team.initiatives.without(newcomer) == before.team.initiatives
+}
+
+// Work that's never ahead in one forecast of where it is in another ends no sooner there.
+proof fn ends_no_sooner(slow: Forecast, rank: Size, fast: Forecast, fast_rank: Size) {
+  require slow.span == fast.span
+  require rank < slow.team.initiatives.size and fast_rank < fast.team.initiatives.size
+  require slow.team.initiatives[rank].effort == fast.team.initiatives[fast_rank].effort
+  require every day in 0..=slow.span.size() {
+    crowding.done_before(slow.schedule, rank, day)
+      <= crowding.done_before(fast.schedule, fast_rank, day)
+  }
+
+  claim not fast.finish(fast_rank).is_later_than(slow.finish(rank))
+
+  prove crowding.done_before(slow.schedule, rank, slow.span.size())
+    <= crowding.done_before(fast.schedule, fast_rank, slow.span.size())
+
+  if slow.finish(rank) is :on(last) {
+    spec days = last - slow.span.first + 1
+    prove crowding.done_before(slow.schedule, rank, days)
+      <= crowding.done_before(fast.schedule, fast_rank, days)
+    prove slow.left_after(rank, last) == 0
+    prove fast.left_after(fast_rank, last) == 0
+  }
+}
+
+// Work above a newcomer ends as it would have, and the rest ends no sooner.
+pub proof fn only_delays(
+  after: Forecast,
+  before: Forecast,
+  newcomer: Size,
+  old_rank: Size,
+  rank: Size,
+) {
+  require has_one_more(after, before, newcomer) and old_rank < before.team.initiatives.size
+  require rank == if old_rank < newcomer { old_rank } else { old_rank + 1 }
+
+  spec was = before.finish(old_rank)
+  spec now = after.finish(rank)
+  claim now == was or (rank > newcomer and now.is_later_than(was))
+
+  prove crowding.has_one_more(after.schedule, before.schedule, newcomer)
+  prove every day in 0..=after.span.size() {
+    done = crowding.done_before(after.schedule, rank, day)
+    otherwise = crowding.done_before(before.schedule, old_rank, day)
+    done <= otherwise and (rank > newcomer or done == otherwise)
+  } by {
+    crowding.helps_nobody(after.schedule, before.schedule, newcomer, old_rank, day)
+  }
+
+  ends_no_sooner(after, rank, before, old_rank)
+  if rank < newcomer { ends_no_sooner(before, old_rank, after, rank) }
 }

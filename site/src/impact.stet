@@ -29,7 +29,7 @@ pub type Impact {
     rank < @after.team.initiatives.size
       and @before.team.initiatives == @after.team.initiatives.without(rank)
   } else {
-    @before.team.initiatives == @after.team.initiatives
+    identical(@before, @after)
   }
   claim every work in @after.team.initiatives {
     forecast.is_covered(work, @after.span.first, @after.span.last)
@@ -83,6 +83,12 @@ pub fn Impact.outcome(self, rank: Size) -> Outcome {
       and @after.left_after(rank, workdays.on_or_before(promised)) > 0
       and @before.left_after(old_rank, workdays.on_or_before(promised)) == 0)
 
+  // A newcomer speeds nothing up, and leaves work that's ranked above it alone.
+  claim result.after == result.before
+    or (result.after.is_later_than(result.before)
+      and @newcomer_rank is some(above)
+      and above < rank)
+
   // An initiative is only ever compared with itself.
   claim if @rank_before(rank) is some(old_rank) {
     @before.team.initiatives[old_rank] == result.work
@@ -90,6 +96,17 @@ pub fn Impact.outcome(self, rank: Size) -> Outcome {
 
   after = @after.finish(rank)
   before = @rank_before(rank).map(old_rank => @before.finish(old_rank)) else after
+  prove if @rank_before(rank) is none { after == before }
+  prove if @newcomer_rank is none { after == before }
+  prove after == before
+      or (after.is_later_than(before) and @newcomer_rank is some(above) and above < rank) by {
+    if @newcomer_rank is some(newcomer) and @rank_before(rank) is some(old_rank) {
+      prove rank == if old_rank < newcomer { old_rank } else { old_rank + 1 }
+      forecast.only_delays(@after, @before, newcomer, old_rank, rank)
+      prove before == @before.finish(old_rank)
+    }
+  }
+
   Outcome { work: @after.team.initiatives[rank], before, after }
 }
 
