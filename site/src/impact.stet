@@ -60,6 +60,16 @@ pub fn Impact.rank_before(self, rank: Size) -> Size? {
   if rank < newcomer { rank } else if rank > newcomer { rank - 1 } else { none }
 }
 
+// Whether someone who was promised this work waits past their date, and longer for the newcomer.
+pub spec fn Impact.harms(self, rank: Size) -> Bool {
+  require rank < @after.team.initiatives.size
+
+  @after.team.initiatives[rank].promised is some(promised)
+    and @rank_before(rank) is some(old_rank)
+    and @after.finish(rank).is_later_than(:on(workdays.on_or_before(promised)))
+    and @after.finish(rank).is_later_than(@before.finish(old_rank))
+}
+
 pub fn Impact.outcome(self, rank: Size) -> Outcome {
   claim result.work == @after.team.initiatives[rank] and result.after == @after.finish(rank)
   claim result.before
@@ -82,6 +92,18 @@ pub fn Impact.outcome(self, rank: Size) -> Outcome {
       and @rank_before(rank) is some(old_rank)
       and @after.left_after(rank, workdays.on_or_before(promised)) > 0
       and @before.left_after(old_rank, workdays.on_or_before(promised)) == 0)
+
+  // A promise is "already late, now later" exactly when there would have been work left on its day
+  // anyway, and the newcomer makes it end later.
+  claim result.is_worsened()
+    == (result.work.promised is some(promised)
+      and @rank_before(rank) is some(old_rank)
+      and @before.left_after(old_rank, workdays.on_or_before(promised)) > 0
+      and result.after.is_later_than(result.before))
+
+  // The two cover all the harm that's done, and a promise that was late is still late.
+  claim (result.is_broken() or result.is_worsened()) == @harms(rank)
+  claim if result.was_late() { result.standing().is_late() }
 
   // A newcomer speeds nothing up, and leaves work that's ranked above it alone.
   claim result.after == result.before
@@ -111,6 +133,9 @@ pub fn Impact.outcome(self, rank: Size) -> Outcome {
 }
 
 pub fn Impact.outcomes(self) -> List<Outcome> {
+  claim result.size == @after.team.initiatives.size
+  claim every rank, outcome in result { outcome == @outcome(rank) }
+
   List.filled_by(@after.team.initiatives.size, rank => @outcome(rank))
 }
 
@@ -118,5 +143,7 @@ pub fn Impact.newcomer(self) -> Outcome? { @outcome(try @newcomer_rank) }
 
 // Whether the newcomer breaks a promise, or makes one later that was late already.
 pub fn Impact.does_harm(self) -> Bool {
+  claim result == any rank in 0..@after.team.initiatives.size { @harms(rank) }
+
   @outcomes().any(outcome => outcome.is_broken() or outcome.is_worsened())
 }
