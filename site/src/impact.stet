@@ -139,7 +139,11 @@ pub fn Impact.outcomes(self) -> List<Outcome> {
   List.filled_by(@after.team.initiatives.size, rank => @outcome(rank))
 }
 
-pub fn Impact.newcomer(self) -> Outcome? { @outcome(try @newcomer_rank) }
+pub fn Impact.newcomer(self) -> Outcome? {
+  claim if @newcomer_rank is some(rank) { result == @outcome(rank) } else { result is none }
+
+  @outcome(try @newcomer_rank)
+}
 
 // Whether the newcomer breaks a promise, or makes one later that was late already.
 pub fn Impact.does_harm(self) -> Bool {

@@ -13,6 +13,13 @@ pub table Trouble | heading: Str {
 fn trouble_of(outcome: Outcome) -> Trouble? {
   // No broken promise gets a milder heading, and no late one goes unmentioned.
   claim (result == :broken) == outcome.is_broken()
+  claim (result == :worsened) == outcome.is_worsened()
+  claim (result == :delayed)
+    == (outcome.after != outcome.before
+      and not outcome.standing().is_late()
+      and not outcome.was_late())
+  claim (result == :late_anyway)
+    == (outcome.after == outcome.before and outcome.standing().is_late())
   claim if outcome.standing().is_late() { result is not none }
 
   if outcome.is_broken() { return :broken }
@@ -25,16 +32,39 @@ fn trouble_of(outcome: Outcome) -> Trouble? {
 pub data Report { quarter: Quarter, newcomer: Outcome?, others: List<Outcome> }
 
 pub fn Report.new(impacts: [Impact], quarter: Quarter) -> Report {
+  claim if result.newcomer is some(found) {
+    any impact in impacts { impact.newcomer() == found }
+  } else {
+    every impact in impacts { impact.newcomer_rank is none }
+  }
+
+  // No team's work is left out of the report, apart from the newcomer.
+  claim every impact in impacts {
+    every outcome in impact.outcomes() {
+      result.others.has(outcome) == (outcome.work.id != result.newcomer?.work.id)
+    }
+  }
+
   newcomer = impacts.filter_map(impact => impact.newcomer()).first()
   all = impacts.flat_map(impact => impact.outcomes())
   Report { quarter, newcomer, others: all.filter(it => it.work.id != newcomer?.work.id) }
 }
 
 pub fn Report.under(self, trouble: Trouble) -> List<Outcome> {
+  claim result.size == @others.count(outcome => trouble_of(outcome) == trouble)
+  claim every outcome in @others { result.has(outcome) == (trouble_of(outcome) == trouble) }
+
   @others.filter(outcome => trouble_of(outcome) == trouble)
 }
 
 pub fn Report.has_bad_news(self) -> Bool {
+  // The headline never looks calm while the newcomer harms a promise.
+  claim if @newcomer is not none and not result {
+    every outcome in @others {
+      not outcome.standing().is_late() or outcome.after == outcome.before
+    }
+  }
+
   newcomer = @newcomer else return not @under(:late_anyway).is_empty()
   newcomer.standing().is_late() or @others.any(it => it.is_broken() or it.is_worsened())
 }

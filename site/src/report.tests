@@ -1,4 +1,5 @@
-import ./helpers { chart, core, work }
+import ./helpers { Few, Sketch, chart, core, date, sketched, web, work }
+import ./model { Fate }
 import ./roadmap { Id, Initiative }
 
 // One person does everything, in order.
@@ -47,4 +48,32 @@ test "the text has each initiative under the right heading" {
 test "a newcomer that's late is bad news, but one that changes nothing isn't" {
   expect report_on([week(1, "01-04")]).has_bad_news()
   expect not report_on([week(2, "01-04"), week(1, "")]).has_bad_news()
+}
+
+test "the lists and the verdict are as the model has them" (sketch: Sketch, newcomer: Few) {
+  // The first team has a late promise, which is never the newcomer's doing.
+  teams = [web(1, [week(9, "01-05")]), sketched(sketch)]
+  impacts = teams.map(team => Impact(team, newcomer, chart()))
+  report = Report(impacts, Quarter { year: 2027, number: 1 })
+  fates = teams.flat_map(team => model.fates(team, newcomer, date("03-31")))
+  for trouble in Trouble.all {
+    expect report.under(trouble).map(it => it.work)
+      == fates.filter(fate => belongs(fate, trouble)).map(fate => fate.after.work)
+  }
+
+  on_trial = fates.first_where(fate => fate.before is none)?.after
+  expect report.newcomer?.work == on_trial?.work
+  own = on_trial else return
+  is_bad = own.is_late() or fates.any(fate => fate.is_broken() or fate.is_worsened())
+  expect report.has_bad_news() == is_bad
+  expect report.verdict().starts_with("fits") == (not is_bad and own.left_after(date("03-31")) == 0)
+}
+
+fn belongs(fate: Fate, trouble: Trouble) -> Bool {
+  match trouble {
+    :broken => fate.is_broken()
+    :worsened => fate.is_worsened()
+    :delayed => fate.is_delayed() and not fate.after.is_late()
+    :late_anyway => fate.before?.is_late() == true and not fate.is_delayed()
+  }
 }
