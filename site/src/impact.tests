@@ -1,5 +1,5 @@
 import ./helpers { Few, Sketch, chart, core, date, day, sketched, work }
-import ./model { Diary }
+import ./model
 
 // Two people do a week of each in turn. B is the newcomer, and takes three days.
 fn crowded() -> Impact {
@@ -80,15 +80,6 @@ test "making a late promise later is harm too" {
   expect Impact(team, 1, chart()).does_harm()
 }
 
-fn agrees(finish: Finish, diary: Diary) -> Bool {
-  match finish {
-    :on(last) => diary.finish() == workdays.date_of(last)
-    :beyond(last, left) => workdays.date_of(last) == diary.horizon
-      and left == diary.left_after(diary.horizon)
-      and left > 0
-  }
-}
-
 test "every finish, and who's to blame for it, is as the model has it" (
   sketch: Sketch,
   newcomer: Few,
@@ -98,8 +89,8 @@ test "every finish, and who's to blame for it, is as the model has it" (
   expect outcomes.map(it => it.work) == fates.map(it => it.after.work)
   for rank, fate in fates {
     outcome = outcomes[rank]
-    expect agrees(outcome.after, fate.after)
-    expect agrees(outcome.before, fate.before else fate.after)
+    expect model.agrees(outcome.after, fate.after)
+    expect model.agrees(outcome.before, fate.before else fate.after)
     expect outcome.standing() == fate.after.standing()
     expect outcome.is_broken() == fate.is_broken()
     expect outcome.is_worsened() == fate.is_worsened()

@@ -1,12 +1,17 @@
-// The rules in README.md, followed slowly: on a calendar, one person at a time. It uses only the
-// program's types and none of its functions, so that a slip there isn't repeated here.
+// The rules in README.md, followed slowly: on a calendar, one person at a time. It works out its
+// answers with none of the program's functions, so that a slip there isn't repeated here.
 import time { Date }
-import ./forecast { Standing }
+import ./forecast { Finish, Standing }
 import ./roadmap { Id, Initiative, Team }
+import ./workdays
 
 fn tomorrow(date: Date) -> Date { date.plus_days(1) else panic("not a date") }
 
 fn is_weekday(date: Date) -> Bool { time.days_between(date.monday(), date) < 5 }
+
+pub fn first_weekday(from: Date) -> Date {
+  if is_weekday(from) { from } else { first_weekday(tomorrow(from)) }
+}
 
 pub fn weekdays(first: Date, last: Date) -> List<Date> { first.through(last).filter(is_weekday) }
 
@@ -19,17 +24,12 @@ pub fn size_on(team: Team, date: Date) -> Int {
 fn horizon(team: Team, chart_end: Date) -> Date {
   var last = chart_end
   for work in team.initiatives {
-    var start = work.start
-    while not is_weekday(start) { start = tomorrow(start) }
+    start = first_weekday(work.start)
     if start > last { last = start }
     if work.promised is some(promised) and promised > last { last = promised }
   }
 
-  for _ in 0..260 {
-    last = tomorrow(last)
-    while not is_weekday(last) { last = tomorrow(last) }
-  }
-
+  for _ in 0..260 { last = first_weekday(tomorrow(last)) }
   last
 }
 
@@ -91,3 +91,13 @@ pub fn Fate.is_delayed(self) -> Bool {
 pub fn Fate.is_broken(self) -> Bool { @before?.is_late() == false and @after.is_late() }
 
 pub fn Fate.is_worsened(self) -> Bool { @before?.is_late() == true and @is_delayed() }
+
+// Whether the program's finish is the one in a diary.
+pub fn agrees(finish: Finish, diary: Diary) -> Bool {
+  match finish {
+    :on(last) => diary.finish() == workdays.date_of(last)
+    :beyond(last, left) => workdays.date_of(last) == diary.horizon
+      and left == diary.left_after(diary.horizon)
+      and left > 0
+  }
+}

@@ -14,8 +14,17 @@ pub data Offer { remedy: Remedy, change: Change, newcomer: Outcome }
 
 type Search { plan: Roadmap, work: Initiative, place: Place }
 
+// Once the offer is taken, the newcomer harms no promise, and fares just as the offer says.
+pub spec fn works(offer: Offer, plan: Roadmap) -> Bool {
+  impact_in(plan.after(offer.change)) is some(impact)
+    and not impact.does_harm()
+    and impact.newcomer() == offer.newcomer
+}
+
 // The mildest remedy of each kind that works. There are none if the newcomer does no harm.
 pub fn offers(plan: Roadmap) -> List<Offer> {
+  claim every offer in result { works(offer, plan) }
+
   id = plan.newcomer else return []
   (some(work), some(place), some(impact)) =
     (plan.initiative(id), plan.place_of(id), impact_in(plan)) else return []
@@ -42,6 +51,8 @@ fn impact_in(plan: Roadmap) -> Impact? {
 }
 
 fn Search.first_of(self, steps: Int, remedy_at: fn(Int) -> Remedy?) -> Offer? {
+  claim if result is some(found) { works(found, @plan) }
+
   for step in 1..=steps {
     if @attempt(try remedy_at(step)) is some(offer) { return offer }
   }
@@ -51,6 +62,8 @@ fn Search.first_of(self, steps: Int, remedy_at: fn(Int) -> Remedy?) -> Offer? {
 
 // Less effort never takes more from the others, so the range can be halved.
 fn Search.largest_effort(self) -> Offer? {
+  claim if result is some(found) { works(found, @plan) }
+
   var best: Offer? = none
   var fits = 0, too_much = Int(@work.effort)
   while too_much - fits > 1 {
@@ -67,6 +80,8 @@ fn Search.largest_effort(self) -> Offer? {
 
 // Every offer comes from here, so each one has been tried on the roadmap.
 fn Search.attempt(self, remedy: Remedy) -> Offer? {
+  claim if result is some(found) { works(found, @plan) }
+
   change = try @change_for(remedy)
   impact = try impact_in(@plan.after(change))
   if impact.does_harm() { return none }

@@ -1,4 +1,7 @@
-import ./helpers { Sketch, core, first_quarter, sketched, work }
+import ./helpers { Few, Several, Sketch, core, date, first_quarter, sketched, web, work }
+import ./model { Fate }
+import ./roadmap { Id, Team }
+import ./staffing { Resize }
 
 test "there's nothing to offer for a newcomer that does no harm, or for none" {
   team = core(1, [work(1, 5, 1, "01-04"), work(2, 5, 1, "01-04", promised: "01-15")])
@@ -6,17 +9,106 @@ test "there's nothing to offer for a newcomer that does no harm, or for none" {
   expect offers(first_quarter([team])).is_empty()
 }
 
-test "every offer works, and a harmful newcomer always gets one" (sketch: Sketch) {
-  plan = first_quarter([sketched(sketch)], newcomer: 1)
-  impact = impact_in(plan) else return
-  found = offers(plan)
-  expect found.is_empty() != impact.does_harm()
-  for offer in found {
-    var changed = plan.after(offer.change)
-    expect impact_in(changed)?.does_harm() == false
-    if offer.remedy is :effort(effort) {
-      changed.teams[0].initiatives[0].effort = effort + 1
-      expect impact_in(changed)?.does_harm() == true
+// The offers are judged by the model, and not by `does_harm`, which chose them.
+fn fates(team: Team, newcomer: Id) -> List<Fate> { model.fates(team, newcomer, date("03-31")) }
+
+fn is_harmful(team: Team, newcomer: Id) -> Bool {
+  fates(team, newcomer).any(fate => fate.is_broken() or fate.is_worsened())
+}
+
+// The other team is there to be left alone.
+fn beside_another(team: Team, newcomer: Id) -> Roadmap {
+  first_quarter([web(1, [work(9, 5, 1, "01-04", promised: "01-05")]), team], newcomer: newcomer)
+}
+
+// Does what a remedy's label says, and no more. The newcomer's id is its rank, counting from 1.
+fn by_hand(take team: Team, newcomer: Id, remedy: Remedy) -> Team {
+  rank = newcomer - 1
+  match remedy {
+    :rank(lower) => {
+      moved = team.initiatives.remove(rank)
+      team.initiatives.insert(min(lower, team.initiatives.size), moved)
+    }
+    :start(start) => team.initiatives[rank].start = start
+    :crew(most) => team.initiatives[rank].most_people = most
+    :effort(effort) => team.initiatives[rank].effort = effort
+    :extra_people(extra) => {
+      from = team.initiatives[rank].start
+      size = model.size_on(team, model.first_weekday(from))
+      edit resizes = team.staffing.resizes
+      if resizes.all(it => it.from != from) { resizes.push(Resize { from, size }) }
+      resizes.sort_by(it => it.from)
+      for edit resize in resizes {
+        if resize.from >= from { resize.size += extra }
+      }
     }
   }
+
+  team
+}
+
+test "every offer works, and a harmful newcomer always gets one" (sketch: Sketch, newcomer: Few) {
+  team = sketched(sketch)
+  plan = beside_another(team, newcomer)
+  found = offers(plan)
+  expect found.is_empty() != is_harmful(team, newcomer)
+  for offer in found {
+    changed = by_hand(team, newcomer, offer.remedy)
+    expect plan.after(offer.change) == beside_another(changed, newcomer)
+    expect not is_harmful(changed, newcomer)
+    outlook = Map.of(fates(changed, newcomer), fate => (fate.after.work.id, fate.after))
+    expect offer.newcomer.work == outlook[newcomer].work
+    expect model.agrees(offer.newcomer.after, outlook[newcomer])
+
+    // Whatever was on time before anyone asked for the newcomer is on time again.
+    for before in fates(team, newcomer).filter_map(fate => fate.before) {
+      expect before.is_late() or not outlook[before.work.id].is_late()
+    }
+  }
+}
+
+// The remedy of each kind that goes a number of steps from how the newcomer was entered.
+fn remedies_at(team: Team, newcomer: Id, steps: Size) -> List<Remedy> {
+  entered = team.initiatives[newcomer - 1]
+  start = workdays.date_of(workdays.on_or_after(entered.start) + steps)
+  var found: List<Remedy> = [:rank(newcomer - 1 + steps), :start(start)]
+  if steps < entered.most_people { found.push(:crew(entered.most_people - steps)) }
+  if steps < entered.effort { found.push(:effort(entered.effort - steps)) }
+  if steps <= 20 { found.push(:extra_people(steps)) }
+  found
+}
+
+fn is_as_mild(remedy: Remedy, rival: Remedy) -> Bool {
+  match (remedy, rival) {
+    (:rank(ours), :rank(theirs)) | (:extra_people(ours), :extra_people(theirs)) => ours <= theirs
+    (:start(ours), :start(theirs)) => ours <= theirs
+    (:crew(ours), :crew(theirs)) => ours >= theirs
+    (:effort(ours), :effort(theirs)) => ours >= theirs
+    else => false
+  }
+}
+
+test "no single change that works is milder than the offer of its kind" (
+  sketch: Sketch,
+  newcomer: Few,
+  steps: Several,
+) {
+  team = sketched(sketch)
+  found = offers(beside_another(team, newcomer)).map(offer => offer.remedy)
+  if found.is_empty() { return }
+  var rivals = remedies_at(team, newcomer, 1) + remedies_at(team, newcomer, steps)
+  for remedy in found {
+    if remedy is :effort(effort) { rivals.push(:effort(effort + 1)) }
+  }
+
+  for rival in rivals {
+    expect found.any(remedy => is_as_mild(remedy, rival))
+      or is_harmful(by_hand(team, newcomer, rival), newcomer)
+  }
+}
+
+test "a promise that's already late is spared too" {
+  team = core(1, [work(1, 3, 1, "01-04"), work(2, 5, 1, "01-04", promised: "01-05")])
+  expect offers(first_quarter([team], newcomer: 1)).map(offer => offer.remedy)
+    == [:rank(1), :start(date("01-11")), :extra_people(1)]
 }
