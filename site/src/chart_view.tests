@@ -1,5 +1,6 @@
 import test_tabs { css, open_tab }
-import ./helpers { date }
+import ./helpers { Few, Sketch, core, date, first_quarter, sketched, web, work }
+import ./model
 import ./pages { drawn, names, open, part, result, sample, thickness }
 import ./staffing { Resize }
 
@@ -72,4 +73,40 @@ test "a pause and today's line are on their days" {
 
   // A test's clock starts on March 1.
   expect (tab.bounding_box(css(".gridlines .today")).x - mondays[8].x).abs() < 1.0
+}
+
+test "work that outlasts the forecast is unfinished, and over so many days late" {
+  ranked = [work(1, 999, 1, "01-04"), work(2, 1, 1, "01-04", promised: "03-30")]
+  tab = open(first_quarter([core(1, ranked)], newcomer: 1))
+  expect result(tab, "A") == "Unfinished, 936 person-days left, Ends after Mar 29, 2028"
+  expect result(tab, "B")
+    == "Unfinished, 1 person-day left, Ends after Mar 29, 2028, Over 261 workdays late"
+  expect tab.count(part("B", ".runs-off")) == 1
+  expect tab.texts(css("[data-trouble=broken] .badge")) == ["Over 261 workdays late"]
+}
+
+test "the page draws what the model works out" (sketch: Sketch, newcomer: Few) {
+  set_time_limit(5m)
+  team = sketched(sketch)
+  var plan = first_quarter([web(1, []), team])
+  if newcomer <= team.initiatives.size { plan.newcomer = newcomer }
+  tab = open(plan)
+  dates = model.weekdays(date("01-01"), date("03-31"))
+  expect thickness(tab, css("[aria-label=Core] .capacity"))
+    == dates.map(on => model.size_on(team, on))
+  for rank, fate in model.fates(team, newcomer, date("03-31")) {
+    name = fate.after.work.name
+    people = dates.map(on => fate.after.people_on(on))
+    expect thickness(tab, css("[aria-label=Core] .layer:nth-child({rank + 2})")) == people
+
+    // A ribbon has a person's height on each side of its middle.
+    expect thickness(tab, part(name, ".ribbon")) == people.map(count => count * 2)
+    expect thickness(tab, part(name, ".before"))
+      == dates.map(on => (fate.before?.people_on(on) else 0) * 2)
+    left = fate.after.left_after(date("03-31"))
+    expect result(tab, name).starts_with("Unfinished, {left.with_commas()} person-day")
+      == (left > 0)
+    expect (tab.count(part(name, ".runs-off")) > 0) == (left > 0)
+    expect (tab.count(part(name, ".result .danger")) > 0) == fate.after.is_late()
+  }
 }
