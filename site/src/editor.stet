@@ -28,6 +28,20 @@ live problem: Text? = {
   some(problem.message)
 }
 
+// If another tab deletes what's being edited, its id may go to the next thing that's added. So the
+// form gives the id up, and saving it then adds something new.
+task give_up_deleted_id {
+  restart on plan.saved
+
+  if edit @work is some(draft) and draft.id is some(id) and plan.saved.place_of(id) is none {
+    draft.id = none
+  }
+
+  if edit @team is some(draft) and draft.id is some(id) and plan.saved.team(id) is none {
+    draft.id = none
+  }
+}
+
 fn change() -> Change? {
   if @work is some(draft) { return draft.change(plan.saved) }
   if @team is some(draft) { return draft.change(plan.saved) }

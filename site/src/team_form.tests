@@ -1,4 +1,4 @@
-import test_tabs { css }
+import test_tabs { css, open_tab }
 import ./pages { drawn, headline, names, open, result, sample }
 
 with test_tabs
@@ -47,4 +47,20 @@ test "a team can be added, or deleted with its work" {
   expect names(tab) == "D" and headline(tab) == "No dates are promised yet"
   tab.click("Undo")
   expect names(tab) == "A B C D"
+}
+
+test "saving a form for a deleted team doesn't overwrite one that another tab added since" {
+  first = open(sample())
+  first.click("Add a team")
+  first.type("Name", "Data")
+  first.click("Save")
+  first.click("Edit team Data")
+  second = open_tab("/")
+  second.click("Edit team Data")
+  second.click("Delete")
+  second.click("Add a team")
+  second.type("Name", "Design")
+  second.click("Save")
+  first.click("Save")
+  expect first.texts(css(".lane h2")) == ["Core", "Web", "Design", "Data"]
 }

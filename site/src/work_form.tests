@@ -111,3 +111,16 @@ test "the form tells a bar's story in words" {
   expect tab.texts(css("details li"))
     == ["Jan 4 – Jan 5: 2 people", "Jan 6 – Jan 7: paused, behind A", "Jan 8 – Jan 12: 2 people"]
 }
+
+test "saving a form for deleted work doesn't overwrite what another tab added since" {
+  first = open(sample())
+  second = open_tab("/")
+  first.click("Edit B")
+  second.click("Edit B")
+  second.click("Delete")
+  second.click("Add an initiative to Web")
+  second.type("Name", "E")
+  second.click("Save")
+  first.click("Save")
+  expect names(first) == "A B C D E" and names(second) == names(first)
+}
