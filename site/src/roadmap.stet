@@ -61,6 +61,11 @@ fn Roadmap.ids(self) -> List<Id> {
 }
 
 pub fn Roadmap.unused_id(self) -> Id {
+  // Adding something never replaces a team or an initiative.
+  claim every team in @teams {
+    team.id != result and every work in team.initiatives { work.id != result }
+  }
+
   used = Set.of(@ids())
   var id: Id = 1
   while used.has(id) { id += 1 }

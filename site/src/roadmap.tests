@@ -1,4 +1,4 @@
-import ./helpers { core, first_quarter, web, work }
+import ./helpers { Sketch, core, first_quarter, sketched, web, work }
 
 fn sample() -> Roadmap {
   ranked = [work(1, 5, 1, "01-04"), work(2, 5, 1, "01-04"), work(3, 5, 1, "01-04")]
@@ -69,4 +69,44 @@ test "whatever is done to a roadmap, it reads back as it was saved" (steps: List
   }
 
   expect Roadmap.parse(json.encode(plan)) == plan
+}
+
+type Drag = Int where -70 <= it <= 70
+
+test "dragging a date changes that date, and nothing else" (
+  sketch: Sketch,
+  rank: Few,
+  milestone: Milestone,
+  days: Drag,
+) {
+  var plan = first_quarter([web(1, [work(9, 5, 1, "01-04")]), sketched(sketch)], newcomer: 9)
+  dragged = plan.after(:shift(rank + 1, milestone, days))
+  if dragged.initiative(rank + 1) is some(moved) {
+    match milestone {
+      :start => plan.teams[1].initiatives[rank].start = moved.start
+      :promise => if edit plan.teams[1].initiatives[rank].promised is some(promised) {
+        promised = moved.promised else panic("the promise was lost")
+      }
+    }
+  }
+
+  expect dragged == plan
+}
+
+test "dragging a row keeps its estimate, and the order of the rest" (
+  sketch: Sketch,
+  id: Few,
+  rank: Few,
+  stays: Bool,
+) {
+  var plan = first_quarter([web(1, [work(9, 5, 1, "01-04")]), sketched(sketch)], newcomer: 9)
+  index = if stays { 1 } else { 0 }
+  dragged = plan.after(:move(id, Place { team: plan.teams[index].id, rank }))
+  if 1 <= id <= plan.teams[1].initiatives.size {
+    moved = plan.teams[1].initiatives.remove(id - 1)
+    edit ranked = plan.teams[index].initiatives
+    ranked.insert(min(rank, ranked.size), moved)
+  }
+
+  expect dragged == plan
 }
