@@ -123,7 +123,7 @@ fn stretches_in(forecast: Forecast, rank: Size, chart: Span) -> List<Stretch> {
   start = workdays.on_or_after(forecast.team.initiatives[rank].start)
   var stretches = List<Stretch>()
   for day in max(start, chart.first)..=end_in(forecast.finish(rank), chart) {
-    invariant every stretch in stretches { is_true_to(stretch, forecast, rank) }
+    // A stretch only ever grows by the next day.
     invariant if stretches.last() is some(latest) { latest.span.last == day - 1 }
 
     today = stretch_on(forecast, rank, day)
@@ -184,7 +184,6 @@ proof fn wanted_as_scheduled(bar: Bar, after: Forecast, rank: Size, chart: Span,
   claim wanted(bar, chart, offset) == after.can_use(rank, chart.first + offset)
 
   forecast.totals_carry_on(after, rank, chart.first, bar.people[..offset])
-  prove bar.people.sum() == bar.people[..offset].sum() + bar.people[offset..].sum()
 }
 
 proof fn fair_as_scheduled(lane: Lane, after: Forecast, chart: Span, offset: Size) {
@@ -201,9 +200,6 @@ proof fn fair_as_scheduled(lane: Lane, after: Forecast, chart: Span, offset: Siz
   }
 
   forecast.goes_by_rank(after, chart.first + offset)
-  prove every rank, bar in lane.bars {
-    bar.people[offset] == after.given_on(rank, chart.first + offset)
-  }
 
   prove lane.bars.sum(bar => bar.people[offset]) == after.busy_on(chart.first + offset)
 }
@@ -230,7 +226,6 @@ pub fn Lane.new(impact: Impact, chart: Span) -> Lane {
     bars: List.filled_by(team.initiatives.size, rank => Bar(impact, rank, chart)),
   }
 
-  prove every rank, bar in lane.bars { accounts_for(bar, impact.after, rank, chart) }
   prove every offset in 0..chart.size() { is_fair(lane, chart, offset) } by {
     fair_as_scheduled(lane, impact.after, chart, offset)
   }

@@ -19,13 +19,10 @@ pub spec fn done_before(schedule: Schedule, rank: Int, day: Int) -> Int {
 proof fn takes_what_it_can(schedule: Schedule, rank: Int, day: Int) {
   require 0 <= rank < schedule.shares.size and 0 <= day < schedule.capacity.size
 
-  spec shares = schedule.shares
-  spec people = shares[rank].people
+  spec people = schedule.shares[rank].people
   claim people[day]
     == min(free_for(schedule, rank, day), can_use(schedule.requests[rank], people, day))
   claim free_for(schedule, rank + 1, day) == free_for(schedule, rank, day) - people[day]
-
-  prove busy(shares, day) == busy(shares[..rank], day) + people[day] + busy(shares[rank + 1..], day)
 }
 
 // One request has a rank in each of two schedules, and `tight` never leaves it more than `roomy`
@@ -46,6 +43,8 @@ proof fn never_gets_ahead(tight: Schedule, rank: Int, roomy: Schedule, roomy_ran
 
   if day > 0 {
     never_gets_ahead(tight, rank, roomy, roomy_rank, day - 1)
+
+    // In a day, it can catch up only by finishing, since it never has more people to take.
     takes_what_it_can(tight, rank, day - 1)
     takes_what_it_can(roomy, roomy_rank, day - 1)
   }
@@ -58,8 +57,6 @@ proof fn passes_it_down(tight: Schedule, rank: Int, roomy: Schedule, roomy_rank:
     free_for(tight, rank + 1, day) <= free_for(roomy, roomy_rank + 1, day)
   } by {
     never_gets_ahead(tight, rank, roomy, roomy_rank, day)
-    takes_what_it_can(tight, rank, day)
-    takes_what_it_can(roomy, roomy_rank, day)
   }
 }
 
@@ -111,12 +108,15 @@ pub proof fn helps_nobody(
   }
 
   if old_rank < newcomer {
+    // Above the newcomer, neither schedule gets ahead of the other.
     agree_down_to(after, before, old_rank)
     never_gets_ahead(after, old_rank, before, old_rank, day)
     agree_down_to(before, after, old_rank)
     never_gets_ahead(before, old_rank, after, old_rank, day)
   } else {
     is_tighter_below(after, before, newcomer, old_rank)
+
+    // Below it, that holds one way only.
     never_gets_ahead(after, old_rank + 1, before, old_rank, day)
   }
 }

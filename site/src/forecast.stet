@@ -153,10 +153,6 @@ pub proof fn goes_by_rank(forecast: Forecast, day: Day) {
         and every lower in rank + 1..count { forecast.given_on(lower, day) == 0 }
     }
   }
-
-  prove every rank, share in forecast.schedule.shares {
-    forecast.given_through(rank, day - 1) == share.people[..day - forecast.span.first].sum()
-  }
 }
 
 // Adding the people on some days in a row carries the total on to the last of those days.
@@ -241,15 +237,10 @@ proof fn ends_no_sooner(slow: Forecast, rank: Size, fast: Forecast, fast_rank: S
 
   claim not fast.finish(fast_rank).is_later_than(slow.finish(rank))
 
-  prove crowding.done_before(slow.schedule, rank, slow.span.size())
-    <= crowding.done_before(fast.schedule, fast_rank, slow.span.size())
-
   if slow.finish(rank) is :on(last) {
     spec days = last - slow.span.first + 1
     prove crowding.done_before(slow.schedule, rank, days)
       <= crowding.done_before(fast.schedule, fast_rank, days)
-    prove slow.left_after(rank, last) == 0
-    prove fast.left_after(fast_rank, last) == 0
   }
 }
 
@@ -268,7 +259,6 @@ pub proof fn only_delays(
   spec now = after.finish(rank)
   claim now == was or (rank > newcomer and now.is_later_than(was))
 
-  prove crowding.has_one_more(after.schedule, before.schedule, newcomer)
   prove every day in 0..=after.span.size() {
     done = crowding.done_before(after.schedule, rank, day)
     otherwise = crowding.done_before(before.schedule, old_rank, day)

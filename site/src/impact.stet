@@ -118,14 +118,10 @@ pub fn Impact.outcome(self, rank: Size) -> Outcome {
 
   after = @after.finish(rank)
   before = @rank_before(rank).map(old_rank => @before.finish(old_rank)) else after
-  prove if @rank_before(rank) is none { after == before }
-  prove if @newcomer_rank is none { after == before }
   prove after == before
       or (after.is_later_than(before) and @newcomer_rank is some(above) and above < rank) by {
     if @newcomer_rank is some(newcomer) and @rank_before(rank) is some(old_rank) {
-      prove rank == if old_rank < newcomer { old_rank } else { old_rank + 1 }
       forecast.only_delays(@after, @before, newcomer, old_rank, rank)
-      prove before == @before.finish(old_rank)
     }
   }
 
