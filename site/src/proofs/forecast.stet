@@ -1,0 +1,76 @@
+// Lemmas that carry the schedule's rules over to the calendar.
+part of forecast
+
+// The schedule's rules for sharing people, on a day of the calendar.
+pub proof fn goes_by_rank(forecast: Forecast, day: Day) {
+  require forecast.span.has(day)
+
+  spec size = forecast.team.staffing.size_on(day)
+  spec count = forecast.team.initiatives.size
+  claim forecast.busy_on(day) <= size
+  claim every rank in 0..count { forecast.given_on(rank, day) <= forecast.can_use(rank, day) }
+  claim every rank in 0..count {
+    if forecast.given_on(rank, day) < forecast.can_use(rank, day) {
+      forecast.busy_on(day) == size
+        and every lower in rank + 1..count { forecast.given_on(lower, day) == 0 }
+    }
+  }
+}
+
+// Adding the people on some days in a row carries the total on to the last of those days.
+pub proof fn totals_carry_on(forecast: Forecast, rank: Size, first: Day, people: [Int]) {
+  require rank < forecast.team.initiatives.size
+  require every offset, count in people { count == forecast.given_on(rank, first + offset) }
+  claim forecast.given_through(rank, first - 1) + people.sum()
+    == forecast.given_through(rank, first + people.size - 1)
+
+  if people.size > 0 {
+    totals_carry_on(forecast, rank, first, people[..people.size - 1])
+  }
+}
+
+// Work that's never ahead in one forecast of where it is in another ends no sooner there.
+proof fn ends_no_sooner(slow: Forecast, rank: Size, fast: Forecast, fast_rank: Size) {
+  require slow.span == fast.span
+  require rank < slow.team.initiatives.size and fast_rank < fast.team.initiatives.size
+  require slow.team.initiatives[rank].effort == fast.team.initiatives[fast_rank].effort
+  require every day in 0..=slow.span.size() {
+    crowding.done_before(slow.schedule, rank, day)
+      <= crowding.done_before(fast.schedule, fast_rank, day)
+  }
+
+  claim not fast.finish(fast_rank).is_later_than(slow.finish(rank))
+
+  if slow.finish(rank) is :on(last) {
+    spec days = last - slow.span.first + 1
+    prove crowding.done_before(slow.schedule, rank, days)
+      <= crowding.done_before(fast.schedule, fast_rank, days)
+  }
+}
+
+// Work above a newcomer ends as it would have, and the rest ends no sooner.
+pub proof fn only_delays(
+  after: Forecast,
+  before: Forecast,
+  newcomer: Size,
+  old_rank: Size,
+  rank: Size,
+) {
+  require has_one_more(after, before, newcomer) and old_rank < before.team.initiatives.size
+  require rank == if old_rank < newcomer { old_rank } else { old_rank + 1 }
+
+  spec was = before.finish(old_rank)
+  spec now = after.finish(rank)
+  claim now == was or (rank > newcomer and now.is_later_than(was))
+
+  prove every day in 0..=after.span.size() {
+    done = crowding.done_before(after.schedule, rank, day)
+    otherwise = crowding.done_before(before.schedule, old_rank, day)
+    done <= otherwise and (rank > newcomer or done == otherwise)
+  } by {
+    crowding.helps_nobody(after.schedule, before.schedule, newcomer, old_rank, day)
+  }
+
+  ends_no_sooner(after, rank, before, old_rank)
+  if rank < newcomer { ends_no_sooner(before, old_rank, after, rank) }
+}
