@@ -57,6 +57,13 @@ test "the promise, the overrun and the bar line up with the calendar" {
   expect (ribbon.x + 6.0 * day - monday).abs() < 1.0 and (ribbon.width - 64.0 * day).abs() < 1.0
 }
 
+test "a promise for a weekend is drawn at the end of the Friday before" {
+  var weekend = sample()
+  weekend.teams[0].initiatives[2].promised = date("01-10")
+  tab = open(weekend)
+  expect tab.bounding_box("Promise for C").x == tab.bounding_box("Promise for B").x
+}
+
 test "a row gives its rank and its estimate, and its bar counts its people" {
   tab = open(sample())
   expect tab.texts(css(".work .rank")) == ["1", "2", "3", "1"]

@@ -112,3 +112,16 @@ test "a promise that's already late is spared too" {
   expect offers(first_quarter([team], newcomer: 1)).map(offer => offer.remedy)
     == [:rank(1), :start(date("01-11")), :extra_people(1)]
 }
+
+// A whole team is on overdue work for some days, and the newcomer takes them all for the first.
+fn remedies_for(size: Crew, days: Int) -> List<Remedy> {
+  ranked = [work(1, size, size, "01-04"), work(2, size * days, size, "01-04", promised: "01-01")]
+  offers(first_quarter([core(size, ranked)], newcomer: 1)).map(offer => offer.remedy)
+}
+
+test "the search waits up to 130 working days, and adds up to 20 people" {
+  expect remedies_for(1, 130).has(:start(date("07-05")))
+  expect not remedies_for(1, 131).any(remedy => remedy is :start(_))
+  expect remedies_for(20, 1) == [:rank(1), :start(date("01-05")), :extra_people(20)]
+  expect remedies_for(21, 1) == [:rank(1), :start(date("01-05"))]
+}

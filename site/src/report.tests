@@ -25,6 +25,12 @@ test "with no newcomer, the verdict is on the whole roadmap" {
   expect late.verdict() == "1 of 2 promises will be missed" and late.has_bad_news()
 }
 
+test "the verdict counts every late promise" {
+  overdue = [week(2, "01-07"), week(3, "01-07"), week(4, "03-01")]
+  expect report_on(overdue).verdict() == "2 of 3 promises will be missed"
+  expect report_on([week(1, "")] + overdue).verdict() == "makes 2 late promises later"
+}
+
 test "the text has each initiative under the right heading" {
   ranked = [week(2, "01-07"), week(1, ""), week(3, "01-19"), week(4, "01-21"), week(5, "02-08")]
   expect report_on(ranked).as_text() == """

@@ -54,3 +54,4 @@ pub fn month_starts(chart: Span) -> List<Int> {
 
 expect ribbon([2, 0]) == "M0 -2L10 -2L10 0L20 0L20 0L10 0L10 2L0 2Z"
 expect stack([[1], [2]]) == ["M0 -1L10 -1L10 0L0 0Z", "M0 -3L10 -3L10 -1L0 -1Z"]
+expect stack([[1], [2], [4]])[2] == "M0 -7L10 -7L10 -3L0 -3Z"
