@@ -58,6 +58,14 @@ pub fn Report.under(self, trouble: Trouble) -> List<Outcome> {
 }
 
 pub fn Report.has_bad_news(self) -> Bool {
+  claim result
+    == if @newcomer is some(own) {
+      own.standing().is_late()
+        or any outcome in @others { outcome.is_broken() or outcome.is_worsened() }
+    } else {
+      any outcome in @others { trouble_of(outcome) == :late_anyway }
+    }
+
   // The headline never looks calm while the newcomer harms a promise.
   claim if @newcomer is not none and not result {
     every outcome in @others {
