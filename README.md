@@ -9,6 +9,10 @@ It's a web page with no server, written in Stet. Stet's pages are experimental, 
     stet prove
     stet release        # writes the site to site/dist
 
+## An open question
+
+Should the page look further ahead for work that's over a year late? If work outlasts the forecast both with the newcomer and without, it counts as later only if it has more effort left when the forecast ends. So work that has had nobody by then is "Late in any case", though the newcomer may yet delay it, and work with a little more left is "now later", though it might end on the same day. A later quarter's forecast looks further, and can move it between those lists. Which promises are *broken* doesn't depend on this.
+
 ## Using it
 
 - **Squeeze one in** adds the *newcomer*. The chart follows as you type, and pale shadows show where the other bars were without it. Then keep it, drop it, or click one of the ways to spare the other promises.
@@ -33,25 +37,54 @@ The brief left these open, and this is what the page does:
 - The quarter is only a window. Work carries over from one to the next, and today's date doesn't affect the schedule.
 - A team is scheduled for 260 working days past its latest start or promise, or past the chart's end if that's later. Work that's still going then is reported as "over" so many days late.
 - There's one newcomer at a time. A promise that was late without it is listed apart from those that it breaks.
+- A way to spare the other promises starts the newcomer at most 130 working days later, or adds at most 20 people.
+- If another tab deletes what an open form is editing, saving that form adds it as something new.
 - Dates are from 2000 to 2099, a team has up to 999 people, and an effort is up to 99,999 person-days. Dates that are decades apart make a large team slow to edit.
 
 ## What's proved
 
 These hold for any team and any initiatives. The claims are in site/src.
 
-- The person-days that an initiative gets, plus those reported as left, are exactly its effort. It has a finish date exactly when none are left (sharing.stet, forecast.stet).
-- A team never gives more than its size on that day, which is the size that was set most recently (sharing.stet, forecast.stet, staffing.stet).
-- Nothing gets people before its start, over its limit, or after it's done. If it gets fewer than it could use, nobody is idle and nothing ranked lower has anyone (sharing.stet).
-- A bar has effort left exactly when its work doesn't finish by the chart's last day (bars.stet).
-- A promise counts as broken by the newcomer exactly when there's work left on the promised day, and there would have been none with just the newcomer taken out. If the work finishes, its days late are those from the promise to the finish (impact.stet, forecast.stet).
+**The schedule** (sharing.stet, forecast.stet, staffing.stet)
+
+- At the end of any day of the forecast, the person-days that an initiative has had, plus those left, are exactly its effort. It has a finish date exactly when it gets them all, and that's the last day on which it has anyone.
+- A team never gives more than its size on that day, which is the size that was set most recently.
+- Nothing gets people before its start, over its limit, or after it's done. If it gets fewer than it could use, nobody is idle and nothing ranked lower has anyone.
+- A forecast covers the chart and every start, and ends 260 working days after the latest start, promise or day of the chart.
+
+**The chart's numbers** (bars.stet)
+
+- Every initiative has a bar, in order of rank. Its people, and the numbers written on it, are the schedule's for those days. Its shadow is the schedule's without the newcomer. A lane's sizes are the team's.
+- What was done before the chart, what's in the bar and the "person-days left" add up to the effort. Some are left exactly when the work doesn't finish by the chart's last day.
+- A lane keeps rules 2 and 3 by its own numbers, on each day of the chart.
+
+**Promises and blame** (forecast.stet, impact.stet, crowding.stet, report.stet)
+
+- A promise is late exactly when there's work left on its day. The days early or late are those between the promise and the finish. The days that it's "over" are those from the promise to the forecast's end, when some effort is still left.
+- A newcomer never brings a finish forward, or moves that of work ranked above it.
+- A promise is broken exactly when it's late, and wouldn't be with just the newcomer taken out. It's "already late, now later" exactly when it would be late anyway, and ends later with the newcomer. Beyond the forecast, "later" means with more effort left.
+- Every other initiative is under the heading of the report that fits it, if any, and under no other. With a newcomer, the headline is bad news exactly when it misses its own promise, breaks another or makes a late one later.
+
+**Where the proofs stop**
+
+- They begin at working days. They take as given how a date becomes one, and so on which day a change of size begins, and how a span's days are counted.
+- They end at numbers and lists. No claim covers what's drawn or worded from those, or that the page passes in the right roadmap and quarter (shown.stet).
+- Most are about calls that return. Some indexes and ranges are checked at run time, such as that a lane's days are within its forecast.
+
+## What's checked at run time
+
+Each way to spare the other promises is tried on the roadmap before it's offered. It's proved that no offer skips that check, and that the check finds every promise that's broken or made later. A search that offered nothing would pass that too, so the rest is tested.
 
 ## What's only tested
 
-- Turning dates into working days, which the proofs take as given. It's tested for every date that's allowed.
-- All that's drawn or put into words, including the "Unfinished" mark and the report's lists and counts. Page tests read those back, and compare them with a schedule that was worked out by hand.
-- Dragging, the forms, undo, saving and files.
-- That a newcomer never speeds anything up, or affects work ranked above it.
-- The ways to spare the other promises. Each is checked against the schedule before it's offered. The search tries one change at a time, so it can miss a combination that's cheaper.
+site/src/model.tests follows the rules slowly on a calendar, without the program's functions. It's compared with the program on small generated teams, which have holidays, nobody at all, work with no promise, and work that began before the chart or outlasts the forecast.
+
+- Turning dates into working days and quarters. That's tested for every date that's allowed.
+- All that's drawn or put into words, including the "Unfinished" mark and the headline's words and counts. Page tests read those back. They compare the outlines and marks with the model, and the words with schedules that were worked out by hand.
+- Which days a bar's labels and its overrun cover, and what it's said to be behind. The model checks those.
+- That a harmful newcomer gets an offer, that an offer changes only what it says, and that it's the mildest of its kind. The model judges those. The search tries one change at a time, so it can miss a combination that's cheaper.
+- That turning to another quarter changes no finish date, and no broken promise.
+- Dragging, the forms, undo, saving, files and two tabs at once. Of all those, it's only proved that a new id isn't in use.
 
 ## Stet's parts
 
