@@ -1,4 +1,6 @@
-import test_tabs { css, open_blank_tab, open_tab, role }
+import json
+import test_tabs { BrowserTab, css, open_blank_tab, open_tab, role }
+import ./helpers { work }
 import ./pages { headline, names, open, result, sample }
 
 with test_tabs
@@ -58,4 +60,29 @@ test "when the browser can't save, the page says so and goes on working" {
   expect names(tab) == "A B C D New initiative"
   tab.click("Undo")
   expect names(tab) == "A B C D"
+}
+
+fn sample_with_e() -> Roadmap {
+  var plan = sample()
+  plan.teams[1].initiatives.push(work(5, 5, 1, "01-04"))
+  plan
+}
+
+// A tab that's frozen, or kept for the Back button, doesn't hear what another one saves.
+fn miss_a_save(tab: BrowserTab) {
+  tab.store(:local, "roadmap", json.encode(sample_with_e()), is_heard: false)
+}
+
+test "adding a team in a tab that missed a save doesn't spoil the roadmap" {
+  tab = open(sample())
+  tab.click("Add a team")
+  tab.type("Name", "Data")
+  miss_a_save(tab)
+  tab.click("Save")
+  expect names(open_tab("/")) == "A B C D E"
+
+  // The form has kept what was typed, for another try.
+  tab.click("Save")
+  tab.reload()
+  expect names(tab) == "A B C D E" and tab.texts(css(".lane h2")) == ["Core", "Web", "Data"]
 }
