@@ -51,3 +51,46 @@ pub fn drawn(tab: BrowserTab, name: Str, layer: Str = ".ribbon") -> List<Int> {
 }
 
 pub fn headline(tab: BrowserTab) -> Text { tab.texts(css("h1")).join("") }
+
+// Every kind of control that changes the roadmap.
+pub type Edit =
+  | add_work
+  | edit_work
+  | delete_work
+  | add_team
+  | edit_team
+  | delete_team
+  | nudge
+  | rank
+  | keep
+  | drop
+  | remedy
+  | start_blank
+
+// Makes an edit to the sample.
+pub fn make(tab: BrowserTab, kind: Edit) {
+  match kind {
+    :add_work => save_a_name(tab, "Add an initiative to Core")
+    :edit_work => save_a_name(tab, "Edit B")
+    :delete_work => click_each(tab, ["Edit B", "Delete"])
+    :add_team => save_a_name(tab, "Add a team")
+    :edit_team => save_a_name(tab, "Edit team Web")
+    :delete_team => click_each(tab, ["Edit team Web", "Delete"])
+    :nudge => tab.press_in("Start of B", "right")
+    :rank => for key in ["space", "down", "space"] { tab.press_in("Move A", key) }
+    :keep => tab.click("Keep it")
+    :drop => tab.click("Drop it")
+    :remedy => tab.click(css(".remedies button:last-child"))
+    :start_blank => click_each(tab, ["More", "Start a blank roadmap", "Replace"])
+  }
+}
+
+pub fn click_each(tab: BrowserTab, targets: [Str]) {
+  for target in targets { tab.click(target) }
+}
+
+fn save_a_name(tab: BrowserTab, form: Str) {
+  tab.click(form)
+  tab.type("Name", "Z")
+  tab.click("Save")
+}

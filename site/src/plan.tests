@@ -1,7 +1,7 @@
 import json
 import test_tabs { BrowserTab, css, open_blank_tab, open_tab, role }
 import ./helpers { work }
-import ./pages { headline, names, open, result, sample }
+import ./pages { Edit, headline, make, names, open, result, sample }
 
 with test_tabs
 
@@ -85,4 +85,36 @@ test "adding a team in a tab that missed a save doesn't spoil the roadmap" {
   tab.click("Save")
   tab.reload()
   expect names(tab) == "A B C D E" and tab.texts(css(".lane h2")) == ["Core", "Web", "Data"]
+}
+
+fn expect_it_caught_up(tab: BrowserTab) {
+  expect tab.stored(:local, "roadmap") == json.encode(sample_with_e())
+  expect names(tab).ends_with("D E") and tab.is_disabled("Undo") and tab.is_disabled("Redo")
+  expect tab.is_visible("Another tab has changed the roadmap. Check it, and try that again.")
+}
+
+test "no edit is saved over a roadmap that the tab hasn't shown" {
+  set_time_limit(120s)
+  kind = each(Edit.all)
+  tab = open(sample())
+  miss_a_save(tab)
+  make(tab, kind)
+  expect_it_caught_up(tab)
+}
+
+test "Undo and Redo don't erase a save that the tab missed" {
+  is_redo = each(false, true)
+  tab = open(sample())
+  tab.click("Keep it")
+  if is_redo { tab.click("Undo") }
+  miss_a_save(tab)
+  tab.click(if is_redo { "Redo" } else { "Undo" })
+  expect_it_caught_up(tab)
+}
+
+test "clearing the example doesn't erase a roadmap that was begun in another tab" {
+  tab = open_tab("/")
+  miss_a_save(tab)
+  tab.click("Start your own")
+  expect_it_caught_up(tab)
 }
