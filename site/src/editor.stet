@@ -82,20 +82,16 @@ pub fn squeeze_in() {
   })
 }
 
-fn finish(with_change: Change) {
-  close()
-  plan.apply(with_change)
-}
-
 fn delete(deletion: Change) {
   what = if deletion is :remove_team(_) { "the team and its initiatives" } else { "the initiative" }
-  finish(deletion)
+  if not plan.apply(deletion) { return }
+  close()
   toasts.show("Deleted {what}. You can undo that.")
 }
 
 fn save() {
   @has_tried_to_save = true
-  if @pending is some(ready) { finish(ready) }
+  if @pending is some(ready) and plan.apply(ready) { close() }
 }
 
 // Escape or a click outside may be a slip, so it asks before losing what was typed.

@@ -3,6 +3,7 @@ import locale
 import storage
 import time
 import extra/undo { History }
+import widgets/toasts
 import ./example
 import ./roadmap { Change, Roadmap }
 import ./workdays { PlanDate, Quarter }
@@ -28,19 +29,39 @@ pub live quarter = @saved.quarter
 pub live year = @quarter.year
 pub live chart = @quarter.span()
 
-pub fn apply(change: Change) {
-  before = @store.change(it => replace(edit it, it.after(change)))
+// Returns false if the change was refused.
+pub fn apply(change: Change) -> ignorable Bool {
+  before = copy @saved
+  if not save(before.after(change)) { return false }
   if before != @saved { @history.record(before) }
+  true
 }
 
 pub fn step_back() {
   var restored = copy @saved
-  if @history.undo(edit restored) { @store.set(restored) }
+  if @history.undo(edit restored) { save(restored) }
 }
 
 pub fn step_forward() {
   var restored = copy @saved
-  if @history.redo(edit restored) { @store.set(restored) }
+  if @history.redo(edit restored) { save(restored) }
+}
+
+// A tab that was frozen may have missed a save, and then `next` was made from an old roadmap. So it
+// catches up instead, and returns false.
+fn save(next: Roadmap) -> ignorable Bool {
+  seen = copy @store.value
+  is_saved = @store.change(newest => {
+    if newest != seen { return false }
+    newest = next
+    true
+  })
+
+  if not is_saved {
+    toasts.show("Another tab has changed the roadmap. Check it, and try that again.", kind: :error)
+  }
+
+  is_saved
 }
 
 // Looking at another quarter isn't a step to undo.
