@@ -1,4 +1,8 @@
+import json
 import test_tabs { css, open_tab }
+import ./helpers { date }
+import ./roadmap { Change, Initiative, Place }
+import ./staffing { Resize, Staffing }
 import ./pages { click_each, names, open, result, sample }
 
 with test_tabs
@@ -28,4 +32,44 @@ test "a form doesn't quietly delete what has its id in a roadmap that another ta
   first.click("Delete")
   expect names(second).contains("Audit log")
   expect first.is_visible("Another tab has changed “Audit log”")
+}
+
+fn b() -> Initiative { sample().teams[0].initiatives[1] }
+
+fn put_b(changed: Initiative) -> Change { :put(changed, Place { team: 100, rank: 1 }, false) }
+
+// A change to each thing that the forms for B and for Web hold, and some that are to neither.
+fn outside_changes() -> List<Change> {
+  [
+    put_b(Initiative { ..b(), name: "Z" }),
+    put_b(Initiative { ..b(), effort: 40 }),
+    put_b(Initiative { ..b(), most_people: 1 }),
+    :shift(2, :start, 1),
+    :shift(2, :promise, 1),
+    :move(2, Place { team: 101, rank: 1 }),
+    :move(3, Place { team: 100, rank: 0 }),
+    :put(b(), Place { team: 100, rank: 1 }, true),
+    :put_team(101, "Z", Staffing { size: 1 }),
+    :put_team(101, "Web", Staffing { size: 2 }),
+    :put_team(101, "Web", Staffing { size: 1, resizes: [Resize { from: date("02-01"), size: 0 }] }),
+    :shift(3, :start, 1),
+    :keep_newcomer,
+    :remove(3),
+  ]
+}
+
+test "a form asks exactly when it would undo another tab's change, and does nothing till then" {
+  set_time_limit(120s)
+  tab = open(sample())
+  tab.click(each("Edit B", "Edit team Web"))
+  theirs = json.encode(sample().after(each(outside_changes())))
+  tab.store(:local, "roadmap", theirs)
+  tab.click("Save")
+  expect tab.stored(:local, "roadmap") == theirs
+  if tab.count(css("dialog.editor")) == 0 { return }
+
+  click_each(tab, ["Keep editing", "Delete", "Keep editing"])
+  expect tab.stored(:local, "roadmap") == theirs
+  click_each(tab, each(["Save", "Save anyway"], ["Delete", "Delete anyway"]))
+  expect tab.stored(:local, "roadmap") != theirs and tab.count(css("dialog.editor")) == 0
 }
