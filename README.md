@@ -39,7 +39,7 @@ The brief left these open, and this is what the page does:
 - There's one newcomer at a time. A promise that was late without it is listed apart from those that it breaks.
 - A way to spare the other promises starts the newcomer at most 130 working days later, or adds at most 20 people.
 - A tab that has missed another's save, as a frozen one can, refuses its next change, says so, and catches up.
-- If another tab deletes what an open form is editing, saving that form adds it as something new.
+- If another tab deletes what an open form is editing, saving that form adds it as something new. If it changes it, the form asks before it saves or deletes.
 - Dates are from 2000 to 2099, a team has up to 999 people, and an effort is up to 99,999 person-days. Dates that are decades apart make a large team slow to edit.
 
 ## What's proved

@@ -28,6 +28,14 @@ live problem: Text? = {
   some(problem.message)
 }
 
+live deletion: Change? = if @work?.id is some(id) {
+  :remove(id)
+} else if @team?.id is some(id) {
+  :remove_team(id)
+} else {
+  none
+}
+
 // If another tab deletes what's being edited, its id may go to the next thing that's added. So the
 // form gives the id up, and saving it then adds something new.
 task give_up_deleted_id {
@@ -82,16 +90,47 @@ pub fn squeeze_in() {
   })
 }
 
-fn delete(deletion: Change) {
-  what = if deletion is :remove_team(_) { "the team and its initiatives" } else { "the initiative" }
-  if not plan.apply(deletion) { return }
-  close()
-  toasts.show("Deleted {what}. You can undo that.")
+// What the form's subject is now called, if another tab has changed it since the form opened.
+fn changed_elsewhere() -> Text? {
+  if @work?.id is some(id) {
+    now = try WorkDraft.existing(plan.saved, id)
+    if now != @untouched.0 { return now.name }
+  }
+
+  if @team?.id is some(id) {
+    now = TeamDraft.existing(try plan.saved.team(id))
+    if now != @untouched.1 { return now.name }
+  }
+
+  none
 }
 
-fn save() {
+fn may_go_on(accept: Str) -> Bool {
+  name = changed_elsewhere() else return true
+  await dialog.confirm(
+    "Another tab has changed “{name}”",
+    detail: "That was after you opened this form. If you go on, its changes will be lost.",
+    accept: accept,
+    decline: "Keep editing",
+  )
+}
+
+action delete() {
+  skip if running
+
+  if await may_go_on("Delete anyway") and @deletion is some(removal) and plan.apply(removal) {
+    what = if @team is none { "the initiative" } else { "the team and its initiatives" }
+    close()
+    toasts.show("Deleted {what}. You can undo that.")
+  }
+}
+
+action save() {
+  skip if running
+
   @has_tried_to_save = true
-  if @pending is some(ready) and plan.apply(ready) { close() }
+  if @pending is none { return }
+  if await may_go_on("Save anyway") and @pending is some(ready) and plan.apply(ready) { close() }
 }
 
 // Escape or a click outside may be a slip, so it asks before losing what was typed.
@@ -108,21 +147,21 @@ action dismiss() {
 pub view Editor(effects: view(Id?)) {
   if @work is some(draft) {
     title = if draft.id is none { "New initiative" } else { "Edit initiative" }
-    <Form title={title} deletion={draft.id.map(id => Change.remove(id))}>
+    <Form title={title}>
       <WorkFields draft={edit draft}/>
       if @pending is not none { effects(draft.id) }
     </Form>
   }
   if @team is some(draft) {
     title = if draft.id is none { "New team" } else { "Edit team" }
-    <Form title={title} deletion={draft.id.map(id => Change.remove_team(id))}>
+    <Form title={title}>
       <TeamFields draft={edit draft}/>
       if @pending is not none { effects(none) }
     </Form>
   }
 }
 
-view Form(title: Str, deletion: Change?, children: view()) {
+view Form(title: Str, children: view()) {
   <dialog.Sheet side={:right} class="editor" aria-label={title} on.close={dismiss()}>
     <form on.submit={save()}>
       <h2>{title}</h2>
@@ -131,8 +170,8 @@ view Form(title: Str, deletion: Change?, children: view()) {
         <p class="alert danger" role="alert">{message}</p>
       }
       <footer>
-        if deletion is some(removal) {
-          <button type="button" class="ghost danger" on.click={delete(removal)}>"Delete"</button>
+        if @deletion is not none {
+          <button type="button" class="ghost danger" on.click={delete()}>"Delete"</button>
         }
         <button type="button" on.click={close()}>"Cancel"</button>
         <button class="primary">"Save"</button>
