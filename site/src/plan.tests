@@ -118,3 +118,12 @@ test "clearing the example doesn't erase a roadmap that was begun in another tab
   tab.click("Start your own")
   expect_it_caught_up(tab)
 }
+
+test "looking at another quarter in one tab leaves another tab its Undo" {
+  first = open(sample())
+  make(first, :delete_team)
+  open_tab("/").click("Next quarter")
+  expect first.is_enabled("Undo")
+  first.click("Undo")
+  expect names(first) == "A B C D"
+}
