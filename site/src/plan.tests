@@ -1,7 +1,7 @@
 import json
 import test_tabs { BrowserTab, css, open_blank_tab, open_tab, role }
 import ./helpers { work }
-import ./pages { Edit, headline, make, names, open, result, sample }
+import ./pages { Edit, click_each, headline, make, names, open, result, sample }
 
 with test_tabs
 
@@ -126,4 +126,34 @@ test "looking at another quarter in one tab leaves another tab its Undo" {
   expect first.is_enabled("Undo")
   first.click("Undo")
   expect names(first) == "A B C D"
+}
+
+// Each of these leaves the roadmap as it was.
+const looks: List<List<Str>> = [
+  ["Next quarter"],
+  ["Previous quarter"],
+  ["Edit Audit log", "Save"],
+  ["Next quarter", "Edit team Mobile", "Save"],
+  ["Squeeze one in", "Cancel"],
+  ["Copy this report"],
+  ["More", "Download this roadmap"],
+]
+
+test "only a change is saved, whether what's stored is a roadmap, unreadable or nothing" {
+  own = json.encode(example.in_quarter(sample().quarter))
+  stored: Text? = each(some(own), some("["), none)
+  tab = open_blank_tab()
+  tab.store(:local, "roadmap", stored)
+  tab.visit("/")
+  click_each(tab, each(looks))
+  expect tab.stored(:local, "roadmap") == stored and tab.is_disabled("Undo")
+}
+
+test "the quarter outlasts a reload, and Undo turns back to where the change was made" {
+  tab = open(sample())
+  tab.click("Next quarter")
+  tab.reload()
+  expect tab.is_visible("Q2 2027")
+  click_each(tab, ["Drop it", "Next quarter", "Undo"])
+  expect tab.is_visible("Q2 2027") and open_tab("/").is_visible("Q2 2027")
 }
