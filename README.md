@@ -21,7 +21,7 @@ Should the page look further ahead for work that's over a year late? If work out
 - **Click an initiative's name** to edit it, and **a team's size** to enter hires, leavers and holidays.
 - A bar is as thick as the people on it. Point at a thin or dotted part to see what took them.
 
-The roadmap is saved in the browser, and can be downloaded, opened and printed. Undo lasts until you leave the page, or another tab saves.
+The roadmap is saved in the browser, and can be downloaded, opened and printed. Undo lasts until you leave the page, or another tab changes the roadmap.
 
 ## The rules
 
@@ -34,7 +34,7 @@ The brief left these open, and this is what the page does:
 
 - People are whole, and work from Monday to Friday. A start on a weekend means the Monday after, and a promise on one means the Friday before. Finishing on the promised day keeps the promise.
 - An initiative belongs to one team, and ranks within it. Its start is the earliest day that it may get people.
-- The quarter is only a window. Work carries over from one to the next, and today's date doesn't affect the schedule.
+- The quarter is only a window. Work carries over from one to the next, and today's date doesn't affect the schedule. Each tab turns its own. Until it has turned or edited, it shows the quarter in which the roadmap was last changed.
 - A team is scheduled for 260 working days past its latest start or promise, or past the chart's end if that's later. Work that's still going then is reported as "over" so many days late.
 - There's one newcomer at a time. A promise that was late without it is listed apart from those that it breaks.
 - A way to spare the other promises starts the newcomer at most 130 working days later, or adds at most 20 people.

@@ -18,7 +18,10 @@ live store = storage.slot(
   on.outside_change: @history.clear(),
 )
 
-pub live saved = @store.value
+// The quarter that this tab has turned to. It's kept apart, since looking isn't a change.
+live turned_to = storage.slot<Quarter?>("quarter", none, area: :session, shows_notice: false)
+
+pub live saved = Roadmap { ..@store.value, quarter: @turned_to.value else @store.value.quarter }
 pub live is_first_visit = @store.found is none
 pub live has_own_work = not @is_first_visit and not @saved.teams.is_empty()
 pub live is_unreadable = @store.is_unreadable
@@ -32,8 +35,10 @@ pub live chart = @quarter.span()
 // Returns false if the change was refused.
 pub fn apply(change: Change) -> ignorable Bool {
   before = copy @saved
-  if not save(before.after(change)) { return false }
-  if before != @saved { @history.record(before) }
+  after = before.after(change)
+  if after == before { return true }
+  if not save(after) { return false }
+  @history.record(before)
   true
 }
 
@@ -57,17 +62,17 @@ fn save(next: Roadmap) -> ignorable Bool {
     true
   })
 
-  if not is_saved {
+  if is_saved {
+    @turned_to.set(next.quarter)
+  } else {
     toasts.show("Another tab has changed the roadmap. Check it, and try that again.", kind: :error)
   }
 
   is_saved
 }
 
-// Looking at another quarter isn't a step to undo.
 pub fn turn_page(quarters: Int) {
-  next = @quarter.plus(quarters) else return
-  @store.change(it => it.quarter = next)
+  if @quarter.plus(quarters) is some(next) { @turned_to.set(next) }
 }
 
 // A device whose clock is far out gets the first date that a roadmap can have.

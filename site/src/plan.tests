@@ -58,6 +58,8 @@ test "when the browser can't save, the page says so and goes on working" {
   tab.click("Save")
   expect tab.screen().contains("Your changes couldn't be saved on this device.")
   expect names(tab) == "A B C D New initiative"
+  tab.click("Next quarter")
+  expect tab.is_visible("Q2 2027")
   tab.click("Undo")
   expect names(tab) == "A B C D"
 }
