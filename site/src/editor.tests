@@ -73,3 +73,11 @@ test "a form asks exactly when it would undo another tab's change, and does noth
   click_each(tab, each(["Save", "Save anyway"], ["Delete", "Delete anyway"]))
   expect tab.stored(:local, "roadmap") != theirs and tab.count(css("dialog.editor")) == 0
 }
+
+test "a reload asks before it loses a half-filled form" {
+  tab = open(sample())
+  click_each(tab, ["Edit team Web", "Add a change of size"])
+  tab.type("From, change 1", "2027-03-29")
+  tab.reload()
+  expect tab.browser_messages() == ["Leave site?"]
+}
