@@ -1,7 +1,7 @@
-import test_tabs { css, open_blank_tab, open_tab, wait }
+import test_tabs { BrowserTab, css, open_blank_tab, open_tab, wait }
 import time { Date }
 import ./helpers { core, first_quarter, work }
-import ./pages { headline, open, part, result, sample }
+import ./pages { Edit, headline, make, open, part, result, sample }
 import ./roadmap { Initiative, Roadmap, Team }
 
 with test_tabs
@@ -41,6 +41,29 @@ test "a form repeats the verdict, since on a phone it covers the chart" {
   tab.click("Edit A")
   tab.type("Effort in person-days", "9")
   expect tab.texts(css("dialog .verdict")) == ["A breaks 2 promises"]
+}
+
+fn expect_a_question_only_at_a_loss(tab: BrowserTab) {
+  before = tab.texts(css("h1, .title, .result"))
+  tab.reload()
+  expect (tab.browser_messages() == ["Leave site?"])
+    == (tab.texts(css("h1, .title, .result")) != before)
+}
+
+test "leaving asks exactly when it would lose what's in a form" {
+  tab = open(sample())
+  tab.click(each("Edit B", "Edit team Web"))
+  if each(true, false) { tab.type("Name", "Z") }
+  if each(none, some("Save"), some("Cancel")) is some(button) { tab.click(button) }
+  expect_a_question_only_at_a_loss(tab)
+}
+
+test "leaving asks exactly when it would lose an edit that couldn't be saved" {
+  set_time_limit(120s)
+  tab = open(sample())
+  tab.set_storage_full(each(true, false))
+  make(tab, each(Edit.all))
+  expect_a_question_only_at_a_loss(tab)
 }
 
 test "nothing breaks under random use" {
