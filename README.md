@@ -21,7 +21,7 @@ Should the page look further ahead for work that's over a year late? If work out
 - **Click an initiative's name** to edit it, and **a team's size** to enter hires, leavers and holidays.
 - A bar is as thick as the people on it. Point at a thin or dotted part to see what took them.
 
-The roadmap is saved in the browser, and can be downloaded, opened and printed. Undo lasts until you leave the page, or another tab changes the roadmap.
+The roadmap is saved in the browser, and can be downloaded, opened and printed. Undo lasts until you leave the page, or another tab changes the roadmap. Leaving asks first if a form is half filled, or the browser couldn't save.
 
 ## The rules
 

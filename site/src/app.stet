@@ -1,4 +1,5 @@
 // A quarterly roadmap whose bars get their length from effort and shared team capacity.
+import router
 import widgets/dialog { ConfirmDialog }
 import widgets/shortcuts { Command }
 import widgets/toasts { ToastList }
@@ -20,6 +21,12 @@ const commands: List<Command<Shortcut>> = [
   Command { id: :redo, label: "Redo", keys: "mod+shift+z" },
   Command { id: :abandon, label: "Abandon a drag", keys: "escape" },
 ]
+
+task warn_before_leaving {
+  run while editor.is_touched or plan.is_unsaved
+
+  await router.ask_before_leaving("Leave without saving?")
+}
 
 view Page() {
   var listener = shortcuts.Listener()

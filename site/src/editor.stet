@@ -13,6 +13,7 @@ var team: TeamDraft? = none
 
 // What the form held when it opened, to tell whether closing it would lose anything.
 var untouched: (WorkDraft?, TeamDraft?) = (none, none)
+pub live is_touched = (@work, @team) != @untouched
 
 var has_tried_to_save = false
 
@@ -137,7 +138,7 @@ action save() {
 action dismiss() {
   skip if running
 
-  if (@work, @team) == @untouched
+  if not @is_touched
       or await dialog.confirm("Discard your changes?", accept: "Discard", decline: "Keep editing") {
     close()
   }

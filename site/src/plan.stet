@@ -25,6 +25,7 @@ pub live saved = Roadmap { ..@store.value, quarter: @turned_to.value else @store
 pub live is_first_visit = @store.found is none
 pub live has_own_work = not @is_first_visit and not @saved.teams.is_empty()
 pub live is_unreadable = @store.is_unreadable
+pub live is_unsaved = @store.has_failed
 pub live can_undo = @history.can_undo()
 pub live can_redo = @history.can_redo()
 
