@@ -1,4 +1,4 @@
-import test_tabs { BrowserTab, css, open_tab, role }
+import test_tabs { BrowserTab, css, open_tab, role, wait }
 import ./pages { drawn, headline, names, open, result, sample }
 
 with test_tabs
@@ -123,4 +123,11 @@ test "saving a form for deleted work doesn't overwrite what another tab added si
   second.click("Save")
   first.click("Save")
   expect names(first) == "A B C D E" and names(second) == names(first)
+}
+
+test "a newcomer starts today in a page that has been open for days" {
+  tab = open(sample())
+  wait(72h)
+  tab.click("Squeeze one in")
+  expect tab.value("Start") == "2027-03-04"
 }
