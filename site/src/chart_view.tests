@@ -1,4 +1,4 @@
-import test_tabs { css, open_tab }
+import test_tabs { css, open_blank_tab, open_tab, wait }
 import ./helpers { Few, Sketch, core, date, first_quarter, sketched, web, work }
 import ./model
 import ./pages { drawn, names, open, part, result, sample, thickness }
@@ -80,6 +80,22 @@ test "a pause and today's line are on their days" {
 
   // A test's clock starts on March 1.
   expect (tab.bounding_box(css(".gridlines .today")).x - mondays[8].x).abs() < 1.0
+}
+
+test "today is the device's date, however long the page has been open" {
+  (zone, hour_at_load) = each(("UTC", 9), ("Asia/Tokyo", 18), ("America/Los_Angeles", 1))
+  hours = each(6, 15, 23)
+  tab = open_blank_tab()
+  tab.set_time_zone(zone)
+  tab.visit("/")
+  wait(1h * hours + 1m)
+
+  // The page loads on Monday, March 1, which has 41 of the chart's 64 days before it.
+  days = (hour_at_load + hours) / 24
+  line = tab.attribute(css(".gridlines .today"), "style") else panic("there's no line")
+  expect line.starts_with("left: {(41 + days) * 100 / 64}.")
+  tab.click("Squeeze one in")
+  expect tab.value("Start") == "2027-03-0{1 + days}"
 }
 
 test "work that outlasts the forecast is unfinished, and over so many days late" {
