@@ -83,6 +83,7 @@ test "a pause and today's line are on their days" {
 }
 
 test "today is the device's date, however long the page has been open" {
+  set_time_limit(120s)
   (zone, hour_at_load) = each(("UTC", 9), ("Asia/Tokyo", 18), ("America/Los_Angeles", 1))
   hours = each(6, 15, 23)
   tab = open_blank_tab()

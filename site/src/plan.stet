@@ -9,11 +9,12 @@ import ./roadmap { Change, Roadmap }
 import ./workdays { PlanDate, Quarter }
 
 pub var today = local_today()
+var quarter_at_load = Quarter.around(local_today())
 var history = History<Roadmap>.new(max_steps: 200)
 
 live store = storage.slot(
   "roadmap",
-  example.in_quarter(Quarter.around(@today)),
+  example.in_quarter(@quarter_at_load),
   from_text: Roadmap.parse,
   on.outside_change: @history.clear(),
 )
@@ -32,6 +33,14 @@ pub live can_redo = @history.can_redo()
 pub live quarter = @saved.quarter
 pub live year = @quarter.year
 pub live chart = @quarter.span()
+
+// This looks at the clock often, since one long sleep wouldn't count a laptop's time asleep.
+task follow_the_date {
+  loop {
+    await sleep(1m)
+    @today = local_today()
+  }
+}
 
 // Returns false if the change was refused.
 pub fn apply(change: Change) -> ignorable Bool {

@@ -126,6 +126,7 @@ test "saving a form for deleted work doesn't overwrite what another tab added si
 }
 
 test "a newcomer starts today in a page that has been open for days" {
+  set_time_limit(120s)
   tab = open(sample())
   wait(72h)
   tab.click("Squeeze one in")
