@@ -132,3 +132,12 @@ test "a newcomer starts today in a page that has been open for days" {
   tab.click("Squeeze one in")
   expect tab.value("Start") == "2027-03-04"
 }
+
+test "trying another team and coming back leaves the rank alone" {
+  tab = open(sample())
+  tab.click("Edit C")
+  tab.type("Team", "Web")
+  tab.type("Team", "Core")
+  tab.click("Save")
+  expect names(tab) == "A B C D" and tab.is_disabled("Undo")
+}
