@@ -1,5 +1,6 @@
+import json
 import test_tabs { BrowserTab, css, open_tab, role, wait }
-import ./pages { drawn, headline, names, open, result, sample }
+import ./pages { drawn, headline, names, open, part, result, sample }
 
 with test_tabs
 
@@ -140,4 +141,18 @@ test "trying another team and coming back leaves the rank alone" {
   tab.type("Team", "Core")
   tab.click("Save")
   expect names(tab) == "A B C D" and tab.is_disabled("Undo")
+}
+
+test "the form and the chart show the rank that was chosen, or the lowest that the team has" {
+  tab = open(sample())
+  tab.click("Edit C")
+  (rank, option) = each((0, "1, at the top"), (1, "2, below A"), (2, "3, below B"))
+  tab.type("Rank", option)
+  for team in [each("Web", "Core"), each("Web", "Core")] { tab.type("Team", team) }
+  if each(false, true) {
+    tab.store(:local, "roadmap", json.encode(sample().after(:remove(1)).after(:remove(4))))
+  }
+
+  expected = min(rank, tab.count(css(".lane:has([data-name=C]) .work")) - 1)
+  expect tab.value("Rank") == "{expected}" and tab.texts(part("C", ".rank")) == ["{expected + 1}"]
 }
