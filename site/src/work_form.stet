@@ -20,13 +20,14 @@ pub view WorkFields(edit draft: WorkDraft) {
   </div>
   <label>
     "Team"
-    <select value={edit @draft.team} on.change={@draft.rank = min(@draft.rank, @rivals.size)}>
+    <select value={edit @draft.team}>
       for team in plan.saved.teams { <option value={team.id}>{team.name}</option> }
     </select>
   </label>
   <label>
     "Rank"
-    <select value={edit @draft.rank}>
+    // The draft keeps a rank that's too low for this team, in case another is chosen next.
+    <select value={min(@draft.rank, @rivals.size)} on.change={@draft.rank = value}>
       <option value="0">"1, at the top"</option>
       for above, rival in @rivals key above {
         <option value={above + 1}>"{above + 2}, below {rival.name}"</option>
