@@ -51,6 +51,13 @@ test "the text has each initiative under the right heading" {
     """
 }
 
+test "work that outlasts the forecast either way is said to be later by the effort that's left" {
+  report = report_on([work(1, 10, 1, "01-04"), work(2, 400, 1, "01-04", promised: "03-31")])
+  expect report.under(:worsened).map(it => report.detail(it)) == [
+    "Promised for Mar 31. Ends after Mar 29, 2028, when it has 87 person-days left instead of 77.",
+  ]
+}
+
 test "a newcomer that's late is bad news, but one that changes nothing isn't" {
   expect report_on([week(1, "01-04")]).has_bad_news()
   expect not report_on([week(2, "01-04"), week(1, "")]).has_bad_news()
