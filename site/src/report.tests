@@ -90,3 +90,18 @@ fn belongs(fate: Fate, trouble: Trouble) -> Bool {
     :late_anyway => fate.before?.is_late() == true and not fate.is_delayed()
   }
 }
+
+test "the report says how things would have been, exactly for the work that's delayed" (
+  sketch: Sketch,
+  newcomer: Few,
+) {
+  impact = Impact(sketched(sketch), newcomer, chart())
+  report = Report([impact], Quarter { year: 2027, number: 1 })
+  for rank, fate in model.fates(sketched(sketch), newcomer, date("03-31")) {
+    before = fate.before else fate.after
+    otherwise = before.finish().map(it => wording.date(it, 2027))
+      else before.left_after(before.horizon).with_commas()
+    (_, said) = report.detail(impact.outcome(rank)).cut_text(" instead of ")
+    expect if fate.is_delayed() { said == "{otherwise}." } else { said is none }
+  }
+}
