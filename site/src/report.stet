@@ -107,13 +107,14 @@ fn Report.overview(self) -> Text {
 pub fn Report.detail(self, outcome: Outcome) -> Text {
   year = @quarter.year
   promise = outcome.work.promised.map(date => "Promised for {wording.date(date, year)}. ") else ""
-  after = wording.finish(outcome.after, year)
-  before = wording.finish(outcome.before, year)
-  if after == before {
-    "{promise}Ends {after}."
-  } else {
-    "{promise}Ends {after} instead of {before}."
+  difference = match (outcome.after, outcome.before) {
+    _ if not outcome.is_delayed() => ""
+    (:beyond(_, left), :beyond(_, left_before)) =>
+      ", when it has {wording.effort(left)} left instead of {left_before.with_commas()}"
+    else => " instead of {wording.finish(outcome.before, year)}"
   }
+
+  "{promise}Ends {wording.finish(outcome.after, year)}{difference}."
 }
 
 pub fn Report.as_text(self) -> Text {
