@@ -64,3 +64,13 @@ test "saving a form for a deleted team doesn't overwrite one that another tab ad
   first.click("Save")
   expect first.texts(css(".lane h2")) == ["Core", "Web", "Design", "Data"]
 }
+
+test "the form says how busy the team would be on each day" {
+  tab = open(sample())
+  tab.press_in("Edit team Core", "enter")
+  tab.type("People to begin with", "4")
+  tab.press_in("Its people in Q1 2027", "enter")
+  days = tab.texts(css("details li"))
+  expect days.size == 64
+  expect days[..2] == ["Jan 1: 0 of 4 people busy", "Jan 4: 4 of 4 people busy"]
+}
