@@ -1,4 +1,4 @@
-import test_tabs { css, open_blank_tab, open_tab, wait }
+import test_tabs { BrowserTab, css, open_blank_tab, open_tab, wait }
 import ./helpers { Few, Sketch, core, date, first_quarter, sketched, web, work }
 import ./model
 import ./pages { drawn, names, open, part, result, sample, thickness }
@@ -41,6 +41,27 @@ test "a team's strip shows its size, and how much of it is used" {
   expect thickness(tab, css(".layer.tone-3"))[6..11] == [1, 1, 2, 1, 0]
   expect tab.attribute(css("[aria-label=Core] .days :nth-child(10)"), "data-tip")
     == "Jan 14: 1 of 2 people busy"
+}
+
+fn tips(tab: BrowserTab, row: Str) -> List<Text> {
+  List.filled_by(tab.count(css("{row} [data-tip]")), index => {
+    tab.attribute(css("{row} [data-tip]:nth-child({index + 1})"), "data-tip") else panic("no tip")
+  })
+}
+
+test "whatever the pointer finds on the chart, the keys can find in a form" {
+  tab = open(sample())
+  rows = ["Core", "Web"].map(name => ("[aria-label={name}] .team", "Edit team {name}"))
+    + ["A", "B", "C", "D"].map(name => ("[data-name={name}]", "Edit {name}"))
+  for (row, form) in rows {
+    pointed_at = tips(tab, row)
+    tab.press_in(form, "enter")
+    tab.press_in(css("dialog summary"), "enter")
+    expect tab.texts(css("details li")) == pointed_at
+    tab.press("escape")
+  }
+
+  expect rows.sum(((row, _)) => tips(tab, row).size) == tab.count(css(".chart [data-tip]"))
 }
 
 test "the promise, the overrun and the bar line up with the calendar" {
