@@ -19,7 +19,7 @@ Should the page look further ahead for work that's over a year late? If work out
 - **Drag a bar** to move its start, or a diamond to move its promise. The arrow keys move either by a day, or with Shift by a week. Escape abandons a drag. On a touch screen, rest a finger on it first.
 - **Drag a row's handle** to rank it, or to give it to another team. Space and the arrows do that too.
 - **Click an initiative's name** to edit it, and **a team's size** to enter hires, leavers and holidays.
-- A bar is as thick as the people on it. Point at a thin or dotted part to see what took them.
+- A bar is as thick as the people on it. Point at a thin or dotted part to see what took them, or at a team's strip to see how many are busy. Each one's form says the same in words.
 
 The roadmap is saved in the browser, and can be downloaded, opened and printed. Undo lasts until you leave the page, or another tab changes the roadmap. Leaving asks first if a form is half filled, or the browser couldn't save.
 

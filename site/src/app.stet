@@ -5,7 +5,7 @@ import widgets/shortcuts { Command }
 import widgets/toasts { ToastList }
 import widgets/tooltips { Tooltips }
 import ./bar_view { BarInWords }
-import ./chart_view { Chart }
+import ./chart_view { Chart, LoadInWords }
 import ./editor { Editor }
 import ./file_menu
 import ./gestures
@@ -63,7 +63,9 @@ view Page() {
 
 view Effects(id: Id?) {
   <p class="verdict" role="status"><Verdict/></p>
-  if id is some(edited) { <BarInWords id={edited}/> }
+
+  // No team has an initiative's id, so only one of these draws anything.
+  if id is some(edited) { <BarInWords id={edited}/><LoadInWords id={edited}/> }
 }
 
 view Hint() {

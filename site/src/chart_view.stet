@@ -6,6 +6,7 @@ import ./bars { Lane }
 import ./editor
 import ./gestures
 import ./plan
+import ./roadmap { Id }
 import ./shapes
 import ./shown
 import ./wording
@@ -134,10 +135,23 @@ view Load(lane: Lane) {
       }
     </svg>
     <div class="days">
-      for offset, size in lane.sizes key offset {
-        date = wording.day(plan.chart.first + offset, plan.year)
-        <span data-tip="{date}: {lane.busy_on(offset)} of {wording.people(size)} busy"></span>
+      for offset in 0..lane.sizes.size {
+        <span data-tip={wording.load(lane, plan.chart, offset, plan.year)}></span>
       }
     </div>
   </div>
+}
+
+// A team's load in words, for anyone who can't point at it.
+pub view LoadInWords(id: Id) {
+  lane = shown.lanes.first_where(it => it.id == id) else return
+
+  <details>
+    <summary>"Its people in {plan.quarter.label()}"</summary>
+    <ul class="hint">
+      for offset in 0..lane.sizes.size {
+        <li>{wording.load(lane, plan.chart, offset, plan.year)}</li>
+      }
+    </ul>
+  </details>
 }

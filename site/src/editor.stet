@@ -144,7 +144,7 @@ action dismiss() {
   }
 }
 
-// `effects` draws what a complete form would do. It's given the initiative that's being edited.
+// `effects` draws what a complete form would do. It's given the id of what's being edited.
 pub view Editor(effects: view(Id?)) {
   if @work is some(draft) {
     title = if draft.id is none { "New initiative" } else { "Edit initiative" }
@@ -157,7 +157,7 @@ pub view Editor(effects: view(Id?)) {
     title = if draft.id is none { "New team" } else { "Edit team" }
     <Form title={title}>
       <TeamFields draft={edit draft}/>
-      if @pending is not none { effects(none) }
+      if @pending is not none { effects(draft.id) }
     </Form>
   }
 }

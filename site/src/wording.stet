@@ -63,3 +63,7 @@ pub fn team_size(lane: Lane) -> Text {
   least = lane.sizes.min() else 0
   if least == lane.peak() { people(least) } else { "{least} to {lane.peak()} people" }
 }
+
+pub fn load(lane: Lane, chart: Span, offset: Size, year: Int) -> Text {
+  "{day(chart.first + offset, year)}: {lane.busy_on(offset)} of {people(lane.sizes[offset])} busy"
+}
