@@ -45,6 +45,11 @@ pub fn Report.new(impacts: [Impact], quarter: Quarter) -> Report {
     }
   }
 
+  // Nothing else gets in, such as a second, milder outcome for the same work.
+  claim every outcome in result.others {
+    any impact in impacts { impact.outcomes().has(outcome) }
+  }
+
   newcomer = impacts.filter_map(impact => impact.newcomer()).first()
   all = impacts.flat_map(impact => impact.outcomes())
   Report { quarter, newcomer, others: all.filter(it => it.work.id != newcomer?.work.id) }
