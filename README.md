@@ -9,9 +9,11 @@ It's a web page with no server, written in Stet. Stet's pages are experimental, 
     stet prove
     stet release        # writes the site to site/dist
 
-## An open question
+## Open questions
 
-Should the page look further ahead for work that's over a year late? If work outlasts the forecast both with the newcomer and without, it counts as later only if it has more effort left when the forecast ends. So work that has had nobody by then is "Late in any case", though the newcomer may yet delay it, and work with a little more left is "now later", though it might end on the same day. A later quarter's forecast looks further, and can move it between those lists. Which promises are *broken* doesn't depend on this.
+1. **Should the page look further ahead for work that's over a year late?** If work outlasts the forecast both with the newcomer and without, it counts as later only if it has more effort left when the forecast ends. So work that has had nobody by then is "Late in any case", though the newcomer may yet delay it, and work with a little more left is "now later", though it might end on the same day. The headline and the ways to spare promises go by that too. Say that one person has 330 days' work, and then 5 that are promised for March 31. A newcomer of 10 days at the top "fits, and breaks no promises" in Q1, but "makes 1 late promise later" in Q2, whose forecast looks further. Which promises are *broken* doesn't depend on this. The alternative is a forecast with no end, which would step from one change to the next and need its proofs redone. That would also speed up dates that are decades apart.
+2. **What should extra people have to achieve for a promise that's already late?** The offer adds enough that the promise is kept, or that the newcomer costs it nothing *in the larger team*. So for a team of 2, with 100 person-days due in two weeks and a newcomer of 4, it asks for 5 more people. Just 1 would leave that promise better off than before anyone asked, but the headline would then still blame the newcomer.
+3. **Should a drag be able to move a start further from the quarter that's shown?** It can't, so that a bar stays under the pointer. Work that began last quarter can be dragged later, but not back again. That takes Undo, its form, or turning to its quarter.
 
 ## Using it
 
@@ -39,6 +41,7 @@ The brief left these open, and this is what the page does:
 - There's one newcomer at a time. A promise that was late without it is listed apart from those that it breaks.
 - A way to spare the other promises starts the newcomer at most 130 working days later, or adds at most 20 people.
 - A tab that has missed another's save, as a frozen one can, refuses its next change, says so, and catches up.
+- A browser that's killed can lose its last minute of saves. If what's saved can't be read, the page shows the example, and the next change sets the old text aside in the browser's storage, as "roadmap.unread".
 - If another tab deletes what an open form is editing, saving that form adds it as something new. If it changes it, the form asks before it saves or deletes.
 - Dates are from 2000 to 2099, a team has up to 999 people, and an effort is up to 99,999 person-days. Dates that are decades apart make a large team slow to edit.
 
@@ -74,7 +77,7 @@ These hold for any team and any initiatives. The claims are in site/src.
 
 ## What's checked at run time
 
-Each way to spare the other promises is tried on the roadmap before it's offered. It's proved that no offer skips that check, and that the check finds every promise that's broken or made later. A search that offered nothing would pass that too, so the rest is tested.
+Each way to spare the other promises is tried on the roadmap before it's offered. It's proved that no offer skips that check, and that the check finds every promise that's broken, or made later within the forecast. A search that offered nothing, or that moved the promises, would pass that too, so the rest is tested.
 
 ## What's only tested
 
@@ -85,7 +88,7 @@ site/src/model.tests follows the rules slowly on a calendar, without the program
 - Which days a bar's labels and its overrun cover, and what it's said to be behind. The model checks those.
 - That a harmful newcomer gets an offer, that an offer changes only what it says, and that it's the mildest of its kind. The model judges those. The search tries one change at a time, so it can miss a combination that's cheaper.
 - That turning to another quarter changes no finish date, and no broken promise.
-- Dragging, the forms, undo, saving, files and two tabs at once. Of all those, it's only proved that a new id isn't in use.
+- Dragging, the forms, undo, saving, files, leaving the page, today's date and two tabs at once. Of all those, it's only proved that a new id isn't in use.
 
 ## Stet's parts
 
