@@ -11,9 +11,7 @@ It's a web page with no server, written in Stet. Stet's pages are experimental, 
 
 ## Open questions
 
-1. **Should the page look further ahead for work that's over a year late?** If work outlasts the forecast both with the newcomer and without, it counts as later only if it has more effort left when the forecast ends. So work that has had nobody by then is "Late in any case", though the newcomer may yet delay it, and work with a little more left is "now later", though it might end on the same day. The headline and the ways to spare promises go by that too. Say that one person has 330 days' work, and then 5 that are promised for March 31. A newcomer of 10 days at the top "fits, and breaks no promises" in Q1, but "makes 1 late promise later" in Q2, whose forecast looks further. Which promises are *broken* doesn't depend on this. The alternative is a forecast with no end, which would step from one change to the next and need its proofs redone. That would also speed up dates that are decades apart.
-2. **What should extra people have to achieve for a promise that's already late?** The offer adds enough that the promise is kept, or that the newcomer costs it nothing *in the larger team*. So for a team of 2, with 100 person-days due in two weeks and a newcomer of 4, it asks for 5 more people. Just 1 would leave that promise better off than before anyone asked, but the headline would then still blame the newcomer.
-3. **Should a drag be able to move a start further from the quarter that's shown?** It can't, so that a bar stays under the pointer. Work that began last quarter can be dragged later, but not back again. That takes Undo, its form, or turning to its quarter.
+1. **May extra people be offered if they cost a promise themselves?** With waits, a larger team can free other work sooner, which then takes people from a promise. The newcomer is blameless for that, but the promise isn't spared. So the page doesn't offer it: no promise may end late, and later than it would with neither the newcomer nor the extra people.
 
 ## Using it
 
@@ -31,19 +29,26 @@ The roadmap is saved in the browser, and can be downloaded, opened and printed. 
 2. No team gives more people than it has on any day.
 3. Lower-ranked work gets people only when higher-ranked work can't use them.
 4. Work that runs off the chart is shown as unfinished.
+5. No initiative has anyone on a day unless everything that it waits for finished on an earlier day. Until then it can't use people, so lower ranks get them. Waiting raises nothing's rank.
+6. No edit, Undo, file or other tab leaves a roadmap with a circle of waits, or a wait for missing work.
 
 The brief left these open, and this is what the page does:
 
 - People are whole, and work from Monday to Friday. A start on a weekend means the Monday after, and a promise on one means the Friday before. Finishing on the promised day keeps the promise.
 - An initiative belongs to one team, and ranks within it. Its start is the earliest day that it may get people.
 - The quarter is only a window. Work carries over from one to the next, and today's date doesn't affect the schedule. Each tab turns its own. Until it has turned or edited, it shows the quarter in which the roadmap was last changed.
-- A team is scheduled for 260 working days past its latest start or promise, or past the chart's end if that's later. Work that's still going then is reported as "over" so many days late.
+- An initiative can wait for any number of others, in any team. Deleting or dropping work, or deleting its team, removes the waits for it. A roadmap from before there were waits opens with none.
+- All teams share one forecast, which ends 260 working days past the roadmap's latest start or promise, or past the chart's end if that's later. Work that's still going then is reported as "over" so many days late. If it outlasts the forecast both with the newcomer and without, it's later or sooner by the effort that it has left then. So work that has had nobody either way is "Late in any case".
 - There's one newcomer at a time. A promise that was late without it is listed apart from those that it breaks.
-- A way to spare the other promises starts the newcomer at most 130 working days later, or adds at most 20 people.
+- "Without the newcomer" is the roadmap as dropping it would leave it, over the same forecast. Through waits, a newcomer can move work in any team and at any rank, and can let work end sooner. That's never harm, so such work is listed only under "Ends sooner", even if it's still late.
+- If listed work spends any working day waiting, its line names whichever of the things that it waits for finishes last. On a tie, or among several that outlast the forecast, that's the highest on the chart.
+- A way to spare the other promises spares every team's, and never changes a wait. It starts the newcomer at most 130 working days later, or adds at most 20 people to the newcomer's team. Extra people must leave the newcomer blameless in the larger team.
+- Each offer is the mildest of its kind, apart from a cut in effort. With waits, less effort may do more harm. So a cut is one where one more person-day wouldn't work, though a smaller cut might, and a cut may be missed if cutting to 1 doesn't work.
+- A drag never moves a date further from the quarter that's shown. That takes Undo, the form, or turning to the date's quarter.
 - A tab that has missed another's save, as a frozen one can, refuses its next change, says so, and catches up.
 - A browser that's killed can lose its last minute of saves. If what's saved can't be read, the page shows the example, and the next change sets the old text aside in the browser's storage, as "roadmap.unread".
 - If another tab deletes what an open form is editing, saving that form adds it as something new. If it changes it, the form asks before it saves or deletes.
-- Dates are from 2000 to 2099, a team has up to 999 people, and an effort is up to 99,999 person-days. Dates that are decades apart make a large team slow to edit.
+- Dates are from 2000 to 2099, a team has up to 999 people, and an effort is up to 99,999 person-days. Dates that are decades apart make a large roadmap slow to edit.
 
 ## What's proved
 
