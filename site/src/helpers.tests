@@ -17,6 +17,7 @@ pub fn work(
   most_people: Crew,
   start: Str,
   promised: Str = "",
+  waits_for: List<Id> = [],
 ) -> Initiative {
   Initiative {
     id,
@@ -25,6 +26,7 @@ pub fn work(
     most_people,
     start: date(start),
     promised: if promised.is_empty() { none } else { date(promised) },
+    waits_for,
   }
 }
 

@@ -1,4 +1,5 @@
 // What the manager enters, and the changes that she can make to it.
+import graph
 import json { Json }
 import ./staffing { Staffing }
 import ./workdays { PlanDate, Quarter }
@@ -14,6 +15,7 @@ pub data Initiative {
   most_people: Crew,
   start: PlanDate,
   promised: PlanDate? = none,
+  waits_for: List<Id> = [],
 }
 
 // A team's initiatives are in order of rank, highest first.
@@ -72,17 +74,22 @@ pub fn Roadmap.unused_id(self) -> Id {
   id
 }
 
-// A change to something that has gone, as another tab can cause, does nothing.
+// A change to something that has gone, as another tab can cause, does nothing. Nor does one that
+// would leave a circle of waits, or a wait for missing work.
 pub fn Roadmap.apply(edit self, change: Change) {
   match change {
-    :put(work, place, is_newcomer) => @put(work, place, is_newcomer)
+    :put(work, place, is_newcomer) => {
+      var changed = copy self
+      changed.put(work, place, is_newcomer)
+      @replace_all(changed)
+    }
     :shift(id, milestone, days) => @shift(id, milestone, days)
     :move(id, place) => if @initiative(id) is some(work) { @put(work, place, @newcomer == id) }
     :remove(id) => @remove(id)
     :keep_newcomer => @newcomer = none
     :put_team(id, name, staffing) => @put_team(id, name, staffing)
     :remove_team(id) => @remove_team(id)
-    :replace_all(other) => self = other
+    :replace_all(other) => @replace_all(other)
   }
 }
 
@@ -94,7 +101,7 @@ pub fn Roadmap.after(self, change: Change) -> Roadmap {
 
 fn Roadmap.put(edit self, work: Initiative, place: Place, is_newcomer: Bool) {
   index = @teams.find_where(team => team.id == place.team) else return
-  @remove(work.id)
+  @take_out(work.id)
   edit ranked = @teams[index].initiatives
   ranked.insert(min(place.rank, ranked.size), work)
   if is_newcomer { @newcomer = work.id }
@@ -115,6 +122,14 @@ fn Roadmap.shift(edit self, id: Id, milestone: Milestone, days: Int) {
 }
 
 fn Roadmap.remove(edit self, id: Id) {
+  @take_out(id)
+  for edit team in @teams {
+    for edit work in team.initiatives { work.waits_for.retain(awaited => awaited != id) }
+  }
+}
+
+// This leaves the waits for it, since it may be about to go back in.
+fn Roadmap.take_out(edit self, id: Id) {
   for edit team in @teams { team.initiatives.retain(work => work.id != id) }
   if @newcomer == id { @newcomer = none }
 }
@@ -129,8 +144,26 @@ fn Roadmap.put_team(edit self, id: Id, name: Str, staffing: Staffing) {
 }
 
 fn Roadmap.remove_team(edit self, id: Id) {
-  @teams.retain(team => team.id != id)
-  if @has_lost_newcomer() { @newcomer = none }
+  gone = @teams.remove(@teams.find_where(team => team.id == id) else return)
+  for work in gone.initiatives { @remove(work.id) }
+}
+
+fn Roadmap.replace_all(edit self, take other: Roadmap) {
+  if other.has_sound_waits() { self = other }
+}
+
+// Pairs of an initiative and one that it waits for.
+fn Roadmap.waits(self) -> List<(Id, Id)> {
+  @initiatives().flat_map(work => work.waits_for.map(awaited => (work.id, awaited)))
+}
+
+// Every wait is for work that's on the roadmap, and there's no circle.
+fn Roadmap.has_sound_waits(self) -> Bool {
+  ids = @initiatives().map(work => work.id)
+  known = Set.of(ids)
+  waits = @waits()
+  waits.all(((_, awaited)) => known.has(awaited))
+    and graph.dependency_order(ids, waits) is :sorted(_)
 }
 
 fn Roadmap.has_lost_newcomer(self) -> Bool { @newcomer is some(id) and @place_of(id) is none }
@@ -140,5 +173,5 @@ pub fn Roadmap.parse(text: Str) -> Roadmap? {
   found = try json.try_decode<Roadmap>(text)
   ids = found.ids()
   if Set.of(ids).size < ids.size or found.has_lost_newcomer() { return none }
-  found
+  if found.has_sound_waits() { found } else { none }
 }

@@ -51,21 +51,35 @@ test "a file with the largest id still leaves one to use" {
 }
 
 type Few = Int where 0 <= it <= 5
-type Step = add(Few, Bool) | move(Few, Few, Few) | remove(Few) | add_team | remove_team(Few)
+
+type Step =
+  | add(Few, Bool)
+  | wait(Few, Few)
+  | move(Few, Few, Few)
+  | remove(Few)
+  | add_team
+  | remove_team(Few)
 
 test "whatever is done to a roadmap, it reads back as it was saved" (steps: List<Step>) {
-  var plan = sample()
+  var plan = each(sample(), chained())
   for step in steps {
     fresh = Initiative { ..work(1, 5, 1, "01-04"), id: plan.unused_id() }
     teams = plan.teams.map(team => team.id)
     plan.apply(match step {
       :add(team, is_newcomer) =>
         :put(fresh, Place { team: teams.get(team) else 0, rank: 0 }, is_newcomer)
+      :wait(id, awaited) => {
+        var waiter = plan.initiative(id) else continue
+        waiter.waits_for.push(awaited)
+        :put(waiter, plan.place_of(id) else continue, false)
+      }
       :move(id, team, rank) => :move(id, Place { team: teams.get(team) else 0, rank })
       :remove(id) => :remove(id)
       :add_team => :put_team(fresh.id, "New", Staffing { size: 1 })
       :remove_team(team) => :remove_team(teams.get(team) else 0)
     })
+
+    expect can_be_done(plan.initiatives())
   }
 
   expect Roadmap.parse(json.encode(plan)) == plan
@@ -109,4 +123,67 @@ test "dragging a row keeps its estimate, and the order of the rest" (
   }
 
   expect dragged == plan
+}
+
+// D waits for B and C, and B waits for A.
+fn chained() -> Roadmap {
+  var plan = sample()
+  plan.teams[0].initiatives[1].waits_for = [1]
+  plan.teams[1].initiatives[0].waits_for = [2, 3]
+  plan
+}
+
+test "waits survive renaming, ranking and a change of team" {
+  renamed = Initiative { ..work(1, 5, 1, "01-04"), name: "Z" }
+  change = each(
+    Change.put(renamed, Place { team: 100, rank: 0 }, false),
+    :move(2, Place { team: 100, rank: 0 }),
+    :move(2, Place { team: 101, rank: 0 }),
+  )
+
+  expect chained().after(change) != chained()
+  expect chained().after(change).waits() == [(2, 1), (4, 2), (4, 3)]
+}
+
+test "deleting work or its team removes the waits for it, and no others" {
+  expect chained().after(:remove(2)).waits() == [(4, 3)]
+  expect chained().after(:remove_team(100)).waits().is_empty()
+  expect chained().after(:remove_team(101)).waits() == [(2, 1)]
+}
+
+test "a file from before there were waits opens with none" {
+  older = json.encode(sample()).replace(`,"waits_for":[]`, "")
+  expect not older.contains("waits_for") and Roadmap.parse(older) == sample()
+}
+
+test "a circle, or a wait for a team or for nothing, gets in by no file and no edit" {
+  var spoiled = chained()
+  spoiled.teams[0].initiatives[0].waits_for = [3, each(1, 2, 4, 9, 100)]
+  expect Roadmap.parse(json.encode(spoiled)) is none
+  expect chained().after(:replace_all(spoiled)) == chained()
+  put = Change.put(spoiled.teams[0].initiatives[0], Place { team: 101, rank: 0 }, true)
+  expect chained().after(put) == chained()
+}
+
+// Whether everything could be done, one at a time. A circle or a missing wait would stop that.
+fn can_be_done(all: [Initiative]) -> Bool {
+  var done = List<Id>()
+  while done.size < all.size {
+    next = all.first_where(it => not done.has(it.id) and it.waits_for.all(id => done.has(id)))
+    done.push(next?.id else return false)
+  }
+
+  true
+}
+
+test "a wait is refused exactly when the work could then never be done" (waits: List<(Few, Few)>) {
+  var plan = sample()
+  for (id, awaited) in waits {
+    var waiter = plan.initiative(id) else continue
+    waiter.waits_for.push(awaited)
+    wanted = plan.initiatives().map(it => if it.id == id { waiter } else { it })
+    expected = if can_be_done(wanted) { wanted } else { plan.initiatives() }
+    plan.apply(:put(waiter, plan.place_of(id) else panic("it has no place"), false))
+    expect plan.initiatives() == expected
+  }
 }
