@@ -1,5 +1,5 @@
 import time { Date }
-import ./helpers { Few, Sketch, chart, core, date, day, sketched, work }
+import ./helpers { Few, Sketch, chart, core, date, day, impact_on, sketched, work }
 import ./model
 
 fn stretch(first: Str, last: Str, people: Size, behind: List<Text> = []) -> Stretch {
@@ -13,7 +13,7 @@ fn stretch(first: Str, last: Str, people: Size, behind: List<Text> = []) -> Stre
 
 test "a bar thins, pauses and thickens, and says what it was behind" {
   team = core(3, [work(1, 8, 2, "01-06"), work(2, 2, 1, "01-08"), work(3, 12, 3, "01-04")])
-  expect Bar(Impact(team, none, chart()), 2, chart()).stretches == [
+  expect Bar(impact_on(team, none, chart()), 2, chart()).stretches == [
     stretch("01-04", "01-05", 3),
     stretch("01-06", "01-07", 1, behind: ["A"]),
     stretch("01-08", "01-11", 0, behind: ["A", "B"]),
@@ -24,7 +24,7 @@ test "a bar thins, pauses and thickens, and says what it was behind" {
 
 test "work that ends on the chart's last day is finished, and a day more isn't" {
   team = core(9, [work(1, 3, 1, "03-29"), work(2, 4, 1, "03-29"), work(3, 5, 1, "04-05")])
-  lane = Lane(Impact(team, none, chart()), chart())
+  lane = Lane(impact_on(team, none, chart()), chart())
   expect lane.bars.map(bar => bar.left) == [0, 1, 5]
   expect lane.bars[2].stretches.is_empty() and lane.booked() == 6
 }
@@ -32,8 +32,8 @@ test "work that ends on the chart's last day is finished, and a day more isn't" 
 test "what's drawn and what's left add up to the effort" (sketch: Sketch) {
   january = Span { first: day("01-01"), last: day("01-29") }
   december = Span { first: january.first - 23, last: january.first - 1 }
-  earlier = Lane(Impact(sketched(sketch), 2, december), december).bars
-  for rank, bar in Lane(Impact(sketched(sketch), 2, january), january).bars {
+  earlier = Lane(impact_on(sketched(sketch), 2, december), december).bars
+  for rank, bar in Lane(impact_on(sketched(sketch), 2, january), january).bars {
     expect earlier[rank].people.sum() + bar.people.sum() + bar.left == bar.outcome.work.effort
     expect bar.stretches.sum(it => it.people * it.span.size()) == bar.people.sum()
   }
@@ -47,8 +47,8 @@ test "a team's bars have different colors" {
 test "a lane's sizes, bars and shadows are as the model has them" (sketch: Sketch, newcomer: Few) {
   team = sketched(sketch)
   dates = model.weekdays(date("01-01"), date("03-31"))
-  fates = model.fates(team, newcomer, date("03-31"))
-  lane = Lane(Impact(team, newcomer, chart()), chart())
+  fates = model.fates([team], newcomer, date("03-31"))
+  lane = Lane(impact_on(team, newcomer, chart()), chart())
   expect lane.sizes == dates.map(on => model.size_on(team, on))
   expect lane.bars.map(bar => bar.id) == team.initiatives.map(it => it.id)
   busy = dates.map(on => fates.sum(fate => fate.after.people_on(on)))
@@ -66,8 +66,8 @@ test "a lane's sizes, bars and shadows are as the model has them" (sketch: Sketc
 test "a bar's stretches and overrun are as the model has them" (sketch: Sketch) {
   team = sketched(sketch)
   dates = model.weekdays(date("01-01"), date("03-31"))
-  diaries = model.fates(team, none, date("03-31")).map(fate => fate.after)
-  for rank, bar in Lane(Impact(team, none, chart()), chart()).bars {
+  diaries = model.fates([team], none, date("03-31")).map(fate => fate.after)
+  for rank, bar in Lane(impact_on(team, none, chart()), chart()).bars {
     diary = diaries[rank]
     unfinished = dates.filter(on => on <= (diary.finish() else diary.horizon))
     expect bar.stretches.flat_map(it => dates_in(it.span))

@@ -139,7 +139,7 @@ test "the page draws what the model works out" (sketch: Sketch, newcomer: Few) {
   dates = model.weekdays(date("01-01"), date("03-31"))
   expect thickness(tab, css("[aria-label=Core] .capacity"))
     == dates.map(on => model.size_on(team, on))
-  for rank, fate in model.fates(team, newcomer, date("03-31")) {
+  for rank, fate in model.fates([team], newcomer, date("03-31")) {
     name = fate.after.work.name
     people = dates.map(on => fate.after.people_on(on))
     expect thickness(tab, css("[aria-label=Core] .layer:nth-child({rank + 2})")) == people

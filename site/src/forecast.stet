@@ -54,18 +54,18 @@ pub spec fn measures(standing: Standing, finish: Finish, due: Day) -> Bool {
 }
 
 // The days to schedule, in order to show `chart` and to judge every promise.
-pub fn span_for(team: Team, chart: Span) -> Span {
+pub fn span_for(initiatives: [Initiative], chart: Span) -> Span {
   claim result.first <= chart.first and chart.last < result.last
-  claim every work in team.initiatives { is_covered(work, result.first, result.last) }
+  claim every work in initiatives { is_covered(work, result.first, result.last) }
 
   // It ends 260 working days after the latest start or promise, or after the chart if that's later.
   claim chart.last + 260 <= result.last
-  claim every work in team.initiatives { latest_date(work) + 260 <= result.last }
+  claim every work in initiatives { latest_date(work) + 260 <= result.last }
   claim result.last == chart.last + 260
-    or any work in team.initiatives { result.last == latest_date(work) + 260 }
+    or any work in initiatives { result.last == latest_date(work) + 260 }
 
   var first = chart.first, last = chart.last
-  for work in team.initiatives {
+  for work in initiatives {
     start = workdays.on_or_after(work.start)
     first = min(first, start)
     last = max(last, start)

@@ -2,7 +2,7 @@ import ./helpers { core, date, day, work }
 import ./staffing { Resize }
 
 fn forecast_of(team: Team) -> Forecast {
-  Forecast(team, span_for(team, Span { first: day("01-01"), last: day("03-31") }))
+  Forecast(team, span_for(team.initiatives, Span { first: day("01-01"), last: day("03-31") }))
 }
 
 test "work skips weekends, and waits for higher-ranked work" {
@@ -20,7 +20,8 @@ test "work slows down when the team shrinks" {
 
 test "work that began before the chart carries on from where it was" {
   team = core(1, [work(1, 10, 1, "03-29")])
-  outlook = Forecast(team, span_for(team, Span { first: day("04-01"), last: day("06-30") }))
+  outlook =
+    Forecast(team, span_for(team.initiatives, Span { first: day("04-01"), last: day("06-30") }))
   expect outlook.finish(0) == :on(day("04-09"))
 }
 

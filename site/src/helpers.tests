@@ -1,4 +1,5 @@
 import time { Date }
+import ./impact { Impact }
 import ./roadmap { Crew, Effort, Id, Initiative, Roadmap, Team }
 import ./staffing { Headcount, Resize, Staffing }
 import ./workdays { Day, PlanDate, Quarter, Span }
@@ -43,6 +44,11 @@ pub fn first_quarter(teams: [Team], newcomer: Id? = none) -> Roadmap {
 }
 
 pub fn chart() -> Span { Quarter { year: 2027, number: 1 }.span() }
+
+// For a team that's alone on its roadmap.
+pub fn impact_on(team: Team, newcomer: Id?, shown: Span) -> Impact {
+  impact.on_teams(first_quarter([team], newcomer: newcomer), shown)[0]
+}
 
 pub type Few = Int where 1 <= it <= 4
 pub type FewOrNobody = Int where 0 <= it <= 4

@@ -1,6 +1,6 @@
 // What a newcomer costs a team. That's the difference between two forecasts, with it and without.
 import ./forecast { Finish, Forecast, Standing }
-import ./roadmap { Id, Initiative, Team }
+import ./roadmap { Id, Initiative, Roadmap, Team }
 import ./workdays { Span }
 
 // When an initiative finishes without the newcomer, and with it. For the newcomer itself, `before`
@@ -35,15 +35,20 @@ pub type Impact {
     forecast.is_covered(work, @after.span.first, @after.span.last)
   }
 
-pub fn Impact.new(team: Team, newcomer: Id?, chart: Span) -> Impact {
-  claim result.after.team == team and result.after.span == forecast.span_for(team, chart)
+// Each team's, in the chart's order. They all cover the same days.
+pub fn on_teams(plan: Roadmap, chart: Span) -> List<Impact> {
+  span = forecast.span_for(plan.initiatives(), chart)
+  plan.teams.map(team => Impact(team, plan.newcomer, span))
+}
+
+fn Impact.new(team: Team, newcomer: Id?, span: Span) -> Impact {
+  claim result.after.team == team and result.after.span == span
   claim if result.newcomer_rank is some(rank) {
     team.initiatives[rank].id == newcomer
   } else {
     every work in team.initiatives { work.id != newcomer }
   }
 
-  span = forecast.span_for(team, chart)
   after = Forecast(team, span)
   newcomer_rank = team.initiatives.find_where(work => work.id == newcomer)
   rank = newcomer_rank else return Impact { before: after, after, newcomer_rank }

@@ -1,4 +1,6 @@
-import ./helpers { Few, Sketch, chart, core, date, day, sketched, work }
+import ./helpers {
+  Few, Sketch, chart, core, date, day, first_quarter, impact_on, sketched, web, work,
+}
 import ./model
 
 // Two people do a week of each in turn. B is the newcomer, and takes three days.
@@ -12,7 +14,7 @@ fn crowded() -> Impact {
     work(6, 10, 2, "01-04"),
   ])
 
-  Impact(team, 2, chart())
+  impact_on(team, 2, chart())
 }
 
 fn names(is_wanted: fn(Outcome) -> Bool) -> Text {
@@ -29,12 +31,12 @@ test "the newcomer is blamed only for what it changes" {
 
 test "a newcomer that only uses spare people does no harm" {
   team = core(3, [work(1, 50, 1, "01-04"), work(2, 10, 2, "01-04", promised: "01-08")])
-  expect not Impact(team, 1, chart()).does_harm()
+  expect not impact_on(team, 1, chart()).does_harm()
 }
 
 test "a newcomer that never lets go breaks a promise by more than the forecast can see" {
   team = core(1, [work(1, 9000, 1, "01-04"), work(2, 1, 1, "01-04", promised: "03-31")])
-  outcome = Impact(team, 1, chart()).outcome(1)
+  outcome = impact_on(team, 1, chart()).outcome(1)
   expect outcome.is_broken() and outcome.standing() == :late_by_over(260)
 }
 
@@ -47,7 +49,7 @@ fn lateness(finish: Finish) -> (Int, Int) {
 }
 
 test "a newcomer speeds nothing up, and leaves higher ranks alone" (sketch: Sketch, newcomer: Few) {
-  for outcome in Impact(sketched(sketch), newcomer, chart()).outcomes() {
+  for outcome in impact_on(sketched(sketch), newcomer, chart()).outcomes() {
     (before, after) = (lateness(outcome.before), lateness(outcome.after))
     expect if outcome.work.id <= newcomer { after == before } else { after >= before }
   }
@@ -67,8 +69,8 @@ test "the quarter that's shown changes only how far the forecast looks" (
   newcomer: Few,
 ) {
   autumn = Span { first: day("10-01"), last: day("12-31") }
-  further = Impact(sketched(sketch), newcomer, autumn).outcomes()
-  for rank, outcome in Impact(sketched(sketch), newcomer, chart()).outcomes() {
+  further = impact_on(sketched(sketch), newcomer, autumn).outcomes()
+  for rank, outcome in impact_on(sketched(sketch), newcomer, chart()).outcomes() {
     expect outcome.work == further[rank].work and outcome.is_broken() == further[rank].is_broken()
     expect bears_out(outcome.before, further[rank].before)
     expect bears_out(outcome.after, further[rank].after)
@@ -77,15 +79,15 @@ test "the quarter that's shown changes only how far the forecast looks" (
 
 test "making a late promise later is harm too" {
   team = core(1, [work(1, 1, 1, "01-04"), work(2, 5, 1, "01-04", promised: "01-05")])
-  expect Impact(team, 1, chart()).does_harm()
+  expect impact_on(team, 1, chart()).does_harm()
 }
 
 test "every finish, and who's to blame for it, is as the model has it" (
   sketch: Sketch,
   newcomer: Few,
 ) {
-  outcomes = Impact(sketched(sketch), newcomer, chart()).outcomes()
-  fates = model.fates(sketched(sketch), newcomer, date("03-31"))
+  outcomes = impact_on(sketched(sketch), newcomer, chart()).outcomes()
+  fates = model.fates([sketched(sketch)], newcomer, date("03-31"))
   expect outcomes.map(it => it.work) == fates.map(it => it.after.work)
   for rank, fate in fates {
     outcome = outcomes[rank]
@@ -101,8 +103,15 @@ test "every finish, and who's to blame for it, is as the model has it" (
 test "work that outlasts the forecast either way is later only if it has more left by then" {
   long = work(2, 400, 1, "01-04", promised: "03-31")
   starved = work(3, 5, 1, "01-04", promised: "03-31")
-  outcomes = Impact(core(1, [work(1, 10, 1, "01-04"), long, starved]), 1, chart()).outcomes()
+  outcomes = impact_on(core(1, [work(1, 10, 1, "01-04"), long, starved]), 1, chart()).outcomes()
   end = chart().last + 260
   expect outcomes[1].before == :beyond(end, 77) and outcomes[1].after == :beyond(end, 87)
   expect outcomes.map(it => it.is_worsened()) == [false, true, false]
+}
+
+test "one team's late promise lets every team's forecast look further" {
+  long = core(1, [work(1, 350, 1, "01-04"), work(2, 50, 1, "01-04")])
+  plan = first_quarter([long, web(1, [work(3, 5, 1, "01-04", promised: "06-30")])])
+  expect on_teams(plan, chart())[0].outcomes().map(it => it.after)
+    == [:on(day("01-04") + 349), :beyond(day("06-30") + 260, 12)]
 }

@@ -21,9 +21,9 @@ pub fn size_on(team: Team, date: Date) -> Int {
 }
 
 // The last date that's scheduled.
-fn horizon(team: Team, chart_end: Date) -> Date {
+fn horizon(teams: [Team], chart_end: Date) -> Date {
   var last = chart_end
-  for work in team.initiatives {
+  for work in teams.flat_map(team => team.initiatives) {
     start = first_weekday(work.start)
     if start > last { last = start }
     if work.promised is some(promised) and promised > last { last = promised }
@@ -71,12 +71,16 @@ fn diaries(team: Team, last: Date) -> List<Diary> {
 // An initiative without the newcomer, and with it. The newcomer itself has no `before`.
 pub data Fate { before: Diary?, after: Diary }
 
-// The team's initiatives, in order of rank.
-pub fn fates(team: Team, newcomer: Id?, chart_end: Date) -> List<Fate> {
-  last = horizon(team, chart_end)
-  others = Team { ..team, initiatives: team.initiatives.filter(work => work.id != newcomer) }
-  without = diaries(others, last)
-  diaries(team, last).map(after => Fate {
+// Every team's initiatives, in the chart's order.
+pub fn fates(teams: [Team], newcomer: Id?, chart_end: Date) -> List<Fate> {
+  last = horizon(teams, chart_end)
+  others = teams.map(team => Team {
+    ..team,
+    initiatives: team.initiatives.filter(work => work.id != newcomer),
+  })
+
+  without = others.flat_map(team => diaries(team, last))
+  teams.flat_map(team => diaries(team, last)).map(after => Fate {
     before: without.first_where(diary => diary.work.id == after.work.id),
     after,
   })

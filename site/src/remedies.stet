@@ -46,8 +46,7 @@ pub fn offers(plan: Roadmap) -> List<Offer> {
 }
 
 fn impact_in(plan: Roadmap) -> Impact? {
-  place = try plan.place_of(try plan.newcomer)
-  Impact(try plan.team(place.team), plan.newcomer, plan.quarter.span())
+  impact.on_teams(plan, plan.quarter.span()).first_where(it => it.newcomer_rank is not none)
 }
 
 fn Search.first_of(self, steps: Int, remedy_at: fn(Int) -> Remedy?) -> Offer? {

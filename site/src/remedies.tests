@@ -10,7 +10,7 @@ test "there's nothing to offer for a newcomer that does no harm, or for none" {
 }
 
 // The offers are judged by the model, and not by `does_harm`, which chose them.
-fn fates(team: Team, newcomer: Id) -> List<Fate> { model.fates(team, newcomer, date("03-31")) }
+fn fates(team: Team, newcomer: Id) -> List<Fate> { model.fates([team], newcomer, date("03-31")) }
 
 fn is_harmful(team: Team, newcomer: Id) -> Bool {
   fates(team, newcomer).any(fate => fate.is_broken() or fate.is_worsened())

@@ -1,10 +1,10 @@
-import ./helpers { Few, Sketch, chart, core, date, sketched, web, work }
+import ./helpers { Few, Sketch, chart, core, date, first_quarter, impact_on, sketched, web, work }
 import ./model { Fate }
 import ./roadmap { Id, Initiative }
 
 // One person does everything, in order.
 fn report_on(ranked: [Initiative], newcomer: Id? = 1) -> Report {
-  Report([Impact(core(1, ranked), newcomer, chart())], Quarter { year: 2027, number: 1 })
+  Report([impact_on(core(1, ranked), newcomer, chart())], Quarter { year: 2027, number: 1 })
 }
 
 fn week(id: Id, promised: Str) -> Initiative { work(id, 5, 1, "01-04", promised: promised) }
@@ -66,9 +66,9 @@ test "a newcomer that's late is bad news, but one that changes nothing isn't" {
 test "the lists and the verdict are as the model has them" (sketch: Sketch, newcomer: Few) {
   // The first team has a late promise, which is never the newcomer's doing.
   teams = [web(1, [week(9, "01-05")]), sketched(sketch)]
-  impacts = teams.map(team => Impact(team, newcomer, chart()))
+  impacts = impact.on_teams(first_quarter(teams, newcomer: newcomer), chart())
   report = Report(impacts, Quarter { year: 2027, number: 1 })
-  fates = teams.flat_map(team => model.fates(team, newcomer, date("03-31")))
+  fates = model.fates(teams, newcomer, date("03-31"))
   for trouble in Trouble.all {
     expect report.under(trouble).map(it => it.work)
       == fates.filter(fate => belongs(fate, trouble)).map(fate => fate.after.work)
@@ -95,9 +95,9 @@ test "the report says how things would have been, exactly for the work that's de
   sketch: Sketch,
   newcomer: Few,
 ) {
-  impact = Impact(sketched(sketch), newcomer, chart())
+  impact = impact_on(sketched(sketch), newcomer, chart())
   report = Report([impact], Quarter { year: 2027, number: 1 })
-  for rank, fate in model.fates(sketched(sketch), newcomer, date("03-31")) {
+  for rank, fate in model.fates([sketched(sketch)], newcomer, date("03-31")) {
     before = fate.before else fate.after
     otherwise = before.finish().map(it => wording.date(it, 2027))
       else before.left_after(before.horizon).with_commas()

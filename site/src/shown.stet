@@ -2,12 +2,12 @@
 import ./bars { Lane }
 import ./editor
 import ./gestures
-import ./impact { Impact }
+import ./impact
 import ./plan
 import ./report { Report }
 
 live roadmap = gestures.pending.map(change => editor.drafted.after(change)) else editor.drafted
-live impacts = @roadmap.teams.map(team => Impact(team, @roadmap.newcomer, plan.chart))
+live impacts = impact.on_teams(@roadmap, plan.chart)
 
 pub live is_preview = @roadmap != plan.saved
 pub live lanes = @impacts.map(impact => Lane(impact, plan.chart))
