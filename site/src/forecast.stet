@@ -1,7 +1,8 @@
-// Puts a team's work on the calendar, and says when each initiative finishes.
+// Puts the teams' work on the calendar, and says when each initiative finishes.
 import ./crowding
-import ./roadmap { Initiative, Team }
-import ./sharing { Request, Schedule }
+import ./roadmap { Id, Initiative, Team }
+import ./sharing { Request, Schedule, Share }
+import ./waiting { Spot, Workload }
 import ./workdays { Day, PlanDate, Span }
 
 part proofs/forecast
@@ -85,8 +86,20 @@ pub spec fn is_covered(work: Initiative, first: Day, last: Day) -> Bool {
     and if work.promised is some(promised) { workdays.on_or_before(promised) <= last } else { true }
 }
 
-// The schedule's days are those of `span`.
-pub type Forecast { pub readonly team: Team, pub readonly span: Span, schedule: Schedule }
+// Work that an initiative waits for.
+pub data Awaited { spot: Spot, name: Text, finish: Finish }
+
+// It holds up others on every day up to its finish, including that one.
+pub fn Awaited.holds_up(self, day: Int) -> Bool { not (@finish is :on(last) and last < day) }
+
+// One team's part of the forecast. The schedule's days are those of `span`, and `awaited` has what
+// each initiative waits for.
+pub type Forecast {
+  pub readonly team: Team,
+  pub readonly span: Span,
+  pub readonly awaited: List<List<Awaited>>,
+  schedule: Schedule,
+}
   // The schedule is for the team's size on each day, and for its initiatives as they were entered.
   claim @schedule.capacity.size == @span.size()
   claim every offset, size in @schedule.capacity {
@@ -99,17 +112,51 @@ pub type Forecast { pub readonly team: Team, pub readonly span: Span, schedule: 
       and @span.first + @schedule.requests[rank].start == workdays.on_or_after(work.start)
   }
 
-pub fn Forecast.new(team: Team, span: Span) -> Forecast {
-  claim result.team == team and result.span == span
+pub fn for_teams(teams: [Team], span: Span) -> List<Forecast> {
+  spots = spots_by_id(teams)
+  workloads = teams.map(team => workload_of(team, spots, span))
+  schedules = waiting.schedule(workloads, span.size())
+  awaited = workloads.map(workload => workload.waits.map(waits => waits.map(spot => Awaited {
+    spot,
+    name: teams[spot.team].initiatives[spot.rank].name,
+    finish: finish_of(schedules[spot.team].shares[spot.rank], span),
+  })))
 
-  capacity = List.filled_by(span.size(), offset => Size(team.staffing.size_on(span.first + offset)))
-  requests = team.initiatives.map(work => Request {
-    start: workdays.on_or_after(work.start) - span.first,
-    effort: work.effort,
-    most_people: work.most_people,
-  })
+  var forecasts = List<Forecast>()
+  for index, schedule in take schedules {
+    forecasts.push(Forecast { team: teams[index], span, awaited: awaited[index], schedule })
+  }
 
-  Forecast { team, span, schedule: Schedule(capacity, requests) }
+  forecasts
+}
+
+fn spots_by_id(teams: [Team]) -> Map<Id, Spot> {
+  var spots = Map<Id, Spot>()
+  for index, team in teams {
+    for rank, work in team.initiatives { spots[work.id] = Spot { team: index, rank } }
+  }
+
+  spots
+}
+
+fn workload_of(team: Team, spots: Map<Id, Spot>, span: Span) -> Workload {
+  Workload {
+    capacity: List.filled_by(
+      span.size(),
+      offset => Size(team.staffing.size_on(span.first + offset)),
+    ),
+    requests: team.initiatives.map(work => Request {
+      start: workdays.on_or_after(work.start) - span.first,
+      effort: work.effort,
+      most_people: work.most_people,
+    }),
+    waits: team.initiatives.map(work => work.waits_for.map(id => spots[id])),
+  }
+}
+
+fn finish_of(share: Share, span: Span) -> Finish {
+  offset = share.last_day() else return :beyond(span.last, share.left)
+  :on(span.first + offset)
 }
 
 // The people that the schedule gives an initiative on a day. Outside its span, that's nobody.
@@ -132,6 +179,7 @@ pub spec fn Forecast.can_use(self, rank: Int, day: Int) -> Int {
 
   work = @team.initiatives[rank]
   if day < workdays.on_or_after(work.start) { return 0 }
+  if any other in @awaited[rank] { other.holds_up(day) } { return 0 }
   min(work.most_people, work.effort - @given_through(rank, day - 1))
 }
 
@@ -186,9 +234,7 @@ pub fn Forecast.finish(self, rank: Size) -> Finish {
       and @schedule.shares[rank].people.sum() + left == @team.initiatives[rank].effort
   }
 
-  share = @schedule.shares[rank]
-  offset = share.last_day() else return :beyond(@span.last, share.left)
-  :on(@span.first + offset)
+  finish_of(@schedule.shares[rank], @span)
 }
 
 // `after` is `before` with one more initiative, at the rank `newcomer`.

@@ -1,8 +1,8 @@
-import ./helpers { core, date, day, work }
+import ./helpers { core, date, day, web, work }
 import ./staffing { Resize }
 
 fn forecast_of(team: Team) -> Forecast {
-  Forecast(team, span_for(team.initiatives, Span { first: day("01-01"), last: day("03-31") }))
+  for_teams([team], span_for(team.initiatives, Span { first: day("01-01"), last: day("03-31") }))[0]
 }
 
 test "work skips weekends, and waits for higher-ranked work" {
@@ -20,8 +20,11 @@ test "work slows down when the team shrinks" {
 
 test "work that began before the chart carries on from where it was" {
   team = core(1, [work(1, 10, 1, "03-29")])
-  outlook =
-    Forecast(team, span_for(team.initiatives, Span { first: day("04-01"), last: day("06-30") }))
+  outlook = for_teams([team], span_for(team.initiatives, Span {
+    first: day("04-01"),
+    last: day("06-30"),
+  }))[0]
+
   expect outlook.finish(0) == :on(day("04-09"))
 }
 
@@ -36,4 +39,28 @@ test "a promise is kept on its day, and one for a weekend is due on Friday" {
   expect Finish.on(day("01-08")).standing(date("01-12")) == :kept(2)
   expect Finish.on(day("01-11")).standing(date("01-10")) == :late(1)
   expect Finish.on(day("01-11")).standing(none) == :unpromised
+}
+
+test "waiting work gets nobody until the day after the last thing that it waits for" {
+  var team = core(4, [
+    work(1, 3, 2, "01-04"),
+    work(2, 5, 1, "01-04"),
+    work(3, 4, 2, "01-04", waits_for: [1, 2]),
+  ])
+
+  outlook = forecast_of(team)
+  expect outlook.finish(0) == :on(day("01-05")) and outlook.finish(1) == :on(day("01-08"))
+  expect outlook.people_on(2, day("01-08")) == 0 and outlook.finish(2) == :on(day("01-12"))
+  team.initiatives[2].start = date("01-20")
+  expect forecast_of(team).finish(2) == :on(day("01-21"))
+}
+
+test "two teams can each wait for the other" {
+  teams = [
+    core(1, [work(1, 1, 1, "01-04", waits_for: [3]), work(2, 1, 1, "01-04")]),
+    web(1, [work(3, 1, 1, "01-04", waits_for: [2])]),
+  ]
+
+  outlooks = for_teams(teams, helpers.chart())
+  expect outlooks[1].finish(0) == :on(day("01-05")) and outlooks[0].finish(0) == :on(day("01-06"))
 }

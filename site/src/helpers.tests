@@ -92,3 +92,33 @@ pub fn sketched(sketch: Sketch) -> Team {
   team.staffing.resizes = sketch.resizes.map(((from, size)) => Resize { from: from.date(), size })
   team
 }
+
+// Two teams whose work may wait. `order` shuffles the work, and each pair in `waits` picks two of
+// it, of which the later waits for the earlier. So any waits can come up, apart from a circle.
+pub data Tangle { core: Sketch, web: Sketch, order: List<Roll>, waits: List<(Several, Several)> }
+
+// The initiatives are numbered from 1, in the chart's order.
+pub fn tangled(tangle: Tangle) -> List<Team> {
+  var teams: List<Team> = [
+    sketched(tangle.core),
+    Team { ..sketched(tangle.web), id: 101, name: "Web" },
+  ]
+  count = teams.sum(team => team.initiatives.size)
+  order =
+    List.filled_by(count, index => Id(index + 1)).sorted_by(id => tangle.order.get(id - 1) else 5)
+  var id: Id = 0
+  for edit team in teams {
+    for edit it in team.initiatives {
+      id += 1
+      (it.id, it.name) = (id, work(id, 1, 1, "01-01").name)
+      for (one, other) in tangle.waits {
+        (earlier, later) = (min(one % count, other % count), max(one % count, other % count))
+        if earlier < later and order[later] == id and not it.waits_for.has(order[earlier]) {
+          it.waits_for.push(order[earlier])
+        }
+      }
+    }
+  }
+
+  teams
+}

@@ -1,6 +1,6 @@
 // What a newcomer costs a team. That's the difference between two forecasts, with it and without.
 import ./forecast { Finish, Forecast, Standing }
-import ./roadmap { Id, Initiative, Roadmap, Team }
+import ./roadmap { Initiative, Roadmap }
 import ./workdays { Span }
 
 // When an initiative finishes without the newcomer, and with it. For the newcomer itself, `before`
@@ -17,7 +17,7 @@ pub fn Outcome.is_broken(self) -> Bool { @standing().is_late() and not @was_late
 
 pub fn Outcome.is_worsened(self) -> Bool { @was_late() and @is_delayed() }
 
-// If the team has no newcomer, the two forecasts are the same.
+// Waits can make a team's two forecasts differ even if the newcomer is another team's.
 pub type Impact {
   pub readonly before: Forecast,
   pub readonly after: Forecast,
@@ -38,23 +38,18 @@ pub type Impact {
 // Each team's, in the chart's order. They all cover the same days.
 pub fn on_teams(plan: Roadmap, chart: Span) -> List<Impact> {
   span = forecast.span_for(plan.initiatives(), chart)
-  plan.teams.map(team => Impact(team, plan.newcomer, span))
-}
-
-fn Impact.new(team: Team, newcomer: Id?, span: Span) -> Impact {
-  claim result.after.team == team and result.after.span == span
-  claim if result.newcomer_rank is some(rank) {
-    team.initiatives[rank].id == newcomer
+  after = forecast.for_teams(plan.teams, span)
+  before = if plan.newcomer is some(id) {
+    forecast.for_teams(plan.after(:remove(id)).teams, span)
   } else {
-    every work in team.initiatives { work.id != newcomer }
+    after
   }
 
-  after = Forecast(team, span)
-  newcomer_rank = team.initiatives.find_where(work => work.id == newcomer)
-  rank = newcomer_rank else return Impact { before: after, after, newcomer_rank }
-  var others = copy team
-  others.initiatives.remove(rank)
-  Impact { before: Forecast(others, span), after, newcomer_rank }
+  List.filled_by(after.size, index => Impact {
+    before: before[index],
+    after: after[index],
+    newcomer_rank: plan.teams[index].initiatives.find_where(work => work.id == plan.newcomer),
+  })
 }
 
 // Where an initiative ranks without the newcomer. It's none for the newcomer itself.

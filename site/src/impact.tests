@@ -1,7 +1,9 @@
 import ./helpers {
-  Few, Sketch, chart, core, date, day, first_quarter, impact_on, sketched, web, work,
+  Few, Roll, Sketch, Tangle, tangled, chart, core, date, day, first_quarter, impact_on, sketched,
+  web, work,
 }
 import ./model
+import ./roadmap { Id, Team }
 
 // Two people do a week of each in turn. B is the newcomer, and takes three days.
 fn crowded() -> Impact {
@@ -114,4 +116,16 @@ test "one team's late promise lets every team's forecast look further" {
   plan = first_quarter([long, web(1, [work(3, 5, 1, "01-04", promised: "06-30")])])
   expect on_teams(plan, chart())[0].outcomes().map(it => it.after)
     == [:on(day("01-04") + 349), :beyond(day("06-30") + 260, 12)]
+}
+
+fn outcomes_of(teams: [Team], newcomer: Id?, shown: Span) -> List<Outcome> {
+  on_teams(first_quarter(teams, newcomer: newcomer), shown).flat_map(it => it.outcomes())
+}
+
+test "with waits, every finish is as the model has it" (tangle: Tangle, newcomer: Roll) {
+  outcomes = outcomes_of(tangled(tangle), newcomer, chart())
+  for row, fate in model.fates(tangled(tangle), newcomer, date("03-31")) {
+    expect model.agrees(outcomes[row].after, fate.after)
+    expect model.agrees(outcomes[row].before, fate.before else fate.after)
+  }
 }

@@ -33,8 +33,16 @@ fn horizon(teams: [Team], chart_end: Date) -> Date {
   last
 }
 
-// What an initiative got. `worked` has a date for each of its person-days, in order.
-pub data Diary { work: Initiative, horizon: Date, worked: List<Date> = [] }
+// What an initiative got. `worked` has a date for each of its person-days, in order. `waited` has
+// the working days, from its start on, when something that it waits for hadn't finished the day
+// before.
+pub data Diary {
+  work: Initiative,
+  team: Id,
+  horizon: Date,
+  worked: List<Date> = [],
+  waited: List<Date> = [],
+}
 
 pub fn Diary.people_on(self, date: Date) -> Int { @worked.count(it => it == date) }
 
@@ -52,20 +60,46 @@ pub fn Diary.standing(self) -> Standing {
 }
 
 fn Diary.can_use_another(self, date: Date) -> Bool {
-  @work.start <= date and @worked.size < @work.effort and @people_on(date) < @work.most_people
+  @work.start <= date
+    and @waited.last() != date
+    and @worked.size < @work.effort
+    and @people_on(date) < @work.most_people
 }
 
-fn diaries(team: Team, last: Date) -> List<Diary> {
-  var ranked = team.initiatives.map(work => Diary { work, horizon: last })
-  first = team.initiatives.map(work => work.start).min() else return []
+pub fn Diary.is_done_before(self, date: Date) -> Bool { @finish() is some(last) and last < date }
+
+fn diaries(teams: [Team], last: Date) -> List<Diary> {
+  var all = teams.flat_map(team => team.initiatives.map(work => Diary {
+    work,
+    team: team.id,
+    horizon: last,
+  }))
+
+  first = all.map(diary => diary.work.start).min() else return []
   for date in weekdays(first, last) {
-    for _ in 0..size_on(team, date) {
-      rank = ranked.find_where(diary => diary.can_use_another(date)) else break
-      ranked[rank].worked.push(date)
+    done = all.filter_map(diary => if diary.is_done_before(date) { diary.work.id } else { none })
+    for edit diary in all {
+      if diary.work.start <= date and not diary.work.waits_for.all(id => done.has(id)) {
+        diary.waited.push(date)
+      }
+    }
+
+    for team in teams {
+      for _ in 0..size_on(team, date) {
+        row = all.find_where(diary => diary.team == team.id and diary.can_use_another(date))
+          else break
+        all[row].worked.push(date)
+      }
     }
   }
 
-  ranked
+  all
+}
+
+fn dropping(take team: Team, newcomer: Id?) -> Team {
+  team.initiatives = team.initiatives.filter(work => work.id != newcomer)
+  for edit work in team.initiatives { work.waits_for = work.waits_for.filter(id => id != newcomer) }
+  team
 }
 
 // An initiative without the newcomer, and with it. The newcomer itself has no `before`.
@@ -74,13 +108,8 @@ pub data Fate { before: Diary?, after: Diary }
 // Every team's initiatives, in the chart's order.
 pub fn fates(teams: [Team], newcomer: Id?, chart_end: Date) -> List<Fate> {
   last = horizon(teams, chart_end)
-  others = teams.map(team => Team {
-    ..team,
-    initiatives: team.initiatives.filter(work => work.id != newcomer),
-  })
-
-  without = others.flat_map(team => diaries(team, last))
-  teams.flat_map(team => diaries(team, last)).map(after => Fate {
+  without = diaries(teams.map(team => dropping(team, newcomer)), last)
+  diaries(teams, last).map(after => Fate {
     before: without.first_where(diary => diary.work.id == after.work.id),
     after,
   })

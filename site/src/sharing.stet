@@ -46,52 +46,45 @@ pub type Schedule {
     }
   }
 
-pub fn Schedule.new(capacity: [Size], requests: [Request]) -> Schedule {
-  claim result.capacity == capacity and result.requests == requests
+// The team has nobody yet. `staff` gives it its people, one day after another.
+pub fn Schedule.new(days: Size, requests: [Request]) -> Schedule {
+  claim result.capacity.size == days and result.requests == requests and result.is_open_from(0)
 
-  var free: List<Size> = copy capacity
-  var shares = List<Share>()
-  for done, request in requests {
-    invariant shares.size == done and free.size == capacity.size
-
-    // Everyone is either busy or free.
-    invariant every day, size in capacity { busy(shares, day) + free[day] == size }
-
-    // Once any work has gone short on a day, that day has nobody left to give.
-    invariant every rank, share in shares {
-      every day in 0..capacity.size {
-        if share.people[day] < can_use(requests[rank], share.people, day) {
-          free[day] == 0 and every lower in rank + 1..done { shares[lower].people[day] == 0 }
-        }
-      }
-    }
-
-    shares.push(take_people(edit free, request))
-  }
-
-  Schedule { capacity, requests, shares }
+  shares = requests.map(request => Share { people: List.filled(days, 0), left: request.effort })
+  Schedule { capacity: List.filled(days, 0), requests, shares }
 }
 
-// Gives a request as many of the free people as it can use on each day.
-fn take_people(edit free: List<Size>, request: Request) -> Share {
-  claim free.size == old free.size and result.people.size == free.size
-  claim result.people.sum() + result.left == request.effort
-  claim every day in 0..free.size {
-    result.people[day] == min((old free)[day], can_use(request, result.people, day))
+// Nobody has been shared out on this day, or on any after it.
+pub spec fn Schedule.is_open_from(self, today: Size) -> Bool {
+  every day in today..@capacity.size { @capacity[day] == 0 }
+}
+
+// Gives each request in turn as many of a day's people as it can use.
+pub fn Schedule.staff(edit self, day: Size, size: Size) {
+  proved require day < @capacity.size and @is_open_from(day)
+  claim @requests == old @requests and @capacity == (old @capacity).with_item_at(day, size)
+
+  @capacity[day] = size
+  var free = size
+  for rank, request in @requests {
+    if free == 0 { break }
+    edit share = @shares[rank]
+    if day < request.start or share.left == 0 { continue }
+    taken = min(free, min(request.most_people, share.left))
+    share.people[day] = taken
+    share.left -= taken
+    free -= taken
   }
+}
 
-  claim every day in 0..free.size { free[day] == (old free)[day] - result.people[day] }
+// Puts off until tomorrow a request that would start today.
+pub fn Schedule.hold_back(edit self, rank: Size, today: Size) {
+  proved require rank < @requests.size and @requests[rank].start == today and @is_open_from(today)
+  claim @capacity == old @capacity and @shares == old @shares
+  claim @requests
+    == (old @requests).with_item_at(rank, Request { ..old @requests[rank], start: today + 1 })
 
-  var people = List<Size>()
-  var left = request.effort
-  for day in 0..free.size {
-    taken = if day < request.start { 0 } else { min(free[day], min(request.most_people, left)) }
-    people.push(taken)
-    free[day] -= taken
-    left -= taken
-  }
-
-  Share { people, left }
+  @requests[rank].start = today + 1
 }
 
 // The day on which the last of the work is done, or none if it isn't done.

@@ -2,8 +2,14 @@ fn ask(effort: Size, most_people: Size, start: Int = 0) -> Request {
   Request { start, effort, most_people }
 }
 
+fn scheduled(capacity: [Size], requests: [Request]) -> Schedule {
+  var schedule = Schedule.new(capacity.size, requests)
+  for day, size in capacity { schedule.staff(day, size) }
+  schedule
+}
+
 fn staffing(capacity: [Size], requests: [Request]) -> List<List<Size>> {
-  Schedule(capacity, requests).shares.map(share => share.people)
+  scheduled(capacity, requests).shares.map(share => share.people)
 }
 
 test "the last day takes only the people that it needs, and the rest move on" {
@@ -19,7 +25,7 @@ test "work follows the team's size, even down to nobody" {
 }
 
 test "work that doesn't fit has effort left, and no last day" {
-  shares = Schedule([2, 2], [ask(4, 2), ask(5, 2)]).shares
+  shares = scheduled([2, 2], [ask(4, 2), ask(5, 2)]).shares
   expect shares.map(share => share.left) == [0, 5]
   expect shares[0].last_day() == 1 and shares[1].last_day() is none
 }
@@ -29,7 +35,7 @@ type Few = Int where 0 <= it <= 6
 // The model goes a day at a time, as a manager would, where the code goes a request at a time.
 test "matches handing people out each morning" (sizes: List<Few>, asks: List<(Few, Few, Few)>) {
   requests = asks.map(((effort, most, start)) => ask(effort * 3, most, start: start))
-  shares = Schedule(sizes.map(size => Size(size)), requests).shares
+  shares = scheduled(sizes.map(size => Size(size)), requests).shares
   var left = requests.map(request => request.effort)
   for day, size in sizes {
     var given = List.filled(requests.size, 0)
