@@ -15,7 +15,7 @@ const look_ahead = 260
 pub type Finish = on(Day) | beyond(last: Day, left: Size)
 
 // Of two finishes that are beyond the same forecast, the later is the one with more effort left.
-pub spec fn Finish.is_later_than(self, other: Finish) -> Bool {
+pub fn Finish.is_later_than(self, other: Finish) -> Bool {
   match self {
     :on(day) => other is :on(other_day) and day > other_day
     :beyond(_, left) => if other is :beyond(_, other_left) { left > other_left } else { true }
@@ -91,6 +91,16 @@ pub data Awaited { spot: Spot, name: Text, finish: Finish }
 
 // It holds up others on every day up to its finish, including that one.
 pub fn Awaited.holds_up(self, day: Int) -> Bool { not (@finish is :on(last) and last < day) }
+
+// All finishes beyond the forecast count as a tie, which goes to the higher on the chart.
+pub fn Awaited.outlasts(self, other: Awaited) -> Bool {
+  match (@finish, other.finish) {
+    (:on(day), :on(other_day)) if day != other_day => day > other_day
+    (:beyond(_, _), :on(_)) => true
+    (:on(_), :beyond(_, _)) => false
+    else => (@spot.team, @spot.rank) < (other.spot.team, other.spot.rank)
+  }
+}
 
 // One team's part of the forecast. The schedule's days are those of `span`, and `awaited` has what
 // each initiative waits for.
@@ -235,6 +245,19 @@ pub fn Forecast.finish(self, rank: Size) -> Finish {
   }
 
   finish_of(@schedule.shares[rank], @span)
+}
+
+// If an initiative spends any day waiting, this is what it waits for longest. Of several, it's the
+// highest on the chart.
+pub fn Forecast.last_awaited(self, rank: Size) -> Awaited? {
+  start = workdays.on_or_after(@team.initiatives[rank].start)
+  var found: Awaited? = none
+  for other in @awaited[rank] {
+    is_outlasted = found is some(best) and best.outlasts(other)
+    if other.holds_up(start) and not is_outlasted { found = other }
+  }
+
+  found
 }
 
 // `after` is `before` with one more initiative, at the rank `newcomer`.

@@ -4,12 +4,15 @@ import ./roadmap { Initiative, Roadmap }
 import ./workdays { Span }
 
 // When an initiative finishes without the newcomer, and with it. For the newcomer itself, `before`
-// is the same as `after`.
-pub data Outcome { work: Initiative, before: Finish, after: Finish }
+// is the same as `after`. If it spends any day waiting, `last_awaited` names what it waits for
+// longest.
+pub data Outcome { work: Initiative, before: Finish, after: Finish, last_awaited: Text? }
 
 pub fn Outcome.standing(self) -> Standing { @after.standing(@work.promised) }
 
-pub fn Outcome.is_delayed(self) -> Bool { @after != @before }
+pub fn Outcome.is_delayed(self) -> Bool { @after.is_later_than(@before) }
+
+pub fn Outcome.is_sooner(self) -> Bool { @before.is_later_than(@after) }
 
 pub fn Outcome.was_late(self) -> Bool { @before.standing(@work.promised).is_late() }
 
@@ -42,7 +45,7 @@ pub fn on_teams(plan: Roadmap, chart: Span) -> List<Impact> {
   before = if plan.newcomer is some(id) {
     forecast.for_teams(plan.after(:remove(id)).teams, span)
   } else {
-    after
+    copy after
   }
 
   List.filled_by(after.size, index => Impact {
@@ -125,7 +128,12 @@ pub fn Impact.outcome(self, rank: Size) -> Outcome {
     }
   }
 
-  Outcome { work: @after.team.initiatives[rank], before, after }
+  Outcome {
+    work: @after.team.initiatives[rank],
+    before,
+    after,
+    last_awaited: @after.last_awaited(rank)?.name,
+  }
 }
 
 pub fn Impact.outcomes(self) -> List<Outcome> {

@@ -1,5 +1,5 @@
 import ./helpers {
-  Few, Roll, Sketch, Tangle, tangled, chart, core, date, day, first_quarter, impact_on, sketched,
+  Few, Roll, Sketch, Tangle, chart, core, date, day, first_quarter, impact_on, sketched, tangled,
   web, work,
 }
 import ./model
@@ -70,9 +70,13 @@ test "the quarter that's shown changes only how far the forecast looks" (
   sketch: Sketch,
   newcomer: Few,
 ) {
+  expect_the_same_in_autumn([sketched(sketch)], newcomer)
+}
+
+fn expect_the_same_in_autumn(teams: [Team], newcomer: Id) {
   autumn = Span { first: day("10-01"), last: day("12-31") }
-  further = impact_on(sketched(sketch), newcomer, autumn).outcomes()
-  for rank, outcome in impact_on(sketched(sketch), newcomer, chart()).outcomes() {
+  further = outcomes_of(teams, newcomer, autumn)
+  for rank, outcome in outcomes_of(teams, newcomer, chart()) {
     expect outcome.work == further[rank].work and outcome.is_broken() == further[rank].is_broken()
     expect bears_out(outcome.before, further[rank].before)
     expect bears_out(outcome.after, further[rank].after)
@@ -88,8 +92,12 @@ test "every finish, and who's to blame for it, is as the model has it" (
   sketch: Sketch,
   newcomer: Few,
 ) {
-  outcomes = impact_on(sketched(sketch), newcomer, chart()).outcomes()
-  fates = model.fates([sketched(sketch)], newcomer, date("03-31"))
+  expect_as_modeled([sketched(sketch)], newcomer)
+}
+
+fn expect_as_modeled(teams: [Team], newcomer: Id) {
+  outcomes = outcomes_of(teams, newcomer, chart())
+  fates = model.fates(teams, newcomer, date("03-31"))
   expect outcomes.map(it => it.work) == fates.map(it => it.after.work)
   for rank, fate in fates {
     outcome = outcomes[rank]
@@ -99,6 +107,8 @@ test "every finish, and who's to blame for it, is as the model has it" (
     expect outcome.is_broken() == fate.is_broken()
     expect outcome.is_worsened() == fate.is_worsened()
     expect outcome.is_delayed() == fate.is_delayed()
+    expect outcome.is_sooner() == fate.is_sooner()
+    expect outcome.last_awaited == model.last_awaited(fates, fate.after)
   }
 }
 
@@ -122,10 +132,16 @@ fn outcomes_of(teams: [Team], newcomer: Id?, shown: Span) -> List<Outcome> {
   on_teams(first_quarter(teams, newcomer: newcomer), shown).flat_map(it => it.outcomes())
 }
 
-test "with waits, every finish is as the model has it" (tangle: Tangle, newcomer: Roll) {
-  outcomes = outcomes_of(tangled(tangle), newcomer, chart())
-  for row, fate in model.fates(tangled(tangle), newcomer, date("03-31")) {
-    expect model.agrees(outcomes[row].after, fate.after)
-    expect model.agrees(outcomes[row].before, fate.before else fate.after)
-  }
+test "with waits, every finish, and who's to blame for it, is as the model has it" (
+  tangle: Tangle,
+  newcomer: Roll,
+) {
+  expect_as_modeled(tangled(tangle), newcomer)
+}
+
+test "with waits too, the quarter that's shown changes only how far the forecast looks" (
+  tangle: Tangle,
+  newcomer: Roll,
+) {
+  expect_the_same_in_autumn(tangled(tangle), newcomer)
 }

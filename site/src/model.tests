@@ -121,6 +121,26 @@ pub fn Fate.is_delayed(self) -> Bool {
   @after.left_after(end) > before.left_after(end)
 }
 
+pub fn Fate.is_sooner(self) -> Bool {
+  before = @before else return false
+  end = @after.finish() else @after.horizon
+  before.left_after(end) > @after.left_after(end)
+}
+
+// The names of what a diary's work is still waiting for on a date, in the chart's order.
+pub fn unfinished(all: [Fate], diary: Diary, date: Date) -> List<Text> {
+  all
+    .filter(
+      fate => diary.work.waits_for.has(fate.after.work.id) and not fate.after.is_done_before(date)
+    )
+    .map(fate => fate.after.work.name)
+}
+
+pub fn last_awaited(all: [Fate], diary: Diary) -> Text? {
+  last = try diary.waited.last()
+  (unfinished(all, diary, tomorrow(diary.horizon)) + unfinished(all, diary, last)).first()
+}
+
 pub fn Fate.is_broken(self) -> Bool { @before?.is_late() == false and @after.is_late() }
 
 pub fn Fate.is_worsened(self) -> Bool { @before?.is_late() == true and @is_delayed() }

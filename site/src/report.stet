@@ -7,6 +7,7 @@ pub table Trouble | heading: Str {
   broken          | "Promises it breaks"
   worsened        | "Already late, now later"
   delayed         | "Also delayed"
+  sooner          | "Ends sooner"
   late_anyway     | "Late in any case"
 }
 
@@ -15,9 +16,10 @@ fn trouble_of(outcome: Outcome) -> Trouble? {
   claim (result == :broken) == outcome.is_broken()
   claim (result == :worsened) == outcome.is_worsened()
   claim (result == :delayed)
-    == (outcome.after != outcome.before
+    == (outcome.after.is_later_than(outcome.before)
       and not outcome.standing().is_late()
       and not outcome.was_late())
+  claim (result == :sooner) == outcome.before.is_later_than(outcome.after)
   claim (result == :late_anyway)
     == (outcome.after == outcome.before and outcome.standing().is_late())
   claim if outcome.standing().is_late() { result is not none }
@@ -25,6 +27,7 @@ fn trouble_of(outcome: Outcome) -> Trouble? {
   if outcome.is_broken() { return :broken }
   if outcome.is_worsened() { return :worsened }
   if outcome.is_delayed() { return :delayed }
+  if outcome.is_sooner() { return :sooner }
   if outcome.was_late() { :late_anyway } else { none }
 }
 
@@ -113,13 +116,14 @@ pub fn Report.detail(self, outcome: Outcome) -> Text {
   year = @quarter.year
   promise = outcome.work.promised.map(date => "Promised for {wording.date(date, year)}. ") else ""
   difference = match (outcome.after, outcome.before) {
-    _ if not outcome.is_delayed() => ""
+    _ if outcome.after == outcome.before => ""
     (:beyond(_, left), :beyond(_, left_before)) =>
       ", when it has {wording.effort(left)} left instead of {left_before.with_commas()}"
     else => " instead of {wording.finish(outcome.before, year)}"
   }
 
-  "{promise}Ends {wording.finish(outcome.after, year)}{difference}."
+  wait = outcome.last_awaited.map(name => " Waits for {name}.") else ""
+  "{promise}Ends {wording.finish(outcome.after, year)}{difference}.{wait}"
 }
 
 pub fn Report.as_text(self) -> Text {

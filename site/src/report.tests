@@ -1,6 +1,9 @@
-import ./helpers { Few, Sketch, chart, core, date, first_quarter, impact_on, sketched, web, work }
+import ./helpers {
+  Few, Roll, Sketch, Tangle, chart, core, date, first_quarter, impact_on, sketched, tangled, web,
+  work,
+}
 import ./model { Fate }
-import ./roadmap { Id, Initiative }
+import ./roadmap { Id, Initiative, Team }
 
 // One person does everything, in order.
 fn report_on(ranked: [Initiative], newcomer: Id? = 1) -> Report {
@@ -65,9 +68,23 @@ test "a newcomer that's late is bad news, but one that changes nothing isn't" {
 
 test "the lists and the verdict are as the model has them" (sketch: Sketch, newcomer: Few) {
   // The first team has a late promise, which is never the newcomer's doing.
-  teams = [web(1, [week(9, "01-05")]), sketched(sketch)]
-  impacts = impact.on_teams(first_quarter(teams, newcomer: newcomer), chart())
-  report = Report(impacts, Quarter { year: 2027, number: 1 })
+  expect_lists_as_modeled([web(1, [week(9, "01-05")]), sketched(sketch)], newcomer)
+}
+
+test "with waits, the lists and the verdict are as the model has them" (
+  tangle: Tangle,
+  newcomer: Roll,
+) {
+  expect_lists_as_modeled(tangled(tangle), newcomer)
+}
+
+fn report_on_teams(teams: [Team], newcomer: Id?) -> Report {
+  plan = first_quarter(teams, newcomer: newcomer)
+  Report(impact.on_teams(plan, chart()), plan.quarter)
+}
+
+fn expect_lists_as_modeled(teams: [Team], newcomer: Id) {
+  report = report_on_teams(teams, newcomer)
   fates = model.fates(teams, newcomer, date("03-31"))
   for trouble in Trouble.all {
     expect report.under(trouble).map(it => it.work)
@@ -87,7 +104,9 @@ fn belongs(fate: Fate, trouble: Trouble) -> Bool {
     :broken => fate.is_broken()
     :worsened => fate.is_worsened()
     :delayed => fate.is_delayed() and not fate.after.is_late()
-    :late_anyway => fate.before?.is_late() == true and not fate.is_delayed()
+    :sooner => fate.is_sooner()
+    :late_anyway =>
+      fate.before?.is_late() == true and not fate.is_delayed() and not fate.is_sooner()
   }
 }
 
@@ -104,4 +123,67 @@ test "the report says how things would have been, exactly for the work that's de
     (_, said) = report.detail(impact.outcome(rank)).cut_text(" instead of ")
     expect if fate.is_delayed() { said == "{otherwise}." } else { said is none }
   }
+}
+
+// The newcomer A holds up B, and so C. Until C is free, D has the one person in Web.
+fn letting_d_ahead(newcomer_days: Int, d_days: Int) -> Report {
+  report_on_teams(
+    [
+      core(1, [work(1, newcomer_days, 1, "01-04"), work(2, 1, 1, "01-04")]),
+      web(1, [
+        work(3, 5, 1, "01-04", waits_for: [2]),
+        work(4, d_days, 1, "01-04", promised: "01-05"),
+      ]),
+    ],
+    1,
+  )
+}
+
+test "work that ends sooner is listed only as that, even if it's still late" {
+  report = letting_d_ahead(5, 5)
+  expect not report.has_bad_news()
+  expect report.as_text() == """
+    Q1 2027: A fits, and breaks no promises.
+    - A: No promise. Ends Jan 8.
+
+    Also delayed:
+    - B: No promise. Ends Jan 11 instead of Jan 4.
+    - C: No promise. Ends Jan 18 instead of Jan 11. Waits for B.
+
+    Ends sooner:
+    - D: 3 workdays late. Promised for Jan 5. Ends Jan 8 instead of Jan 15.
+    """
+}
+
+test "work that outlasts the forecast either way is sooner if it has less left" {
+  report = letting_d_ahead(999, 400)
+  expect not report.has_bad_news()
+  expect report.under(:sooner).map(it => report.detail(it)) == [
+    "Promised for Jan 5. Ends after Mar 29, 2028, when it has 77 person-days left instead of 82.",
+  ]
+}
+
+// What's named in the line for the newcomer D. It waits for C, B and A, which are in that order on
+// the chart, and take these numbers of days.
+fn named(c_days: Int, b_days: Int, a_days: Int, start: Str = "01-04") -> Text? {
+  report = report_on_teams(
+    [
+      web(2, [work(4, 1, 1, start, waits_for: [1, 3, 2]), work(3, c_days, 1, "01-04")]),
+      core(2, [work(2, b_days, 1, "01-04"), work(1, a_days, 1, "01-04")]),
+    ],
+    4,
+  )
+
+  copy (try report.as_text().cut_text(" Waits for ").1)
+}
+
+test "a line names the wait that finishes last, or of several the highest on the chart" {
+  expect named(2, 2, 3) == "A." and named(2, 3, 3) == "B." and named(3, 3, 3) == "C."
+
+  // The forecast's last day is the 323rd.
+  expect named(323, 400, 500) == "B." and named(323, 500, 400) == "B."
+}
+
+test "a line names no wait that's over before the start" {
+  expect named(5, 1, 1, start: "01-08") == "C." and named(5, 1, 1, start: "01-09") is none
 }

@@ -30,6 +30,7 @@ pub view ReportPanel() {
     <Troubles trouble={:worsened}/>
     <Remedies/>
     <Troubles trouble={:delayed}/>
+    <Troubles trouble={:sooner}/>
     <Troubles trouble={:late_anyway}/>
     <button class="ghost small" on.click={copy_report()}>
       <Icon name={icons.clipboard}/>"Copy this report"

@@ -1,0 +1,53 @@
+// The owner's examples of work that waits.
+import ./helpers { core, first_quarter, web, work }
+import ./roadmap { Initiative, Place, Roadmap, Team }
+
+fn called(name: Str, unnamed: Initiative) -> Initiative { Initiative { ..unnamed, name } }
+
+// Web's UI waits for Backend's API.
+pub fn screens() -> Roadmap {
+  first_quarter([
+    Team { ..core(4, [called("API", work(1, 60, 4, "01-04"))]), name: "Backend" },
+    web(2, [
+      called("UI", work(2, 30, 2, "01-04", promised: "02-16", waits_for: [1])),
+      called("Docs", work(3, 40, 2, "01-04", promised: "02-05")),
+    ]),
+  ])
+}
+
+pub fn screens_with_sso() -> Roadmap {
+  screens().after(:put(called("SSO", work(4, 40, 4, "01-11")), Place { team: 100, rank: 0 }, true))
+}
+
+// The newcomer ranks between Launch and what Launch waits for.
+pub fn launch() -> Roadmap {
+  ranked = [
+    called("Launch", work(1, 5, 1, "01-04", promised: "01-15", waits_for: [3])),
+    called("N", work(2, 3, 1, "01-04")),
+    called("Prep", work(3, 5, 1, "01-04")),
+  ]
+
+  first_quarter([core(1, ranked)], newcomer: 2)
+}
+
+// C waits for both A and B.
+pub fn two_waits() -> Roadmap {
+  first_quarter([
+    core(4, [
+      work(1, 3, 2, "01-04"),
+      work(2, 5, 1, "01-04"),
+      work(3, 4, 2, "01-04", waits_for: [1, 2]),
+    ]),
+  ])
+}
+
+// B waits for the newcomer N, which waits for A.
+pub fn chain() -> Roadmap {
+  ranked = [
+    work(1, 5, 1, "01-04"),
+    called("N", work(3, 5, 1, "01-04", waits_for: [1])),
+    work(2, 5, 1, "01-04", promised: "01-15", waits_for: [3]),
+  ]
+
+  first_quarter([core(3, ranked)], newcomer: 3)
+}
