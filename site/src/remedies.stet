@@ -1,4 +1,4 @@
-// Looks for single changes after which the newcomer harms no other promise.
+// Looks for single changes after which the newcomer harms no other promise, in any team.
 import ./impact { Impact, Outcome }
 import ./roadmap { Change, Crew, Effort, Initiative, Place, Roadmap }
 import ./workdays { PlanDate }
@@ -12,13 +12,14 @@ pub type Remedy = rank(Size) | start(PlanDate) | crew(Crew) | effort(Effort) | e
 // `newcomer` is how the newcomer itself fares after the change.
 pub data Offer { remedy: Remedy, change: Change, newcomer: Outcome }
 
-type Search { plan: Roadmap, work: Initiative, place: Place }
+// `impacts` are those of `plan`, before any remedy.
+type Search { plan: Roadmap, impacts: List<Impact>, work: Initiative, place: Place }
 
 // Once the offer is taken, the newcomer harms no promise, and fares just as the offer says.
 pub spec fn works(offer: Offer, plan: Roadmap) -> Bool {
-  impact_in(plan.after(offer.change)) is some(impact)
-    and not impact.does_harm()
-    and impact.newcomer() == offer.newcomer
+  impacts = impacts_in(plan.after(offer.change))
+  (every impact in impacts { not impact.does_harm() })
+    and any impact in impacts { impact.newcomer() == offer.newcomer }
 }
 
 // The mildest remedy of each kind that works. There are none if the newcomer does no harm.
@@ -26,14 +27,14 @@ pub fn offers(plan: Roadmap) -> List<Offer> {
   claim every offer in result { works(offer, plan) }
 
   id = plan.newcomer else return []
-  (some(work), some(place), some(impact)) =
-    (plan.initiative(id), plan.place_of(id), impact_in(plan)) else return []
-  if not impact.does_harm() { return [] }
+  (some(work), some(place)) = (plan.initiative(id), plan.place_of(id)) else return []
+  search = Search { plan, impacts: impacts_in(plan), work, place }
+  if not search.impacts.any(it => it.does_harm()) { return [] }
 
-  search = Search { plan, work, place }
+  home = search.impacts.first_where(it => it.newcomer_rank is not none) else return []
   start = workdays.on_or_after(work.start)
-  ranks_below = impact.after.team.initiatives.size - place.rank - 1
-  peak = impact.after.span.map(day => impact.after.people_on(place.rank, day)).max() else 0
+  ranks_below = home.after.team.initiatives.size - place.rank - 1
+  peak = home.after.span.map(day => home.after.people_on(place.rank, day)).max() else 0
   found = [
     search.first_of(ranks_below, step => :rank(place.rank + step)),
     search.first_of(longest_wait, step => :start(try workdays.plan_date_of(start + step))),
@@ -45,9 +46,7 @@ pub fn offers(plan: Roadmap) -> List<Offer> {
   found.filter_map(offer => offer)
 }
 
-fn impact_in(plan: Roadmap) -> Impact? {
-  impact.on_teams(plan, plan.quarter.span()).first_where(it => it.newcomer_rank is not none)
-}
+fn impacts_in(plan: Roadmap) -> List<Impact> { impact.on_teams(plan, plan.quarter.span()) }
 
 fn Search.first_of(self, steps: Int, remedy_at: fn(Int) -> Remedy?) -> Offer? {
   claim if result is some(found) { works(found, @plan) }
@@ -59,7 +58,8 @@ fn Search.first_of(self, steps: Int, remedy_at: fn(Int) -> Remedy?) -> Offer? {
   none
 }
 
-// Less effort never takes more from the others, so the range can be halved.
+// Halving the range ends at a cut where one more person-day wouldn't work, or else tries 1. Without
+// waits, less effort never does more harm, so that's the mildest cut.
 fn Search.largest_effort(self) -> Offer? {
   claim if result is some(found) { works(found, @plan) }
 
@@ -82,9 +82,26 @@ fn Search.attempt(self, remedy: Remedy) -> Offer? {
   claim if result is some(found) { works(found, @plan) }
 
   change = try @change_for(remedy)
-  impact = try impact_in(@plan.after(change))
-  if impact.does_harm() { return none }
-  Offer { remedy, change, newcomer: try impact.newcomer() }
+  impacts = impacts_in(@plan.after(change))
+  if impacts.any(it => it.does_harm()) { return none }
+  if remedy is :extra_people(_) and @is_set_back(impacts) { return none }
+  home = try impacts.first_where(it => it.newcomer_rank is not none)
+  Offer { remedy, change, newcomer: try home.newcomer() }
+}
+
+// Extra people can cost a promise themselves, by freeing work that ranks above it. The newcomer is
+// blameless for that, so this compares with the roadmap that has neither.
+fn Search.is_set_back(self, enlarged: [Impact]) -> Bool {
+  for index, impact in enlarged {
+    for rank, outcome in impact.outcomes() {
+      overall = Outcome { ..outcome, before: @impacts[index].outcome(rank).before }
+      if impact.newcomer_rank != rank and (overall.is_broken() or overall.is_worsened()) {
+        return true
+      }
+    }
+  }
+
+  false
 }
 
 fn Search.change_for(self, remedy: Remedy) -> Change? {

@@ -1,4 +1,6 @@
-import ./helpers { Few, Several, Sketch, core, date, first_quarter, sketched, web, work }
+import ./helpers {
+  Few, Several, Sketch, Tangle, core, date, first_quarter, sketched, tangled, web, work,
+}
 import ./model { Fate }
 import ./roadmap { Id, Team }
 import ./staffing { Resize }
@@ -21,9 +23,9 @@ fn beside_another(team: Team, newcomer: Id) -> Roadmap {
   first_quarter([web(1, [work(9, 5, 1, "01-04", promised: "01-05")]), team], newcomer: newcomer)
 }
 
-// Does what a remedy's label says, and no more. The newcomer's id is its rank, counting from 1.
+// Does what a remedy's label says, and no more.
 fn by_hand(take team: Team, newcomer: Id, remedy: Remedy) -> Team {
-  rank = newcomer - 1
+  rank = team.rank_of(newcomer) else return team
   match remedy {
     :rank(lower) => {
       moved = team.initiatives.remove(rank)
@@ -69,9 +71,10 @@ test "every offer works, and a harmful newcomer always gets one" (sketch: Sketch
 
 // The remedy of each kind that goes a number of steps from how the newcomer was entered.
 fn remedies_at(team: Team, newcomer: Id, steps: Size) -> List<Remedy> {
-  entered = team.initiatives[newcomer - 1]
+  rank = team.rank_of(newcomer) else return []
+  entered = team.initiatives[rank]
   start = workdays.date_of(workdays.on_or_after(entered.start) + steps)
-  var found: List<Remedy> = [:rank(newcomer - 1 + steps), :start(start)]
+  var found: List<Remedy> = [:rank(rank + steps), :start(start)]
   if steps < entered.most_people { found.push(:crew(entered.most_people - steps)) }
   if steps < entered.effort { found.push(:effort(entered.effort - steps)) }
   if steps <= 20 { found.push(:extra_people(steps)) }
@@ -124,4 +127,85 @@ test "the search waits up to 130 working days, and adds up to 20 people" {
   expect not remedies_for(1, 131).any(remedy => remedy is :start(_))
   expect remedies_for(20, 1) == [:rank(1), :start(date("01-05")), :extra_people(20)]
   expect remedies_for(21, 1) == [:rank(1), :start(date("01-05"))]
+}
+
+// Whether a remedy leaves the newcomer blameless, and costs no promise itself.
+fn spares_all(teams: [Team], newcomer: Id, remedy: Remedy) -> Bool {
+  changed = model.fates(teams.map(team => by_hand(team, newcomer, remedy)), newcomer, date("03-31"))
+  var judged = copy changed
+  if remedy is :extra_people(_) {
+    for row, fate in model.fates(teams, newcomer, date("03-31")) {
+      judged.push(Fate { before: fate.before, after: changed[row].after })
+    }
+  }
+
+  not judged.any(fate => fate.is_broken() or fate.is_worsened())
+}
+
+// Work that would be on time without the newcomer gets no days to spare, so that harm is common.
+fn with_tight_promises(take teams: List<Team>, newcomer: Id) -> List<Team> {
+  without = model.fates(teams, newcomer, date("03-31")).map(fate => fate.before)
+  for edit team in teams {
+    for edit it in team.initiatives {
+      if without[it.id - 1] is some(diary)
+          and not diary.is_late()
+          and diary.finish() is some(last) {
+        it.promised = last
+      }
+    }
+  }
+
+  teams
+}
+
+test "with waits, each offer spares every team, changes no wait, and is the mildest" (
+  tangle: Tangle,
+  pick: Several,
+  steps: Several,
+) {
+  set_time_limit(5m)
+  newcomer = pick % max(tangled(tangle).sum(team => team.initiatives.size), 1) + 1
+  teams = with_tight_promises(tangled(tangle), newcomer)
+  plan = first_quarter(teams, newcomer: newcomer)
+  entered = model.fates(teams, newcomer, date("03-31"))
+  found = offers(plan)
+  if not entered.any(fate => fate.is_broken() or fate.is_worsened()) {
+    expect found.is_empty()
+    return
+  }
+
+  for offer in found {
+    changed = teams.map(team => by_hand(team, newcomer, offer.remedy))
+    expect plan.after(offer.change) == first_quarter(changed, newcomer: newcomer)
+    expect spares_all(teams, newcomer, offer.remedy)
+    if offer.remedy is :effort(cut) { expect not spares_all(teams, newcomer, :effort(cut + 1)) }
+    outlook =
+      Map.of(model.fates(changed, newcomer, date("03-31")), it => (it.after.work.id, it.after))
+    expect model.agrees(offer.newcomer.after, outlook[newcomer])
+    for before in entered.filter_map(fate => fate.before) {
+      expect before.is_late() or not outlook[before.work.id].is_late()
+    }
+  }
+
+  near = teams.flat_map(team => remedies_at(team, newcomer, 1) + remedies_at(team, newcomer, steps))
+  for rival in near.filter(it => it is not :effort(_)) + [:effort(1)] {
+    expect found.any(offer => is_as_mild(offer.remedy, rival))
+      or not spares_all(teams, newcomer, rival)
+  }
+}
+
+test "extra people aren't offered if they'd break a promise themselves" {
+  // One more person would free C early, and C would take Web's one person from D.
+  teams = [
+    core(1, [work(1, 5, 1, "01-04"), work(2, 10, 2, "01-04")]),
+    web(1, [
+      work(3, 5, 1, "01-04", promised: "01-22", waits_for: [2]),
+      work(4, 10, 1, "01-04", promised: "01-15"),
+    ]),
+  ]
+
+  enlarged = model.fates(teams.map(team => by_hand(team, 1, :extra_people(1))), 1, date("03-31"))
+  expect enlarged[3].after.is_late() and not enlarged.any(it => it.is_broken() or it.is_worsened())
+  expect offers(first_quarter(teams, newcomer: 1)).map(offer => offer.remedy)
+    == [:rank(1), :start(date("01-18"))]
 }

@@ -1,4 +1,5 @@
 import test_tabs { css }
+import ./cases
 import ./helpers { date }
 import ./pages { headline, open, result, sample }
 
@@ -35,4 +36,22 @@ test "offers aren't shown beside a preview that they weren't worked out for" {
   expect tab.count(css(".remedies")) == 1
   tab.type("Effort in person-days", "60")
   expect tab.count(css(".remedies")) == 0
+}
+
+test "the offers spare another team's promise" {
+  tab = open(cases.screens_with_sso())
+  labels = tab.texts(css(".remedies b"))
+  expect labels == [
+    "Move it down to rank 2",
+    "Start it on Jan 25",
+    "Cut it to 8 person-days",
+    "Add 4 people to the team from Jan 11",
+  ]
+
+  for label in labels {
+    tab.click(css(".remedies b", text: label))
+    expect result(tab, "UI")
+      == if label.starts_with("Cut") { "Feb 16, Just in time" } else { "Feb 12, 2 workdays early" }
+    tab.click("Undo")
+  }
 }
