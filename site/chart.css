@@ -111,7 +111,7 @@
   .title { padding-left: 2.1rem; }
   .title b { display: flex; gap: 0.4rem; min-width: 0; }
   .rank { color: var(--tone); }
-  .name { min-width: 0; overflow-wrap: anywhere; white-space: normal; }
+  .name, .waits { min-width: 0; overflow-wrap: anywhere; white-space: normal; }
   &.newcomer .rank { color: var(--warning); }
   &.newcomer { background: color-mix(in srgb, var(--newcomer) 9%, transparent); }
 }
@@ -176,6 +176,10 @@
   background: radial-gradient(circle, var(--tone) 1.2px, transparent 1.6px) 0 50% / 6px 6px repeat-x;
 }
 
+.waiting {
+  background: repeating-linear-gradient(135deg, var(--tone) 0 1px, transparent 1px 5px) 0 50% / 100% 10px no-repeat;
+}
+
 .promise {
   top: -2px;
   width: 24px;
@@ -218,7 +222,7 @@
 
   li { display: flex; align-items: center; gap: 0.4rem; margin: 0; }
   i { height: 12px; }
-  .people, .shadow, .paused { width: 18px; }
+  .people, .shadow, .paused, .waiting { width: 18px; }
   .people { background: var(--tone); clip-path: polygon(0 0, 50% 0, 50% 30%, 100% 30%, 100% 70%, 50% 70%, 50% 100%, 0 100%); }
   .shadow { background: var(--tone); opacity: 0.25; }
   .diamond { width: 9px; height: 9px; rotate: 45deg; border-radius: 2px; background: var(--foreground); }

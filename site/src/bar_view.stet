@@ -21,6 +21,9 @@ pub view BarRow(bar: Bar, thickest: Int) {
     <button class="title plain" aria-label="Edit {@work.name}" on.click={editor.edit_work(bar.id)}>
       <b><span class="rank">"{bar.rank + 1}"</span><span class="name">{@work.name}</span></b>
       <small>"{wording.effort(@work.effort)} · up to {@work.most_people}"</small>
+      if not bar.awaited.is_empty() {
+        <small class="waits">"Waits for {wording.list(bars.names_of(bar.awaited))}"</small>
+      }
     </button>
     <div class="track">
       <Overrun bar={bar}/>
@@ -59,7 +62,8 @@ view StretchLabel(stretch: Stretch, thickest: Int) {
 
   <span
     class="stretch"
-    class.paused={stretch.people == 0}
+    class.paused={stretch.people == 0 and not stretch.is_waiting()}
+    class.waiting={stretch.is_waiting()}
     style.flex-grow={stretch.span.size()}
     data-tip={wording.stretch(stretch, plan.year)}
   >

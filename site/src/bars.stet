@@ -1,5 +1,5 @@
 // What the chart shows of each initiative, which is the part of a forecast that's in one quarter.
-import ./forecast { Finish, Forecast }
+import ./forecast { Awaited, Finish, Forecast }
 import ./impact { Impact, Outcome }
 import ./roadmap { Id, Team }
 import ./workdays { Day, Span }
@@ -10,11 +10,23 @@ part proofs/bars
 const tone_count = 7
 
 // Days in a row on which an initiative has the same number of people. If it could have used more,
-// `is_short` is true and `behind` names the higher-ranked work that had them.
-pub data Stretch { span: Span, people: Size, is_short: Bool, behind: List<Text> }
+// `is_short` is true and `behind` names the higher-ranked work that had them. If it could use
+// nobody until other work finished, `waiting_for` names that.
+pub data Stretch {
+  span: Span,
+  people: Size,
+  is_short: Bool,
+  behind: List<Text>,
+  waiting_for: List<Text> = [],
+}
+
+pub fn Stretch.is_waiting(self) -> Bool { not @waiting_for.is_empty() }
 
 fn Stretch.is_like(self, other: Stretch) -> Bool {
-  @people == other.people and @is_short == other.is_short and @behind == other.behind
+  @people == other.people
+    and @is_short == other.is_short
+    and @behind == other.behind
+    and @waiting_for == other.waiting_for
 }
 
 // `people` and `people_before` have a number for each day of the chart, with the newcomer and
@@ -25,6 +37,7 @@ pub data Bar {
   tone: Int,
   is_newcomer: Bool,
   outcome: Outcome,
+  awaited: List<Awaited>,
   people: List<Int>,
   people_before: List<Int>,
   stretches: List<Stretch>,
@@ -43,6 +56,7 @@ pub spec fn follows(people: [Int], forecast: Forecast, rank: Size, chart: Span) 
 pub spec fn accounts_for(bar: Bar, forecast: Forecast, rank: Size, chart: Span) -> Bool {
   follows(bar.people, forecast, rank, chart)
     and bar.outcome.work == forecast.team.initiatives[rank]
+    and bar.awaited == forecast.awaited[rank]
     and forecast.given_through(rank, chart.first - 1) + bar.people.sum() + bar.left
       == bar.outcome.work.effort
 }
@@ -81,6 +95,7 @@ pub fn Bar.new(impact: Impact, rank: Size, chart: Span) -> Bar {
     tone: tone_of(impact.after.team, outcome.work.id),
     is_newcomer: old_rank is none,
     outcome,
+    awaited: impact.after.awaited[rank],
     people,
     people_before: old_rank.map(it => people_in(impact.before, it, chart)) else chart.map(_ => 0),
     stretches: stretches_in(impact.after, rank, chart),
@@ -145,13 +160,21 @@ fn stretch_on(forecast: Forecast, rank: Size, day: Day) -> Stretch {
 
   ranked = forecast.team.initiatives
   people = forecast.people_on(rank, day)
-  is_short = people < ranked[rank].most_people and forecast.left_after(rank, day) > 0
+  waiting_for = names_of(forecast.awaited[rank].filter(other => other.holds_up(day)))
+  is_short = waiting_for.is_empty()
+    and people < ranked[rank].most_people
+    and forecast.left_after(rank, day) > 0
   var behind = List<Text>()
   for higher in 0..rank {
     if is_short and forecast.people_on(higher, day) > 0 { behind.push(ranked[higher].name) }
   }
 
-  Stretch { span: Span { first: day, last: day }, people, is_short, behind }
+  Stretch { span: Span { first: day, last: day }, people, is_short, behind, waiting_for }
+}
+
+// The names are in the chart's order.
+pub fn names_of(awaited: [Awaited]) -> List<Text> {
+  awaited.sorted_by(other => (other.spot.team, other.spot.rank)).map(other => other.name)
 }
 
 // One team's part of the chart. `sizes` has its size on each day.
@@ -163,6 +186,7 @@ pub spec fn wanted(bar: Bar, chart: Span, offset: Int) -> Int {
 
   work = bar.outcome.work
   if chart.first + offset < workdays.on_or_after(work.start) { return 0 }
+  if any other in bar.awaited { other.holds_up(chart.first + offset) } { return 0 }
   min(work.most_people, bar.people[offset..].sum() + bar.left)
 }
 

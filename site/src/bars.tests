@@ -1,6 +1,9 @@
 import time { Date }
-import ./helpers { Few, Sketch, chart, core, date, day, impact_on, sketched, work }
-import ./model
+import ./helpers {
+  Few, Roll, Sketch, Tangle, chart, core, date, day, first_quarter, impact_on, sketched, tangled,
+  work,
+}
+import ./model { Fate }
 
 fn stretch(first: Str, last: Str, people: Size, behind: List<Text> = []) -> Stretch {
   Stretch {
@@ -46,9 +49,12 @@ test "a team's bars have different colors" {
 
 test "a lane's sizes, bars and shadows are as the model has them" (sketch: Sketch, newcomer: Few) {
   team = sketched(sketch)
-  dates = model.weekdays(date("01-01"), date("03-31"))
-  fates = model.fates([team], newcomer, date("03-31"))
   lane = Lane(impact_on(team, newcomer, chart()), chart())
+  expect_numbers(lane, team, model.fates([team], newcomer, date("03-31")))
+}
+
+fn expect_numbers(lane: Lane, team: Team, fates: [Fate]) {
+  dates = model.weekdays(date("01-01"), date("03-31"))
   expect lane.sizes == dates.map(on => model.size_on(team, on))
   expect lane.bars.map(bar => bar.id) == team.initiatives.map(it => it.id)
   busy = dates.map(on => fates.sum(fate => fate.after.people_on(on)))
@@ -65,9 +71,25 @@ test "a lane's sizes, bars and shadows are as the model has them" (sketch: Sketc
 
 test "a bar's stretches and overrun are as the model has them" (sketch: Sketch) {
   team = sketched(sketch)
+  lane = Lane(impact_on(team, none, chart()), chart())
+  expect_stretches(lane, model.fates([team], none, date("03-31")))
+}
+
+test "with waits, each lane is as the model has it" (tangle: Tangle, newcomer: Roll) {
+  teams = tangled(tangle)
+  fates = model.fates(teams, newcomer, date("03-31"))
+  for index, on_team in impact.on_teams(first_quarter(teams, newcomer: newcomer), chart()) {
+    lane = Lane(on_team, chart())
+    expect_numbers(lane, teams[index], fates.filter(fate => fate.after.team == teams[index].id))
+    expect_stretches(lane, fates)
+  }
+}
+
+// `fates` has every team's.
+fn expect_stretches(lane: Lane, fates: [Fate]) {
   dates = model.weekdays(date("01-01"), date("03-31"))
-  diaries = model.fates([team], none, date("03-31")).map(fate => fate.after)
-  for rank, bar in Lane(impact_on(team, none, chart()), chart()).bars {
+  diaries = fates.map(fate => fate.after).filter(diary => diary.team == lane.id)
+  for rank, bar in lane.bars {
     diary = diaries[rank]
     unfinished = dates.filter(on => on <= (diary.finish() else diary.horizon))
     expect bar.stretches.flat_map(it => dates_in(it.span))
@@ -77,7 +99,9 @@ test "a bar's stretches and overrun are as the model has them" (sketch: Sketch) 
     for part in bar.stretches {
       for on in dates_in(part.span) {
         people = diary.people_on(on)
-        is_short = people < min(diary.work.most_people, diary.left_after(on) + people)
+        expect part.waiting_for == model.unfinished(fates, diary, on)
+        is_short = not diary.waited.has(on)
+          and people < min(diary.work.most_people, diary.left_after(on) + people)
         rivals = diaries[..rank].filter(it => is_short and it.people_on(on) > 0)
         expect part.people == people and part.is_short == is_short
         expect part.behind == rivals.map(it => it.work.name)

@@ -46,6 +46,7 @@ view Legend() {
     <li><i class="people"></i>"People on it"</li>
     if shown.report.newcomer is not none { <li><i class="shadow"></i>"Without the newcomer"</li> }
     <li><i class="paused"></i>"Paused"</li>
+    <li><i class="waiting"></i>"Waiting"</li>
     <li><i class="diamond"></i>"Promised"</li>
     <li><i class="runs-off"></i>"Unfinished"</li>
     <li><i class="today"></i>"Today"</li>

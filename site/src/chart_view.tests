@@ -1,4 +1,5 @@
 import test_tabs { BrowserTab, css, open_blank_tab, open_tab, wait }
+import ./cases
 import ./helpers { Few, Sketch, core, date, first_quarter, sketched, web, work }
 import ./model
 import ./pages { drawn, names, open, part, result, sample, thickness }
@@ -50,7 +51,9 @@ fn tips(tab: BrowserTab, row: Str) -> List<Text> {
 }
 
 test "whatever the pointer finds on the chart, the keys can find in a form" {
-  tab = open(sample())
+  var plan = sample()
+  if each(false, true) { plan.teams[0].initiatives[2].waits_for = [1, 2] }
+  tab = open(plan)
   rows = ["Core", "Web"].map(name => ("[aria-label={name}] .team", "Edit team {name}"))
     + ["A", "B", "C", "D"].map(name => ("[data-name={name}]", "Edit {name}"))
   for (row, form) in rows {
@@ -154,4 +157,48 @@ test "the page draws what the model works out" (sketch: Sketch, newcomer: Few) {
     expect (tab.count(part(name, ".runs-off")) > 0) == (left > 0)
     expect (tab.count(part(name, ".result .danger")) > 0) == fate.after.is_late()
   }
+}
+
+test "a row names what it waits for, and waiting isn't drawn as a pause" {
+  tab = open(cases.screens())
+  expect tab.texts(part("UI", ".waits")) == ["Waits for API"] and tab.count(css(".waits")) == 1
+  expect tips(tab, "[data-name=UI]")
+    == ["Jan 4 – Jan 22: waiting for API", "Jan 25 – Feb 12: 2 people"]
+  expect tips(tab, "[data-name=Docs]") == [
+    "Jan 4 – Jan 22: 2 people",
+    "Jan 25 – Feb 12: paused, behind UI",
+    "Feb 15 – Feb 19: 2 people",
+  ]
+  expect tab.count(part("UI", ".waiting")) == 1 and tab.count(part("UI", ".paused")) == 0
+  expect tab.count(part("Docs", ".waiting")) == 0 and tab.count(part("Docs", ".paused")) == 1
+}
+
+test "another team's bar has a shadow of where it was without the newcomer" {
+  shadow = thickness(open(cases.screens_with_sso()), part("UI", ".before"))
+  dates = model.weekdays(date("01-01"), date("03-31"))
+  expect shadow == dates.map(on => if date("01-25") <= on <= date("02-12") { 4 } else { 0 })
+}
+
+test "days of waiting name only the unfinished work, and begin at the start" {
+  var plan = cases.two_waits()
+  expect tips(open(plan), "[data-name=C]") == [
+    "Jan 4 – Jan 5: waiting for A and B",
+    "Jan 6 – Jan 8: waiting for B",
+    "Jan 11 – Jan 12: 2 people",
+  ]
+  plan.teams[0].initiatives[2].start = date("01-20")
+  tab = open(plan)
+  expect tips(tab, "[data-name=C]") == ["Jan 20 – Jan 21: 2 people"]
+  expect tab.texts(part("C", ".waits")) == ["Waits for A and B"]
+}
+
+test "work that waits for a team of nobody is unfinished when the shared forecast ends" {
+  tab = open(first_quarter([
+    core(0, [work(1, 5, 1, "01-04")]),
+    web(2, [work(2, 10, 2, "01-04", promised: "06-30", waits_for: [1])]),
+  ]))
+
+  expect result(tab, "A") == "Unfinished, 5 person-days left, Ends after Jun 28, 2028"
+  expect result(tab, "B")
+    == "Unfinished, 10 person-days left, Ends after Jun 28, 2028, Over 260 workdays late"
 }

@@ -16,6 +16,7 @@ pub data WorkDraft {
   most_people: Crew? = 2,
   start: Date?,
   promised: Date? = none,
+  waits_for: List<Id> = [],
   is_newcomer: Bool = false,
 }
 
@@ -31,6 +32,7 @@ pub fn WorkDraft.existing(plan: Roadmap, id: Id) -> WorkDraft? {
     most_people: work.most_people,
     start: work.start,
     promised: work.promised,
+    waits_for: work.waits_for,
     is_newcomer: plan.newcomer == id,
   }
 }
@@ -47,6 +49,7 @@ pub fn WorkDraft.change(self, plan: Roadmap) -> Change {
       else fail Problem { message: "Enter how many people it can use, from 1 to 999." },
     start: checked(@start, "a start date"),
     promised: if @promised is none { none } else { checked(@promised, "a promised date") },
+    waits_for: @waits_for,
   }
 
   :put(work, Place { team: @team, rank: @rank }, @is_newcomer)

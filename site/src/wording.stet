@@ -47,6 +47,10 @@ pub fn list(names: [Text]) -> Text {
 }
 
 pub fn stretch(part: Stretch, year: Int) -> Text {
+  if part.is_waiting() {
+    return "{span(part.span, year)}: waiting for {list(part.waiting_for)}"
+  }
+
   crew = if part.people == 0 { "paused" } else { people(part.people) }
   reason = if not part.is_short {
     ""
