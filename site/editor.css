@@ -9,6 +9,8 @@ dialog.editor {
   .pair { display: grid; grid-template-columns: repeat(2, minmax(0, 1fr)); gap: 0.75rem; }
   :is(.pair, .resize) input { width: 100%; }
   .resize { display: grid; grid-template-columns: minmax(0, 1fr) 5rem auto; gap: 0.5rem; align-items: end; }
+  .waits-field { display: grid; grid-template-columns: minmax(0, 1fr); gap: 0.4rem; }
+  .alert { overflow-wrap: anywhere; }
   .verdict { margin: 0; font-weight: 600; overflow-wrap: anywhere; }
   .hint { margin: 0; color: var(--muted-foreground); font-size: 0.8rem; }
   footer .danger { margin-right: auto; }

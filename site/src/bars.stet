@@ -172,9 +172,11 @@ fn stretch_on(forecast: Forecast, rank: Size, day: Day) -> Stretch {
   Stretch { span: Span { first: day, last: day }, people, is_short, behind, waiting_for }
 }
 
-// The names are in the chart's order.
+// The names are in the chart's order. A wait that a file gave twice is named once.
 pub fn names_of(awaited: [Awaited]) -> List<Text> {
-  awaited.sorted_by(other => (other.spot.team, other.spot.rank)).map(other => other.name)
+  var ordered = awaited.sorted_by(other => (other.spot.team, other.spot.rank))
+  ordered.dedup()
+  ordered.map(other => other.name)
 }
 
 // One team's part of the chart. `sizes` has its size on each day.

@@ -32,9 +32,22 @@ pub fn WorkDraft.existing(plan: Roadmap, id: Id) -> WorkDraft? {
     most_people: work.most_people,
     start: work.start,
     promised: work.promised,
-    waits_for: work.waits_for,
+    waits_for: Set.of(work.waits_for).keys(),
     is_newcomer: plan.newcomer == id,
   }
+}
+
+// Says how its waits would make a circle, if they would.
+pub fn WorkDraft.circle(self, plan: Roadmap) -> Text? {
+  others =
+    (try plan.circle_from(try @id, @waits_for))[1..].filter_map(id => plan.initiative(id)?.name)
+  own = name_or(@name, "New initiative")
+  "That would make a circle: {own} would wait for {(others + [own]).join(", which waits for ")}."
+}
+
+// Deleting work removes the waits for it, even from a form that's open in another tab.
+pub fn WorkDraft.waits_left(self, plan: Roadmap) -> List<Id> {
+  @waits_for.filter(id => plan.place_of(id) is not none)
 }
 
 pub fn WorkDraft.change(self, plan: Roadmap) -> Change {
@@ -49,9 +62,10 @@ pub fn WorkDraft.change(self, plan: Roadmap) -> Change {
       else fail Problem { message: "Enter how many people it can use, from 1 to 999." },
     start: checked(@start, "a start date"),
     promised: if @promised is none { none } else { checked(@promised, "a promised date") },
-    waits_for: @waits_for,
+    waits_for: @waits_left(plan),
   }
 
+  if @circle(plan) is some(message) { fail Problem { message } }
   :put(work, Place { team: @team, rank: @rank }, @is_newcomer)
 }
 

@@ -38,13 +38,17 @@ live deletion: Change? = if @work?.id is some(id) {
 }
 
 // If another tab deletes what's being edited, its id may go to the next thing that's added. So the
-// form gives the id up, and saving it then adds something new.
+// form gives the id up, and saving it then adds something new. It gives up a wait for deleted work
+// too, which doesn't count as a change to the form.
 task give_up_deleted_id {
   restart on plan.saved
 
   if edit @work is some(draft) and draft.id is some(id) and plan.saved.place_of(id) is none {
     draft.id = none
   }
+
+  if edit @work is some(draft) { draft.waits_for = draft.waits_left(plan.saved) }
+  if edit @untouched.0 is some(draft) { draft.waits_for = draft.waits_left(plan.saved) }
 
   if edit @team is some(draft) and draft.id is some(id) and plan.saved.team(id) is none {
     draft.id = none

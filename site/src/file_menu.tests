@@ -1,4 +1,6 @@
+import json
 import test_tabs { BrowserTab, css, open_tab }
+import ./cases
 import ./pages { headline, names, sample }
 
 with test_tabs
@@ -51,4 +53,23 @@ test "a visitor can clear the example, and plan from nothing" {
   tab.click("Save")
   expect headline(tab) == "New initiative fits, and breaks no promises"
   expect tab.texts(css(".team .result b")) == ["20 of 256"]
+}
+
+test "waits are downloaded, and opened again" {
+  mine = pages.open(cases.chain())
+  choose(mine, "Download this roadmap")
+  theirs = open_tab("/", browser: "colleague")
+  open_file(theirs, mine.downloads()[0].body)
+  expect theirs.texts(css(".waits")) == ["Waits for A", "Waits for N"]
+}
+
+test "a file with a circle, or a wait for missing work, changes nothing" {
+  var spoiled = cases.chain()
+  (rank, awaited) = each((0, 2), (2, 9))
+  spoiled.teams[0].initiatives[rank].waits_for.push(awaited)
+  tab = pages.open(cases.chain())
+  open_file(tab, json.encode(spoiled))
+  expect tab.is_visible("That file isn't a roadmap that this page can read.")
+  expect tab.texts(css(".waits")) == ["Waits for A", "Waits for N"]
+  expect tab.stored(:local, "roadmap") == json.encode(cases.chain())
 }

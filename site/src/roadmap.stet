@@ -157,6 +157,13 @@ fn Roadmap.waits(self) -> List<(Id, Id)> {
   @initiatives().flat_map(work => work.waits_for.map(awaited => (work.id, awaited)))
 }
 
+// A circle that there would be if an initiative waited for these. It begins with that initiative.
+// Each one waits for the next, and the last for the first.
+pub fn Roadmap.circle_from(self, id: Id, waits_for: [Id]) -> List<Id>? {
+  waits = waits_for.map(awaited => (id, awaited)) + @waits().filter(((other, _)) => other != id)
+  if graph.dependency_order([id], waits) is :cycle(circle) { circle } else { none }
+}
+
 // Every wait is for work that's on the roadmap, and there's no circle.
 fn Roadmap.has_sound_waits(self) -> Bool {
   ids = @initiatives().map(work => work.id)

@@ -1,6 +1,7 @@
 // The fields that describe an initiative.
 import ./drafts { WorkDraft }
 import ./plan
+import ./waits_field { WaitsField }
 
 pub view WorkFields(edit draft: WorkDraft) {
   live rivals = (plan.saved.team(@draft.team)?.initiatives else []).filter(it => it.id != @draft.id)
@@ -34,6 +35,7 @@ pub view WorkFields(edit draft: WorkDraft) {
       }
     </select>
   </label>
+  <WaitsField draft={edit @draft}/>
   <label>
     <input type="checkbox" role="switch" checked={edit @draft.is_newcomer}/>
     "This is the newcomer"
