@@ -177,7 +177,7 @@
 }
 
 .waiting {
-  background: repeating-linear-gradient(135deg, var(--tone) 0 1px, transparent 1px 5px) 0 50% / 100% 10px no-repeat;
+  background: repeating-linear-gradient(135deg, var(--tone) 0 10%, transparent 10% 50%) 0 50% / 8px 8px repeat-x;
 }
 
 .promise {
