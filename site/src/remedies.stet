@@ -1,6 +1,7 @@
 // Looks for single changes after which the newcomer harms no other promise, in any team.
 import ./impact { Impact, Outcome }
 import ./roadmap { Change, Crew, Effort, Initiative, Place, Roadmap }
+import ./screening
 import ./workdays { PlanDate }
 
 // Waiting over half a year, or hiring a crowd, isn't squeezing it in.
@@ -82,7 +83,9 @@ fn Search.attempt(self, remedy: Remedy) -> Offer? {
   claim if result is some(found) { works(found, @plan) }
 
   change = try @change_for(remedy)
-  impacts = impacts_in(@plan.after(change))
+  changed = @plan.after(change)
+  if screening.does_harm(changed) { return none }
+  impacts = impacts_in(changed)
   if impacts.any(it => it.does_harm()) { return none }
   if remedy is :extra_people(_) and @is_set_back(impacts) { return none }
   home = try impacts.first_where(it => it.newcomer_rank is not none)

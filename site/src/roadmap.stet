@@ -78,11 +78,7 @@ pub fn Roadmap.unused_id(self) -> Id {
 // would leave a circle of waits, or a wait for missing work.
 pub fn Roadmap.apply(edit self, change: Change) {
   match change {
-    :put(work, place, is_newcomer) => {
-      var changed = copy self
-      changed.put(work, place, is_newcomer)
-      @replace_all(changed)
-    }
+    :put(work, place, is_newcomer) => @put(work, place, is_newcomer)
     :shift(id, milestone, days) => @shift(id, milestone, days)
     :move(id, place) => if @initiative(id) is some(work) { @put(work, place, @newcomer == id) }
     :remove(id) => @remove(id)
@@ -101,6 +97,7 @@ pub fn Roadmap.after(self, change: Change) -> Roadmap {
 
 fn Roadmap.put(edit self, work: Initiative, place: Place, is_newcomer: Bool) {
   index = @teams.find_where(team => team.id == place.team) else return
+  if not @allows_waits_of(work) { return }
   @take_out(work.id)
   edit ranked = @teams[index].initiatives
   ranked.insert(min(place.rank, ranked.size), work)
@@ -162,6 +159,13 @@ fn Roadmap.waits(self) -> List<(Id, Id)> {
 pub fn Roadmap.circle_from(self, id: Id, waits_for: [Id]) -> List<Id>? {
   waits = waits_for.map(awaited => (id, awaited)) + @waits().filter(((other, _)) => other != id)
   if graph.dependency_order([id], waits) is :cycle(circle) { circle } else { none }
+}
+
+// The waits that it already has need no second look, which would slow the search for remedies.
+fn Roadmap.allows_waits_of(self, work: Initiative) -> Bool {
+  if @initiative(work.id)?.waits_for == work.waits_for { return true }
+  work.waits_for.all(id => @place_of(id) is not none)
+    and @circle_from(work.id, work.waits_for) is none
 }
 
 // Every wait is for work that's on the roadmap, and there's no circle.
