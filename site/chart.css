@@ -42,6 +42,9 @@
 
 @media (prefers-reduced-motion: no-preference) {
   .track path { transition: d 220ms ease-out; }
+
+  /* With waits, each step of a drag can move every team's bars, and easing them all would slow it. */
+  .chart:has(.waits):is(.sliding, :has(.lifted, [role="slider"]:focus)) path { transition: none; }
 }
 
 .axis {

@@ -10,11 +10,15 @@ test "the page fits a phone and a tablet, even with long names" {
   var wordy = sample()
   wordy.teams[0].name = "W".repeat(80)
   wordy.teams[0].initiatives[0].name = "W".repeat(80)
+  wordy.teams[1].initiatives[0].waits_for = [1, 2, 3]
   tab = open(wordy)
   for width in [360, 800, 1200] {
     tab.resize(width, 800)
     expect not tab.overflows_horizontally(css("html"))
   }
+
+  tab.click("Edit D")
+  expect not tab.overflows_horizontally(css("dialog.editor"))
 }
 
 test "a finger drags a bar, and a touch that's interrupted changes nothing" {
@@ -90,6 +94,25 @@ test "the page copes with a hundred initiatives" {
   tab = open(large())
   for _ in 0..10 { tab.press_in("Start of Work 0.0", "right") }
   expect result(tab, "Work 0.0") == "Feb 9, 13 workdays early"
+}
+
+test "the page copes with a chain of a hundred waits, across five teams" {
+  set_time_limit(120s)
+  teams = List.filled_by(5, team => Team {
+    ..core(8, List.filled_by(20, rank => Initiative {
+      ..work(1, 3, 3, "01-04", promised: "05-20"),
+      id: rank * 5 + team + 1,
+      name: "Work {team}.{rank}",
+      waits_for: if rank + team == 0 { [] } else { [rank * 5 + team] },
+    })),
+    id: 200 + team,
+  })
+
+  // Each takes a day, so the last would end on May 21.
+  tab = open(first_quarter(teams, newcomer: 1))
+  for _ in 0..5 { tab.press_in("Start of Work 0.0", "right") }
+  expect result(tab, "Work 4.19") == "Unfinished, 3 person-days left, Ends May 28, 6 workdays late"
+  expect headline(tab) == "Work 0.0 breaks 6 promises"
 }
 
 test "the page copes with a promise at the end of the century" {
