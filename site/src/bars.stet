@@ -188,7 +188,7 @@ pub spec fn wanted(bar: Bar, chart: Span, offset: Int) -> Int {
 
   work = bar.outcome.work
   if chart.first + offset < workdays.on_or_after(work.start) { return 0 }
-  if any other in bar.awaited { other.holds_up(chart.first + offset) } { return 0 }
+  if forecast.is_held_up(bar.awaited, chart.first + offset) { return 0 }
   min(work.most_people, bar.people[offset..].sum() + bar.left)
 }
 

@@ -72,6 +72,19 @@ proof fn agree_down_to(one: Schedule, other: Schedule, rank: Int) {
   }
 }
 
+// So neither gets ahead of the other.
+pub proof fn keeps_pace(one: Schedule, other: Schedule, rank: Int, day: Int) {
+  require one.capacity == other.capacity and 0 <= rank < min(one.shares.size, other.shares.size)
+  require every higher in 0..=rank { one.requests[higher] == other.requests[higher] }
+  require 0 <= day <= one.capacity.size
+  claim done_before(one, rank, day) == done_before(other, rank, day)
+
+  agree_down_to(one, other, rank)
+  never_gets_ahead(one, rank, other, rank, day)
+  agree_down_to(other, one, rank)
+  never_gets_ahead(other, rank, one, rank, day)
+}
+
 // `after` is `before` with one more request, at the rank `newcomer`.
 pub spec fn has_one_more(after: Schedule, before: Schedule, newcomer: Int) -> Bool {
   after.capacity == before.capacity
@@ -108,11 +121,7 @@ pub proof fn helps_nobody(
   }
 
   if old_rank < newcomer {
-    // Above the newcomer, neither schedule gets ahead of the other.
-    agree_down_to(after, before, old_rank)
-    never_gets_ahead(after, old_rank, before, old_rank, day)
-    agree_down_to(before, after, old_rank)
-    never_gets_ahead(before, old_rank, after, old_rank, day)
+    keeps_pace(after, before, old_rank, day)
   } else {
     is_tighter_below(after, before, newcomer, old_rank)
 

@@ -90,7 +90,7 @@ pub spec fn is_covered(work: Initiative, first: Day, last: Day) -> Bool {
 pub data Awaited { spot: Spot, name: Text, finish: Finish }
 
 // It holds up others on every day up to its finish, including that one.
-pub fn Awaited.holds_up(self, day: Int) -> Bool { not (@finish is :on(last) and last < day) }
+pub fn Awaited.holds_up(self, day: Day) -> Bool { not (@finish is :on(last) and last < day) }
 
 // All finishes beyond the forecast count as a tie, which goes to the higher on the chart.
 pub fn Awaited.outlasts(self, other: Awaited) -> Bool {
@@ -119,28 +119,145 @@ pub type Forecast {
   claim every rank, work in @team.initiatives {
     @schedule.requests[rank].effort == work.effort
       and @schedule.requests[rank].most_people == work.most_people
-      and @span.first + @schedule.requests[rank].start == workdays.on_or_after(work.start)
+  }
+  // An initiative is free to have people on exactly the days, from its start on, that it doesn't
+  // wait.
+  claim @awaited.size == @team.initiatives.size
+  claim every rank, work in @team.initiatives {
+    @awaited[rank].size == work.waits_for.size
+      and is_first_free_day(
+        @span.first + @schedule.requests[rank].start,
+        work,
+        @awaited[rank],
+        @span,
+      )
   }
 
+pub spec fn is_held_up(awaited: [Awaited], day: Int) -> Bool {
+  not every other in awaited { other.finish is :on(last) and last < day }
+}
+
+// For work that's never free, it's the day after the span.
+spec fn is_first_free_day(day: Int, work: Initiative, awaited: [Awaited], span: Span) -> Bool {
+  start = workdays.on_or_after(work.start)
+  start <= day
+    and (day == start or is_held_up(awaited, day - 1))
+    and (day > span.last or not is_held_up(awaited, day))
+}
+
+// `other` has the name and the finish that these forecasts give to the work with this id.
+pub spec fn stands_for(other: Awaited, id: Id, forecasts: [Forecast]) -> Bool {
+  other.spot.team < forecasts.size
+    and forecasts[other.spot.team].team.initiatives.get(other.spot.rank) is some(work)
+    and work.id == id
+    and other.name == work.name
+    and other.finish == forecasts[other.spot.team].finish(other.spot.rank)
+}
+
+// What each forecast says of the work that's waited for is what that work's own forecast says.
+pub spec fn agree_on_waits(forecasts: [Forecast]) -> Bool {
+  every forecast in forecasts {
+    every rank, work in forecast.team.initiatives {
+      every at, id in work.waits_for { stands_for(forecast.awaited[rank][at], id, forecasts) }
+    }
+  }
+}
+
 pub fn for_teams(teams: [Team], span: Span) -> List<Forecast> {
+  proved require every team in teams {
+    every work in team.initiatives { span.first <= workdays.on_or_after(work.start) }
+  }
+
+  claim result.size == teams.size
+  claim every index, forecast in result { forecast.team == teams[index] and forecast.span == span }
+  claim agree_on_waits(result)
+
   spots = spots_by_id(teams)
   workloads = teams.map(team => workload_of(team, spots, span))
   schedules = waiting.schedule(workloads, span.size())
-  awaited = workloads.map(workload => workload.waits.map(waits => waits.map(spot => Awaited {
+  List.filled_by(teams.size, index => Forecast(teams, index, workloads[index], schedules, span))
+}
+
+spec fn is_workload_of(workload: Workload, team: Team, span: Span) -> Bool {
+  workload.capacity.size == span.size()
+    and (every offset, size in workload.capacity {
+      size == team.staffing.size_on(span.first + offset)
+    })
+    and workload.requests.size == team.initiatives.size
+    and workload.waits.size == team.initiatives.size
+    and every rank, work in team.initiatives {
+      workload.requests[rank].effort == work.effort
+        and workload.requests[rank].most_people == work.most_people
+        and span.first + workload.requests[rank].start == workdays.on_or_after(work.start)
+        and workload.waits[rank].size == work.waits_for.size
+    }
+}
+
+spec fn are_for_initiatives(schedules: [Schedule], span: Span) -> Bool {
+  every schedule in schedules {
+    schedule.capacity.size == span.size()
+      and every request in schedule.requests { request.effort > 0 }
+  }
+}
+
+spec fn is_at(
+  other: Awaited,
+  spot: Spot,
+  teams: [Team],
+  schedules: [Schedule],
+  span: Span,
+) -> Bool {
+  other.spot == spot
+    and spot.team < min(teams.size, schedules.size)
+    and spot.rank < min(teams[spot.team].initiatives.size, schedules[spot.team].shares.size)
+    and other.name == teams[spot.team].initiatives[spot.rank].name
+    and other.finish == finish_of(schedules[spot.team].shares[spot.rank], span)
+}
+
+fn Forecast.new(
+  teams: [Team],
+  index: Size,
+  workload: Workload,
+  schedules: [Schedule],
+  span: Span,
+) -> Forecast {
+  proved require index < teams.size and is_workload_of(workload, teams[index], span)
+  proved require waiting.have_waited(schedules, index, workload, span.size())
+  proved require schedules[index].capacity == workload.capacity
+    and are_for_initiatives(schedules, span)
+  claim result.team == teams[index]
+    and result.span == span
+    and identical(result.schedule, schedules[index])
+  claim every rank, waits in workload.waits {
+    every at, spot in waits {
+      is_at(result.awaited[rank][at], spot, teams, schedules, span)
+    }
+  }
+
+  awaited = workload.waits.map(waits => awaited_at(waits, teams, schedules, span))
+  Forecast { team: teams[index], span, awaited, schedule: schedules[index] }
+}
+
+fn awaited_at(spots: [Spot], teams: [Team], schedules: [Schedule], span: Span) -> List<Awaited> {
+  proved require are_for_initiatives(schedules, span)
+  claim result.size == spots.size
+  claim every at, spot in spots { is_at(result[at], spot, teams, schedules, span) }
+  claim every offset in 0..span.size() {
+    is_held_up(result, span.first + offset) == not waiting.are_done_before(schedules, spots, offset)
+  }
+
+  spots.map(spot => Awaited {
     spot,
     name: teams[spot.team].initiatives[spot.rank].name,
     finish: finish_of(schedules[spot.team].shares[spot.rank], span),
-  })))
-
-  var forecasts = List<Forecast>()
-  for index, schedule in take schedules {
-    forecasts.push(Forecast { team: teams[index], span, awaited: awaited[index], schedule })
-  }
-
-  forecasts
+  })
 }
 
 fn spots_by_id(teams: [Team]) -> Map<Id, Spot> {
+  claim every id, spot in result {
+    spot.team < teams.size and teams[spot.team].initiatives.get(spot.rank)?.id == id
+  }
+
   var spots = Map<Id, Spot>()
   for index, team in teams {
     for rank, work in team.initiatives { spots[work.id] = Spot { team: index, rank } }
@@ -150,6 +267,11 @@ fn spots_by_id(teams: [Team]) -> Map<Id, Spot> {
 }
 
 fn workload_of(team: Team, spots: Map<Id, Spot>, span: Span) -> Workload {
+  claim is_workload_of(result, team, span)
+  claim every rank, work in team.initiatives {
+    every at, id in work.waits_for { spots.get(id) == result.waits[rank][at] }
+  }
+
   Workload {
     capacity: List.filled_by(
       span.size(),
@@ -189,7 +311,7 @@ pub spec fn Forecast.can_use(self, rank: Int, day: Int) -> Int {
 
   work = @team.initiatives[rank]
   if day < workdays.on_or_after(work.start) { return 0 }
-  if any other in @awaited[rank] { other.holds_up(day) } { return 0 }
+  if is_held_up(@awaited[rank], day) { return 0 }
   min(work.most_people, work.effort - @given_through(rank, day - 1))
 }
 
@@ -207,6 +329,11 @@ pub fn Forecast.size_on(self, day: Day) -> Size {
 
 pub fn Forecast.people_on(self, rank: Size, day: Day) -> Size {
   claim result == @given_on(rank, day)
+
+  // Nothing has anyone unless all that it waits for finished on an earlier day.
+  claim if result > 0 {
+    every other in @awaited[rank] { other.finish is :on(last) and last < day }
+  }
 
   @schedule.shares[rank].people[day - @span.first]
 }
@@ -250,6 +377,12 @@ pub fn Forecast.finish(self, rank: Size) -> Finish {
 // If an initiative spends any day waiting, this is what it waits for longest. Of several, it's the
 // highest on the chart.
 pub fn Forecast.last_awaited(self, rank: Size) -> Awaited? {
+  claim (result is not none)
+    == is_held_up(@awaited[rank], workdays.on_or_after(@team.initiatives[rank].start))
+  claim if result is some(last) {
+    @awaited[rank].has(last) and every other in @awaited[rank] { not other.outlasts(last) }
+  }
+
   start = workdays.on_or_after(@team.initiatives[rank].start)
   var found: Awaited? = none
   for other in @awaited[rank] {
@@ -260,10 +393,13 @@ pub fn Forecast.last_awaited(self, rank: Size) -> Awaited? {
   found
 }
 
-// `after` is `before` with one more initiative, at the rank `newcomer`.
-pub spec fn has_one_more(after: Forecast, before: Forecast, newcomer: Size) -> Bool {
-  after.span == before.span
-    and after.team.staffing == before.team.staffing
-    and newcomer < after.team.initiatives.size
-    and after.team.initiatives.without(newcomer) == before.team.initiatives
+// Nothing in the team waits.
+pub spec fn Forecast.has_no_waits(self) -> Bool {
+  every work in @team.initiatives { work.waits_for.is_empty() }
+}
+
+// `after` is `before` with one more initiative, at the rank `newcomer`, or else with the same ones.
+// Their waits may differ.
+pub spec fn has_one_more(after: Forecast, before: Forecast, newcomer: Size?) -> Bool {
+  after.span == before.span and roadmap.is_left_of(before.team, after.team, newcomer)
 }

@@ -10,7 +10,7 @@ pub data Outcome { work: Initiative, before: Finish, after: Finish, last_awaited
 
 pub fn Outcome.standing(self) -> Standing { @after.standing(@work.promised) }
 
-pub fn Outcome.is_delayed(self) -> Bool { @after.is_later_than(@before) }
+pub fn Outcome.is_delayed(self) -> Bool { @after != @before and not @is_sooner() }
 
 pub fn Outcome.is_sooner(self) -> Bool { @before.is_later_than(@after) }
 
@@ -26,24 +26,45 @@ pub type Impact {
   pub readonly after: Forecast,
   pub readonly newcomer_rank: Size?,
 }
-  // The newcomer is the only difference between them.
-  claim @before.span == @after.span and @before.team.staffing == @after.team.staffing
-  claim if @newcomer_rank is some(rank) {
-    rank < @after.team.initiatives.size
-      and @before.team.initiatives == @after.team.initiatives.without(rank)
-  } else {
-    identical(@before, @after)
-  }
+  // The newcomer, and the waits for it, are the only difference between them.
+  claim forecast.has_one_more(@after, @before, @newcomer_rank)
   claim every work in @after.team.initiatives {
     forecast.is_covered(work, @after.span.first, @after.span.last)
   }
 
 // Each team's, in the chart's order. They all cover the same days.
 pub fn on_teams(plan: Roadmap, chart: Span) -> List<Impact> {
+  claim result.size == plan.teams.size
+  claim every index, impact in result {
+    impact.after.team == plan.teams[index]
+      and impact.after.span == forecast.span_for(plan.initiatives(), chart)
+  }
+
+  // Work waits for the finishes that these same forecasts give, with the newcomer and without.
+  claim forecast.agree_on_waits(result.map(impact => impact.after))
+  claim forecast.agree_on_waits(result.map(impact => impact.before))
+
+  // Without the newcomer, each team is as dropping it would leave it.
+  claim every index, impact in result {
+    if plan.newcomer is some(id) {
+      impact.before.team == plan.teams[index].without(id)
+    } else {
+      identical(impact.before, impact.after)
+    }
+  }
+
+  claim every impact in result {
+    if impact.newcomer_rank is some(rank) {
+      impact.after.team.initiatives[rank].id == plan.newcomer
+    } else {
+      every work in impact.after.team.initiatives { work.id != plan.newcomer }
+    }
+  }
+
   span = forecast.span_for(plan.initiatives(), chart)
   after = forecast.for_teams(plan.teams, span)
   before = if plan.newcomer is some(id) {
-    forecast.for_teams(plan.after(:remove(id)).teams, span)
+    forecast.for_teams(plan.teams.map(team => team.without(id)), span)
   } else {
     copy after
   }
@@ -51,7 +72,7 @@ pub fn on_teams(plan: Roadmap, chart: Span) -> List<Impact> {
   List.filled_by(after.size, index => Impact {
     before: before[index],
     after: after[index],
-    newcomer_rank: plan.teams[index].initiatives.find_where(work => work.id == plan.newcomer),
+    newcomer_rank: if plan.newcomer is some(id) { plan.teams[index].rank_of(id) } else { none },
   })
 }
 
@@ -104,27 +125,37 @@ pub fn Impact.outcome(self, rank: Size) -> Outcome {
       and @before.left_after(old_rank, workdays.on_or_before(promised)) > 0
       and result.after.is_later_than(result.before))
 
-  // The two cover all the harm that's done, and a promise that was late is still late.
-  claim (result.is_broken() or result.is_worsened()) == @harms(rank)
-  claim if result.was_late() { result.standing().is_late() }
+  // Work that ends sooner doesn't count as delayed.
+  claim result.is_delayed() == result.after.is_later_than(result.before)
 
-  // A newcomer speeds nothing up, and leaves work that's ranked above it alone.
-  claim result.after == result.before
-    or (result.after.is_later_than(result.before)
-      and @newcomer_rank is some(above)
-      and above < rank)
+  // The two cover all the harm that's done. Without waits, a promise that was late is still late.
+  claim (result.is_broken() or result.is_worsened()) == @harms(rank)
+  claim if result.was_late() and @after.has_no_waits() { result.standing().is_late() }
+
+  // In a team where nothing waits, a newcomer speeds nothing up, and moves only what ranks below
+  // it.
+  claim if @after.has_no_waits() {
+    result.after == result.before
+      or (result.after.is_later_than(result.before)
+        and @newcomer_rank is some(above)
+        and above < rank)
+  }
+
+  claim result.last_awaited == @after.last_awaited(rank)?.name
 
   // An initiative is only ever compared with itself.
   claim if @rank_before(rank) is some(old_rank) {
-    @before.team.initiatives[old_rank] == result.work
+    @before.team.initiatives[old_rank].is_like(result.work)
   }
 
   after = @after.finish(rank)
   before = @rank_before(rank).map(old_rank => @before.finish(old_rank)) else after
-  prove after == before
-      or (after.is_later_than(before) and @newcomer_rank is some(above) and above < rank) by {
-    if @newcomer_rank is some(newcomer) and @rank_before(rank) is some(old_rank) {
-      forecast.only_delays(@after, @before, newcomer, old_rank, rank)
+  prove if @after.has_no_waits() {
+    after == before
+      or (after.is_later_than(before) and @newcomer_rank is some(above) and above < rank)
+  } by {
+    if @rank_before(rank) is some(old_rank) {
+      forecast.only_delays(@after, @before, @newcomer_rank, old_rank, rank)
     }
   }
 

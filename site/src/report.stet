@@ -16,7 +16,8 @@ fn trouble_of(outcome: Outcome) -> Trouble? {
   claim (result == :broken) == outcome.is_broken()
   claim (result == :worsened) == outcome.is_worsened()
   claim (result == :delayed)
-    == (outcome.after.is_later_than(outcome.before)
+    == (outcome.after != outcome.before
+      and not outcome.before.is_later_than(outcome.after)
       and not outcome.standing().is_late()
       and not outcome.was_late())
   claim (result == :sooner) == outcome.before.is_later_than(outcome.after)
@@ -77,7 +78,7 @@ pub fn Report.has_bad_news(self) -> Bool {
   // The headline never looks calm while the newcomer harms a promise.
   claim if @newcomer is not none and not result {
     every outcome in @others {
-      not outcome.standing().is_late() or outcome.after == outcome.before
+      not outcome.standing().is_late() or outcome.after == outcome.before or outcome.is_sooner()
     }
   }
 

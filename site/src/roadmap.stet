@@ -42,6 +42,43 @@ pub type Change =
 
 pub fn Team.rank_of(self, id: Id) -> Size? { @initiatives.find_where(work => work.id == id) }
 
+// `rest` is `team` without the initiative at the rank `gone`, if any, and with no new waits.
+pub spec fn is_left_of(rest: Team, team: Team, gone: Size?) -> Bool {
+  rest.staffing == team.staffing
+    and (if gone is some(rank) { rank < team.initiatives.size } else { true })
+    and rest.initiatives.size == team.initiatives.size - (if gone is none { 0 } else { 1 })
+    and every rank, work in rest.initiatives {
+      original =
+        team.initiatives[if gone is some(above) and above <= rank { rank + 1 } else { rank }]
+      work.is_like(original) and work.waits_for.size <= original.waits_for.size
+    }
+}
+
+// They're the same, apart from what they wait for.
+pub spec fn Initiative.is_like(self, other: Initiative) -> Bool {
+  self == Initiative { ..other, waits_for: @waits_for }
+}
+
+// The team as deleting an initiative leaves it, whichever team that was in.
+pub fn Team.without(self, id: Id) -> Team {
+  claim is_left_of(result, self, @rank_of(id))
+
+  // It loses the waits for that initiative, and no others.
+  claim every rank, work in result.initiatives {
+    original =
+      @initiatives[if @rank_of(id) is some(above) and above <= rank { rank + 1 } else { rank }]
+    work.waits_for == original.waits_for.filter(awaited => awaited != id)
+  }
+
+  var initiatives = @initiatives.map(work => Initiative {
+    ..work,
+    waits_for: work.waits_for.filter(awaited => awaited != id),
+  })
+
+  if @rank_of(id) is some(rank) { initiatives.remove(rank) }
+  Team { id: @id, name: @name, staffing: copy @staffing, initiatives }
+}
+
 pub fn Roadmap.team(self, id: Id) -> edit Team? { @teams.first_where(team => team.id == id) }
 
 pub fn Roadmap.initiatives(self) -> List<Initiative> { @teams.flat_map(team => team.initiatives) }
@@ -98,10 +135,10 @@ pub fn Roadmap.after(self, change: Change) -> Roadmap {
 fn Roadmap.put(edit self, work: Initiative, place: Place, is_newcomer: Bool) {
   index = @teams.find_where(team => team.id == place.team) else return
   if not @allows_waits_of(work) { return }
-  @take_out(work.id)
+  for edit team in @teams { team.initiatives.retain(other => other.id != work.id) }
   edit ranked = @teams[index].initiatives
   ranked.insert(min(place.rank, ranked.size), work)
-  if is_newcomer { @newcomer = work.id }
+  if is_newcomer { @newcomer = work.id } else if @newcomer == work.id { @newcomer = none }
 }
 
 fn Roadmap.shift(edit self, id: Id, milestone: Milestone, days: Int) {
@@ -119,15 +156,7 @@ fn Roadmap.shift(edit self, id: Id, milestone: Milestone, days: Int) {
 }
 
 fn Roadmap.remove(edit self, id: Id) {
-  @take_out(id)
-  for edit team in @teams {
-    for edit work in team.initiatives { work.waits_for.retain(awaited => awaited != id) }
-  }
-}
-
-// This leaves the waits for it, since it may be about to go back in.
-fn Roadmap.take_out(edit self, id: Id) {
-  for edit team in @teams { team.initiatives.retain(work => work.id != id) }
+  for edit team in @teams { team = team.without(id) }
   if @newcomer == id { @newcomer = none }
 }
 

@@ -59,16 +59,112 @@ pub spec fn Schedule.is_open_from(self, today: Size) -> Bool {
   every day in today..@capacity.size { @capacity[day] == 0 }
 }
 
+// All of a request's work was done on earlier days than this.
+pub spec fn Share.is_done_before(self, today: Int) -> Bool {
+  @left == 0 and every day, count in @people { day < today or count == 0 }
+}
+
 // Gives each request in turn as many of a day's people as it can use.
 pub fn Schedule.staff(edit self, day: Size, size: Size) {
   proved require day < @capacity.size and @is_open_from(day)
   claim @requests == old @requests and @capacity == (old @capacity).with_item_at(day, size)
 
+  // It doesn't change the past.
+  claim every rank, share in @shares {
+    every earlier in 0..=day {
+      share.is_done_before(earlier) == (old @shares)[rank].is_done_before(earlier)
+    }
+  }
+
+  hand_out(edit @shares, @requests, day, size)
+  spec before = old @shares
+  prove every rank, share in @shares {
+    every other in 0..@capacity.size {
+      other == day or share.people[other] == before[rank].people[other]
+    }
+  }
+
+  prove every other in 0..@capacity.size {
+    other == day or busy(@shares, other) == busy(before, other)
+  }
+
+  prove every rank, share in @shares {
+    every earlier in 0..=day {
+      can_use(@requests[rank], share.people, earlier)
+        == can_use(@requests[rank], before[rank].people, earlier)
+    }
+  }
+
+  prove every rank, share in before {
+    can_use(@requests[rank], share.people, day) == wants(@requests[rank], share, day)
+  } by {
+    has_had_nobody_since(old self, rank, day)
+  }
+
   @capacity[day] = size
+}
+
+proof fn has_had_nobody_since(schedule: Schedule, rank: Size, today: Size) {
+  require rank < schedule.shares.size
+    and today < schedule.capacity.size
+    and schedule.is_open_from(today)
+
+  spec people = schedule.shares[rank].people
+  claim people[..today].sum() == people.sum()
+
+  prove every day in today..people.size { people[day] == 0 }
+  prove people[today..].sum() == 0
+}
+
+// `after` is `before` with some people on one day, who are no more than it could use.
+spec fn has_one_more_day(after: Share, before: Share, request: Request, day: Size) -> Bool {
+  day < before.people.size
+    and after.people.size == before.people.size
+    and after.people == before.people.with_item_at(day, after.people[day])
+    and after.left == before.left - after.people[day]
+    and after.people[day] <= wants(request, before, day)
+}
+
+spec fn wants(request: Request, share: Share, day: Size) -> Int {
+  if day < request.start { 0 } else { min(request.most_people, share.left) }
+}
+
+fn hand_out(edit shares: List<Share>, requests: [Request], day: Size, size: Size) {
+  proved require shares.size == requests.size
+  proved require every share in shares { day < share.people.size and share.people[day] == 0 }
+  claim shares.size == requests.size
+  claim every rank, share in shares {
+    has_one_more_day(share, (old shares)[rank], requests[rank], day)
+  }
+
+  claim busy(shares, day) <= size
+  claim every rank, share in shares {
+    if share.people[day] < wants(requests[rank], (old shares)[rank], day) {
+      busy(shares, day) == size
+        and every lower in rank + 1..shares.size { shares[lower].people[day] == 0 }
+    }
+  }
+
   var free = size
-  for rank, request in @requests {
+  for done, request in requests {
+    invariant shares.size == requests.size
+    invariant every rank in done..shares.size { shares[rank] == (old shares)[rank] }
+    invariant every rank, share in shares {
+      has_one_more_day(share, (old shares)[rank], requests[rank], day)
+    }
+
+    // Everyone is either busy or free.
+    invariant busy(shares, day) + free == size
+
+    // Once any work has gone short, there's nobody left to give.
+    invariant every rank in 0..done {
+      if shares[rank].people[day] < wants(requests[rank], (old shares)[rank], day) {
+        free == 0 and every lower in rank + 1..shares.size { shares[lower].people[day] == 0 }
+      }
+    }
+
     if free == 0 { break }
-    edit share = @shares[rank]
+    edit share = shares[done]
     if day < request.start or share.left == 0 { continue }
     taken = min(free, min(request.most_people, share.left))
     share.people[day] = taken

@@ -48,29 +48,49 @@ proof fn ends_no_sooner(slow: Forecast, rank: Size, fast: Forecast, fast_rank: S
   }
 }
 
-// Work above a newcomer ends as it would have, and the rest ends no sooner.
+// Without waits, the work below a newcomer ends no sooner, and the rest ends as it would have.
 pub proof fn only_delays(
   after: Forecast,
   before: Forecast,
-  newcomer: Size,
+  newcomer: Size?,
   old_rank: Size,
   rank: Size,
 ) {
   require has_one_more(after, before, newcomer) and old_rank < before.team.initiatives.size
-  require rank == if old_rank < newcomer { old_rank } else { old_rank + 1 }
+  require after.has_no_waits()
+  require rank
+    == if newcomer is some(above) and above <= old_rank { old_rank + 1 } else { old_rank }
 
   spec was = before.finish(old_rank)
   spec now = after.finish(rank)
-  claim now == was or (rank > newcomer and now.is_later_than(was))
+  claim now == was or (rank > old_rank and now.is_later_than(was))
 
+  ask_for_the_same(after, before, newcomer)
   prove every day in 0..=after.span.size() {
     done = crowding.done_before(after.schedule, rank, day)
     otherwise = crowding.done_before(before.schedule, old_rank, day)
-    done <= otherwise and (rank > newcomer or done == otherwise)
+    done <= otherwise and (rank > old_rank or done == otherwise)
   } by {
-    crowding.helps_nobody(after.schedule, before.schedule, newcomer, old_rank, day)
+    if newcomer is some(added) {
+      crowding.helps_nobody(after.schedule, before.schedule, added, old_rank, day)
+    } else {
+      crowding.keeps_pace(after.schedule, before.schedule, rank, day)
+    }
   }
 
   ends_no_sooner(after, rank, before, old_rank)
-  if rank < newcomer { ends_no_sooner(before, old_rank, after, rank) }
+  if rank == old_rank { ends_no_sooner(before, old_rank, after, rank) }
+}
+
+// Without waits, a newcomer changes no other request.
+proof fn ask_for_the_same(after: Forecast, before: Forecast, newcomer: Size?) {
+  require has_one_more(after, before, newcomer) and after.has_no_waits()
+  claim after.schedule.capacity == before.schedule.capacity
+  claim if newcomer is some(added) {
+    after.schedule.requests.without(added) == before.schedule.requests
+  } else {
+    after.schedule.requests == before.schedule.requests
+  }
+
+  prove before.has_no_waits()
 }
