@@ -79,6 +79,7 @@ pub proof fn keeps_pace(one: Schedule, other: Schedule, rank: Int, day: Int) {
   require 0 <= day <= one.capacity.size
   claim done_before(one, rank, day) == done_before(other, rank, day)
 
+  // Each of the two counts as the tighter.
   agree_down_to(one, other, rank)
   never_gets_ahead(one, rank, other, rank, day)
   agree_down_to(other, one, rank)

@@ -62,6 +62,12 @@ pub fn on_teams(plan: Roadmap, chart: Span) -> List<Impact> {
   }
 
   span = forecast.span_for(plan.initiatives(), chart)
+
+  // The shared span covers each team's own work.
+  prove every team in plan.teams {
+    every work in team.initiatives { forecast.is_covered(work, span.first, span.last) }
+  }
+
   after = forecast.for_teams(plan.teams, span)
   before = if plan.newcomer is some(id) {
     forecast.for_teams(plan.teams.map(team => team.without(id)), span)

@@ -1,6 +1,8 @@
 // Shares out one team's people, day by day. Nothing here knows about dates: a day is a position in
 // the list of the team's sizes.
 
+part proofs/sharing
+
 pub data Request { start: Int, effort: Size, most_people: Size }
 
 // The people that one request gets on each day, and the effort that's left when the days run out.
@@ -77,6 +79,8 @@ pub fn Schedule.staff(edit self, day: Size, size: Size) {
   }
 
   hand_out(edit @shares, @requests, day, size)
+
+  // The other days are as they were, and so is what each request could use up to this one.
   spec before = old @shares
   prove every rank, share in @shares {
     every other in 0..@capacity.size {
@@ -104,31 +108,6 @@ pub fn Schedule.staff(edit self, day: Size, size: Size) {
   @capacity[day] = size
 }
 
-proof fn has_had_nobody_since(schedule: Schedule, rank: Size, today: Size) {
-  require rank < schedule.shares.size
-    and today < schedule.capacity.size
-    and schedule.is_open_from(today)
-
-  spec people = schedule.shares[rank].people
-  claim people[..today].sum() == people.sum()
-
-  prove every day in today..people.size { people[day] == 0 }
-  prove people[today..].sum() == 0
-}
-
-// `after` is `before` with some people on one day, who are no more than it could use.
-spec fn has_one_more_day(after: Share, before: Share, request: Request, day: Size) -> Bool {
-  day < before.people.size
-    and after.people.size == before.people.size
-    and after.people == before.people.with_item_at(day, after.people[day])
-    and after.left == before.left - after.people[day]
-    and after.people[day] <= wants(request, before, day)
-}
-
-spec fn wants(request: Request, share: Share, day: Size) -> Int {
-  if day < request.start { 0 } else { min(request.most_people, share.left) }
-}
-
 fn hand_out(edit shares: List<Share>, requests: [Request], day: Size, size: Size) {
   proved require shares.size == requests.size
   proved require every share in shares { day < share.people.size and share.people[day] == 0 }
@@ -147,12 +126,6 @@ fn hand_out(edit shares: List<Share>, requests: [Request], day: Size, size: Size
 
   var free = size
   for done, request in requests {
-    invariant shares.size == requests.size
-    invariant every rank in done..shares.size { shares[rank] == (old shares)[rank] }
-    invariant every rank, share in shares {
-      has_one_more_day(share, (old shares)[rank], requests[rank], day)
-    }
-
     // Everyone is either busy or free.
     invariant busy(shares, day) + free == size
 

@@ -2,6 +2,8 @@
 // Nothing here knows about dates or ids.
 import ./sharing { Request, Schedule }
 
+part proofs/waiting
+
 // Where a request is: its team's position, and its own in that team.
 pub data Spot { team: Size, rank: Size }
 
@@ -57,6 +59,7 @@ pub fn schedule(workloads: [Workload], days: Size) -> List<Schedule> {
 
   var schedules = workloads.map(workload => Schedule(days, workload.requests))
   for today in 0..days {
+    // The days before today are settled, in every team.
     invariant is_staffed_until(schedules, workloads, today)
     invariant every team, workload in workloads { have_waited(schedules, team, workload, today) }
 
@@ -68,40 +71,13 @@ pub fn schedule(workloads: [Workload], days: Size) -> List<Schedule> {
   schedules
 }
 
-spec fn is_staffed_until(schedules: [Schedule], workloads: [Workload], today: Int) -> Bool {
-  schedules.size == workloads.size
-    and every team, workload in workloads { has_sizes_until(schedules[team], workload, today) }
-}
-
-spec fn has_sizes_until(schedule: Schedule, workload: Workload, today: Int) -> Bool {
-  schedule.capacity.size == workload.capacity.size and every day, size in schedule.capacity {
-    size == if day < today { workload.capacity[day] } else { 0 }
-  }
-}
-
 fn hold_back_waiters(edit schedules: List<Schedule>, workloads: [Workload], today: Size) {
   proved require is_staffed_until(schedules, workloads, today)
   proved require every team, workload in workloads { have_waited(schedules, team, workload, today) }
   claim is_staffed_until(schedules, workloads, today)
   claim every team, workload in workloads { have_waited(schedules, team, workload, today + 1) }
 
-  for team, workload in workloads {
-    invariant is_staffed_until(schedules, workloads, today)
-    invariant every other, load in workloads {
-      have_waited(schedules, other, load, if other < team { today + 1 } else { today })
-    }
-
-    hold_back_in_team(edit schedules, team, workload, today)
-  }
-}
-
-// They differ only in one team's requests.
-spec fn differ_in_requests(after: [Schedule], before: [Schedule], team: Size) -> Bool {
-  after.size == before.size and every other in 0..after.size {
-    after[other].capacity == before[other].capacity
-      and after[other].shares == before[other].shares
-      and (other == team or after[other].requests == before[other].requests)
-  }
+  for team, workload in workloads { hold_back_in_team(edit schedules, team, workload, today) }
 }
 
 fn hold_back_in_team(edit schedules: List<Schedule>, team: Size, workload: Workload, today: Size) {
@@ -111,7 +87,6 @@ fn hold_back_in_team(edit schedules: List<Schedule>, team: Size, workload: Workl
   claim have_waited(schedules, team, workload, today + 1)
 
   for rank, awaited in workload.waits {
-    invariant differ_in_requests(schedules, old schedules, team)
     invariant every other, request in schedules[team].requests {
       days = if other < rank { today + 1 } else { today }
       has_waited(request, workload.requests[other], workload.waits[other], old schedules, days)
@@ -145,11 +120,6 @@ fn staff_teams(edit schedules: List<Schedule>, workloads: [Workload], today: Siz
 
   for team, workload in workloads {
     invariant schedules.size == workloads.size
-    invariant every other, load in workloads {
-      has_sizes_until(schedules[other], load, if other < team { today + 1 } else { today })
-    }
-
-    invariant every other, load in workloads { have_waited(schedules, other, load, today + 1) }
 
     schedules[team].staff(today, workload.capacity[today])
   }

@@ -91,6 +91,40 @@ proof fn ask_for_the_same(after: Forecast, before: Forecast, newcomer: Size?) {
   } else {
     after.schedule.requests == before.schedule.requests
   }
+}
 
-  prove before.has_no_waits()
+spec fn is_workload_of(workload: Workload, team: Team, span: Span) -> Bool {
+  workload.capacity.size == span.size()
+    and (every offset, size in workload.capacity {
+      size == team.staffing.size_on(span.first + offset)
+    })
+    and workload.requests.size == team.initiatives.size
+    and workload.waits.size == team.initiatives.size
+    and every rank, work in team.initiatives {
+      workload.requests[rank].effort == work.effort
+        and workload.requests[rank].most_people == work.most_people
+        and span.first + workload.requests[rank].start == workdays.on_or_after(work.start)
+        and workload.waits[rank].size == work.waits_for.size
+    }
+}
+
+spec fn are_for_initiatives(schedules: [Schedule], span: Span) -> Bool {
+  every schedule in schedules {
+    schedule.capacity.size == span.size()
+      and every request in schedule.requests { request.effort > 0 }
+  }
+}
+
+spec fn is_at(
+  other: Awaited,
+  spot: Spot,
+  teams: [Team],
+  schedules: [Schedule],
+  span: Span,
+) -> Bool {
+  other.spot == spot
+    and spot.team < min(teams.size, schedules.size)
+    and spot.rank < min(teams[spot.team].initiatives.size, schedules[spot.team].shares.size)
+    and other.name == teams[spot.team].initiatives[spot.rank].name
+    and other.finish == finish_of(schedules[spot.team].shares[spot.rank], span)
 }
