@@ -19,7 +19,8 @@ It's a web page with no server, written in Stet. Stet's pages are experimental, 
 - **Drag a bar** to move its start, or a diamond to move its promise. The arrow keys move either by a day, or with Shift by a week. Escape abandons a drag. On a touch screen, rest a finger on it first.
 - **Drag a row's handle** to rank it, or to give it to another team. Space and the arrows do that too.
 - **Click an initiative's name** to edit it, and **a team's size** to enter hires, leavers and holidays.
-- A bar is as thick as the people on it. Point at a thin or dotted part to see what took them, or at a team's strip to see how many are busy. Each one's form says the same in words.
+- **Waits for**, in an initiative's form, chooses the work that has to finish first. Click or type to find it, and remove it with its × or Backspace. A choice that would make a circle is refused, with the circle spelled out.
+- A bar is as thick as the people on it. Point at a thin or dotted part to see what took them, at a hatched part to see what it's still waiting for, or at a team's strip to see how many are busy. Each one's form says the same in words.
 
 The roadmap is saved in the browser, and can be downloaded, opened and printed. Undo lasts until you leave the page, or another tab changes the roadmap. Leaving asks first if a form is half filled, or the browser couldn't save.
 
@@ -44,62 +45,67 @@ The brief left these open, and this is what the page does:
 - If listed work spends any working day waiting, its line names whichever of the things that it waits for finishes last. On a tie, or among several that outlast the forecast, that's the highest on the chart.
 - A way to spare the other promises spares every team's, and never changes a wait. It starts the newcomer at most 130 working days later, or adds at most 20 people to the newcomer's team. Extra people must leave the newcomer blameless in the larger team.
 - Each offer is the mildest of its kind, apart from a cut in effort. With waits, less effort may do more harm. So a cut is one where one more person-day wouldn't work, though a smaller cut might, and a cut may be missed if cutting to 1 doesn't work.
+- Offers only lower the newcomer, start it later, limit its people, cut it or add people. If a promise waits for the newcomer itself, none of those may work, and then there's no offer.
 - A drag never moves a date further from the quarter that's shown. That takes Undo, the form, or turning to the date's quarter.
 - A tab that has missed another's save, as a frozen one can, refuses its next change, says so, and catches up.
 - A browser that's killed can lose its last minute of saves. If what's saved can't be read, the page shows the example, and the next change sets the old text aside in the browser's storage, as "roadmap.unread".
 - If another tab deletes what an open form is editing, saving that form adds it as something new. If it changes it, the form asks before it saves or deletes.
+- If another tab deletes work that an open form waits for, the form drops that wait. If its change would make the form's waits a circle, the form says so and won't save. If it opens another roadmap, an unsaved wait may come to name other work, which the form shows.
 - Dates are from 2000 to 2099, a team has up to 999 people, and an effort is up to 99,999 person-days. Dates that are decades apart make a large roadmap slow to edit.
 
 ## What's proved
 
-These hold for any team and any initiatives. The claims are in site/src.
+These hold for any teams, initiatives and waits. The claims are in site/src.
 
-**The schedule** (sharing.stet, forecast.stet, staffing.stet)
+**The schedule** (sharing.stet, waiting.stet, forecast.stet, staffing.stet)
 
 - At the end of any day of the forecast, the person-days that an initiative has had, plus those left, are exactly its effort. It has a finish date exactly when it gets them all, and that's the last day on which it has anyone.
 - A team never gives more than its size on that day, which is the size that was set most recently.
-- Nothing gets people before its start, over its limit, or after it's done. If it gets fewer than it could use, nobody is idle and nothing ranked lower has anyone.
-- A forecast covers the chart and every start, and ends 260 working days after the latest start, promise or day of the chart.
+- Nothing has anyone on a day unless everything that it waits for, in any team, finished on an earlier day.
+- Nothing gets people before its start, over its limit, or after it's done. If it isn't waiting, and gets fewer than it could use, nobody in its team is idle and nothing ranked lower has anyone.
+- Every team's forecast has the same days. They cover the chart and every start, and end 260 working days after the roadmap's latest start, promise or day of the chart.
 
 **The chart's numbers** (bars.stet)
 
 - Every initiative has a bar, in order of rank. Its people, and the numbers written on it, are the schedule's for those days. Its shadow is the schedule's without the newcomer. A lane's sizes are the team's.
 - What was done before the chart, what's in the bar and the "person-days left" add up to the effort. Some are left exactly when the work doesn't finish by the chart's last day.
-- A lane keeps rules 2 and 3 by its own numbers, on each day of the chart.
+- A lane keeps rules 2 and 3 by its own numbers, on each day of the chart, with waiting work counted as unable to use people.
 
 **Promises and blame** (forecast.stet, impact.stet, crowding.stet, report.stet)
 
 - A promise is late exactly when there's work left on its day. The days early or late are those between the promise and the finish. The days that it's "over" are those from the promise to the forecast's end, when some effort is still left.
-- A newcomer never brings a finish forward, or moves that of work ranked above it.
-- A promise is broken exactly when it's late, and wouldn't be with just the newcomer taken out. It's "already late, now later" exactly when it would be late anyway, and ends later with the newcomer. Beyond the forecast, "later" means with more effort left.
-- Every other initiative is under the heading of the report that fits it, if any, and under no other. With a newcomer, the headline is bad news exactly when it misses its own promise, breaks another or makes a late one later.
+- In a team where nothing waits, and so in a roadmap with no waits, a newcomer never brings a finish forward, and moves only work that ranks below it in its own team.
+- A promise is broken exactly when it's late, and wouldn't be with just the newcomer, and the waits for it, taken out. It's "already late, now later" exactly when it would be late anyway, and ends later with the newcomer. Beyond the forecast, "later" means with more effort left.
+- Every other initiative is under the heading of the report that fits it, if any, and under no other. So work that ends sooner is never blamed on the newcomer. With a newcomer, the headline is bad news exactly when it misses its own promise, breaks another or makes a late one later.
+- Work has a wait to name exactly when something that it waits for is unfinished on the morning of its start. No other wait finishes later, or ties and is higher on the chart. That goes by the program's own comparison of two waits, which is only tested.
 
 **Where the proofs stop**
 
 - They begin at working days. They take as given how a date becomes one, and so on which day a change of size begins, and how a span's days are counted.
 - They end at numbers and lists. No claim covers what's drawn or worded from those, or that the page passes in the right roadmap and quarter (shown.stet).
-- Most are about calls that return. Some indexes and ranges are checked at run time, such as that a lane's days are within its forecast.
+- Most are about calls that return. Some indexes and ranges are checked at run time, such as that a lane's days are within its forecast, and that a forecast is given no wait for missing work.
 
 ## What's checked at run time
 
-Each way to spare the other promises is tried on the roadmap before it's offered. It's proved that no offer skips that check, and that the check finds every promise that's broken, or made later within the forecast. A search that offered nothing, or that moved the promises, would pass that too, so the rest is tested.
+Each way to spare the other promises is tried on the roadmap before it's offered. It's proved that no offer skips that check, and that the check finds every team's promises that the newcomer breaks, or makes later within the forecast. A search that offered nothing, or that moved the promises, would pass that too, so the rest is tested. To stay quick, the search first rules changes out by a faster schedule (screening.stet), which is only tested. A slip there could lose an offer, but couldn't make a wrong one.
 
 ## What's only tested
 
-site/src/model.tests follows the rules slowly on a calendar, without the program's functions. It's compared with the program on small generated teams, which have holidays, nobody at all, work with no promise, and work that began before the chart or outlasts the forecast.
+site/src/model.tests follows the rules slowly on a calendar, without the program's functions. It's compared with the program on small generated teams, which have holidays, nobody at all, work with no promise, and work that began before the chart or outlasts the forecast. It's also compared on pairs of such teams, with waits in any direction.
 
 - Turning dates into working days and quarters. That's tested for every date that's allowed.
 - All that's drawn or put into words, including the "Unfinished" mark and the headline's words and counts. Page tests read those back. They compare the outlines and marks with the model, and the words with schedules that were worked out by hand.
-- Which days a bar's labels and its overrun cover, and what it's said to be behind. The model checks those.
-- That a harmful newcomer gets an offer, that an offer changes only what it says, and that it's the mildest of its kind. The model judges those. The search tries one change at a time, so it can miss a combination that's cheaper.
+- Which days a bar's labels and its overrun cover, and what it's said to be behind or waiting for. The model checks those.
+- That a harmful newcomer gets an offer if there are no waits, that an offer changes only what it says, that extra people cost no promise themselves, and that an offer is the mildest of its kind, within the limit on cuts. The model judges those. The search tries one change at a time, so it can miss a combination that's cheaper.
 - That turning to another quarter changes no finish date, and no broken promise.
-- Dragging, the forms, undo, saving, files, leaving the page, today's date and two tabs at once. Of all those, it's only proved that a new id isn't in use.
+- Dragging, the forms, undo, saving, files, leaving the page, today's date and two tabs at once. Of all those, it's only proved that a new id isn't in use, and that deleting work takes from a team just that work and the waits for it.
+- Rule 6. New waits are checked on every edit, and all of them whenever a roadmap is read. Those checks are compared with a plain one, over generated edits.
 
 ## Stet's parts
 
-The page uses the look, extra/sortable and its dragging, extra/undo, dialog, menus, toasts, tooltips, shortcuts, uploads and icons. It leaves out these:
+The page uses the look, extra/sortable and its dragging, extra/undo, combobox's MultiSelect, dialog, menus, toasts, tooltips, shortcuts, uploads and icons. It leaves out these:
 
 - extra/data_table, since the chart's rows are ordered by dragging, and the report is a few sentences.
 - extra/zoomable, since a quarter always fits the width, and a drag has to move a bar.
 - extra/panes, since the report moves under the chart in a narrow window, and the page scrolls as a whole.
-- tabs and combobox, since there's one screen, and its choices are short.
+- tabs, since there's one screen.
