@@ -15,7 +15,7 @@ const look_ahead = 260
 pub type Finish = on(Day) | beyond(last: Day, left: Size)
 
 // Of two finishes that are beyond the same forecast, the later is the one with more effort left.
-pub fn Finish.is_later_than(self, other: Finish) -> Bool {
+pub spec fn Finish.is_later_than(self, other: Finish) -> Bool {
   match self {
     :on(day) => other is :on(other_day) and day > other_day
     :beyond(_, left) => if other is :beyond(_, other_left) { left > other_left } else { true }
@@ -93,7 +93,7 @@ pub data Awaited { spot: Spot, name: Text, finish: Finish }
 pub fn Awaited.holds_up(self, day: Day) -> Bool { not (@finish is :on(last) and last < day) }
 
 // All finishes beyond the forecast count as a tie, which goes to the higher on the chart.
-pub fn Awaited.outlasts(self, other: Awaited) -> Bool {
+fn Awaited.outlasts(self, other: Awaited) -> Bool {
   match (@finish, other.finish) {
     (:on(day), :on(other_day)) if day != other_day => day > other_day
     (:beyond(_, _), :on(_)) => true
@@ -338,13 +338,23 @@ pub fn Forecast.finish(self, rank: Size) -> Finish {
   finish_of(@schedule.shares[rank], @span)
 }
 
+spec fn is_named_over(named: Awaited, other: Awaited) -> Bool {
+  is_higher = named.spot.team < other.spot.team
+    or (named.spot.team == other.spot.team and named.spot.rank <= other.spot.rank)
+  match named.finish {
+    :on(day) =>
+      other.finish is :on(other_day) and (day > other_day or (day == other_day and is_higher))
+    :beyond(_, _) => other.finish is :on(_) or is_higher
+  }
+}
+
 // If an initiative spends any day waiting, this is what it waits for longest. Of several, it's the
 // highest on the chart.
 pub fn Forecast.last_awaited(self, rank: Size) -> Awaited? {
   claim (result is not none)
     == is_held_up(@awaited[rank], workdays.on_or_after(@team.initiatives[rank].start))
   claim if result is some(last) {
-    @awaited[rank].has(last) and every other in @awaited[rank] { not other.outlasts(last) }
+    @awaited[rank].has(last) and every other in @awaited[rank] { is_named_over(last, other) }
   }
 
   start = workdays.on_or_after(@team.initiatives[rank].start)

@@ -12,7 +12,15 @@ pub fn Outcome.standing(self) -> Standing { @after.standing(@work.promised) }
 
 pub fn Outcome.is_delayed(self) -> Bool { @after != @before and not @is_sooner() }
 
-pub fn Outcome.is_sooner(self) -> Bool { @before.is_later_than(@after) }
+pub fn Outcome.is_sooner(self) -> Bool {
+  claim result == @before.is_later_than(@after)
+
+  match (@after, @before) {
+    (:on(day), :on(day_before)) => day < day_before
+    (:beyond(_, left), :beyond(_, left_before)) => left < left_before
+    else => @after is :on(_)
+  }
+}
 
 pub fn Outcome.was_late(self) -> Bool { @before.standing(@work.promised).is_late() }
 
