@@ -51,7 +51,7 @@ The brief left these open, and this is what the page does:
 - A browser that's killed can lose its last minute of saves. If what's saved can't be read, the page shows the example, and the next change sets the old text aside in the browser's storage, as "roadmap.unread".
 - If another tab deletes what an open form is editing, saving that form adds it as something new. If it changes it, the form asks before it saves or deletes.
 - If another tab deletes work that an open form waits for, the form drops that wait. If its change would make the form's waits a circle, the form says so and won't save. If it opens another roadmap, an unsaved wait may come to name other work, which the form shows.
-- Dates are from 2000 to 2099, a team has up to 999 people, and an effort is up to 99,999 person-days. Dates that are decades apart make a large roadmap slow to edit.
+- Dates are from 2000 to 2099, a team has up to 999 people, and an effort is up to 99,999 person-days. Dates that are decades apart make a large roadmap slow to edit, and thousands of waits about halve its speed.
 
 ## What's proved
 
@@ -77,7 +77,7 @@ These hold for any teams, initiatives and waits. The claims are in site/src.
 - In a team where nothing waits, and so in a roadmap with no waits, a newcomer never brings a finish forward, and moves only work that ranks below it in its own team.
 - A promise is broken exactly when it's late, and wouldn't be with just the newcomer, and the waits for it, taken out. It's "already late, now later" exactly when it would be late anyway, and ends later with the newcomer. Beyond the forecast, "later" means with more effort left.
 - Every other initiative is under the heading of the report that fits it, if any, and under no other. So work that ends sooner is never blamed on the newcomer. With a newcomer, the headline is bad news exactly when it misses its own promise, breaks another or makes a late one later.
-- Work has a wait to name exactly when something that it waits for is unfinished on the morning of its start. No other wait finishes later, or ties and is higher on the chart. That goes by the program's own comparison of two waits, which is only tested.
+- Work has a wait to name exactly when something that it waits for is unfinished on the morning of its start. No other wait finishes later, or ties and is higher on the chart.
 
 **Where the proofs stop**
 
