@@ -11,7 +11,7 @@ It's a web page with no server, written in Stet. Stet's pages are experimental, 
 
 ## Open questions
 
-1. **May extra people be offered if they cost a promise themselves?** With waits, a larger team can free other work sooner, which then takes people from a promise. The newcomer is blameless for that, but the promise isn't spared. So the page doesn't offer it: no promise may end late, and later than it would with neither the newcomer nor the extra people.
+1. **What should happen when a team's loans ask for more people than it has?** The ticket allows any loan of 1 to 999, and a holiday can shrink the lender later, but no team may give more than it has (rule 2). So the loan is saved as entered, and on each day lends only the people who are there. A team's loans are filled in the order of its form, and only from its own people, so borrowed ones aren't lent on. Both teams' rows say when a loan is short.
 
 ## Using it
 
@@ -32,6 +32,8 @@ The roadmap is saved in the browser, and can be downloaded, opened and printed. 
 4. Work that runs off the chart is shown as unfinished.
 5. No initiative has anyone on a day unless everything that it waits for finished on an earlier day. Until then it can't use people, so lower ranks get them. Waiting raises nothing's rank.
 6. No edit, Undo, file or other tab leaves a roadmap with a circle of waits, or a wait for missing work.
+7. On a loan's working days, its people work for the borrower, by its ranks, and not for their own team, even if they're idle. Outside its dates, a loan changes no team's people.
+8. A roadmap with no loans has the schedule and the offers that it had before there were loans.
 
 The brief left these open, and this is what the page does:
 
@@ -39,13 +41,17 @@ The brief left these open, and this is what the page does:
 - An initiative belongs to one team, and ranks within it. Its start is the earliest day that it may get people.
 - The quarter is only a window. Work carries over from one to the next, and today's date doesn't affect the schedule. Each tab turns its own. Until it has turned or edited, it shows the quarter in which the roadmap was last changed.
 - An initiative can wait for any number of others, in any team. Deleting or dropping work, or deleting its team, removes the waits for it. A roadmap from before there were waits opens with none.
+- A team can make any number of loans, each of 1 to 999 people, to another team, from a first day to a last. Both days are included. The sizes in a team's form count its own people, lent or not. The chart's sizes, strips and person-days count people where they work.
+- A loan with a working day in the quarter has a line in both teams' rows, with its dates as they were entered. A loan of one day gives its date once.
+- Loans are part of the plan, with the newcomer and without. Deleting either team removes the loan. A roadmap from before there were loans opens with none. A file is refused if a loan has its dates backwards, or is to a missing team or to the lender.
 - All teams share one forecast, which ends 260 working days past the roadmap's latest start or promise, or past the chart's end if that's later. Work that's still going then is reported as "over" so many days late. If it outlasts the forecast both with the newcomer and without, it's later or sooner by the effort that it has left then. So work that has had nobody either way is "Late in any case".
 - There's one newcomer at a time. A promise that was late without it is listed apart from those that it breaks.
 - "Without the newcomer" is the roadmap as dropping it would leave it, over the same forecast. Through waits, a newcomer can move work in any team and at any rank, and can let work end sooner. That's never harm, so such work is listed only under "Ends sooner", even if it's still late.
 - If listed work spends any working day waiting, its line names whichever of the things that it waits for finishes last. On a tie, or among several that outlast the forecast, that's the highest on the chart.
-- A way to spare the other promises spares every team's, and never changes a wait. It starts the newcomer at most 130 working days later, or adds at most 20 people to the newcomer's team. Extra people must leave the newcomer blameless in the larger team.
+- A way to spare the other promises spares every team's, and never makes or changes a wait or a loan. It starts the newcomer at most 130 working days later, or adds at most 20 people to the newcomer's team. Extra people must leave the newcomer blameless in the larger team. They're the team's own, so they first fill any of its loans that's short.
+- Extra people aren't offered if they cost a promise themselves, as they can by freeing higher-ranked work early. No promise may end late, and later than it would with neither the newcomer nor the extra people.
 - Each offer is the mildest of its kind, apart from a cut in effort. With waits, less effort may do more harm. So a cut is one where one more person-day wouldn't work, though a smaller cut might, and a cut may be missed if cutting to 1 doesn't work.
-- Offers only lower the newcomer, start it later, limit its people, cut it or add people. If a promise waits for the newcomer itself, none of those may work, and then there's no offer.
+- Offers only lower the newcomer, start it later, limit its people, cut it or add people. If a promise waits for the newcomer itself, none of those may work. When a harmful newcomer gets no offer, the heading stays, with "None found." under it.
 - A drag never moves a date further from the quarter that's shown. That takes Undo, the form, or turning to the date's quarter.
 - A tab that has missed another's save, as a frozen one can, refuses its next change, says so, and catches up.
 - A browser that's killed can lose its last minute of saves. If what's saved can't be read, the page shows the example, and the next change sets the old text aside in the browser's storage, as "roadmap.unread".
