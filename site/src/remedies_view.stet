@@ -9,12 +9,16 @@ live offers = remedies.offers(plan.saved)
 
 pub view Remedies() {
   // The offers are for the saved roadmap, so they'd mislead beside a preview.
-  if shown.is_preview or @offers.is_empty() { return }
+  if shown.is_preview or not shown.report.shows_harm() { return }
   <section class="remedies">
     <h2>"Ways to spare the other promises"</h2>
-    <div>
-      for offer in @offers key offer.remedy { <OfferButton offer={offer}/> }
-    </div>
+    if @offers.is_empty() {
+      <p>"None found."</p>
+    } else {
+      <div>
+        for offer in @offers key offer.remedy { <OfferButton offer={offer}/> }
+      </div>
+    }
   </section>
 }
 

@@ -1,6 +1,6 @@
 import test_tabs { css }
 import ./cases
-import ./helpers { date }
+import ./helpers { core, date, first_quarter, work }
 import ./pages { headline, open, result, sample }
 
 with test_tabs
@@ -54,4 +54,24 @@ test "the offers spare another team's promise" {
       == if label.starts_with("Cut") { "Feb 16, Just in time" } else { "Feb 12, 2 workdays early" }
     tab.click("Undo")
   }
+}
+
+test "a harmful newcomer with no offer keeps the heading, and says that none was found" {
+  // B waits for the newcomer, so it's a day later whatever is done. It may be late in any case.
+  promised = each("01-08", "01-07")
+  ranked = [work(1, 1, 1, "01-04"), work(2, 5, 1, "01-04", promised: promised, waits_for: [1])]
+  tab = open(first_quarter([core(1, ranked)], newcomer: 1))
+  expect tab.texts(css(".remedies > *")) == ["Ways to spare the other promises", "None found."]
+  tab.click("Edit A")
+  tab.type("Effort in person-days", "2")
+  expect tab.count(css(".remedies")) == 0
+  tab.click("Cancel")
+  tab.click("Keep it")
+  expect tab.count(css(".remedies")) == 0
+}
+
+test "nothing is said to be missing if there are offers, or the newcomer harms only itself" {
+  expect not open(sample()).is_visible("None found.")
+  tab = open(first_quarter([core(1, [work(1, 5, 1, "01-04", promised: "01-05")])], newcomer: 1))
+  expect headline(tab) == "A misses only its own promise" and tab.count(css(".remedies")) == 0
 }

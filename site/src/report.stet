@@ -83,8 +83,11 @@ pub fn Report.has_bad_news(self) -> Bool {
   }
 
   newcomer = @newcomer else return not @under(:late_anyway).is_empty()
-  newcomer.standing().is_late() or @others.any(it => it.is_broken() or it.is_worsened())
+  newcomer.standing().is_late() or @shows_harm()
 }
+
+// Whether the newcomer breaks a promise, or makes one later that was late already.
+pub fn Report.shows_harm(self) -> Bool { @others.any(it => it.is_broken() or it.is_worsened()) }
 
 // If there's a newcomer, this follows its name.
 pub fn Report.verdict(self) -> Text {
