@@ -1,5 +1,5 @@
-// The owner's examples of work that waits.
-import ./helpers { core, first_quarter, web, work }
+// The owner's examples of work that waits, and of loans.
+import ./helpers { core, first_quarter, loan, web, work }
 import ./roadmap { Initiative, Place, Roadmap, Team }
 
 fn called(name: Str, unnamed: Initiative) -> Initiative { Initiative { ..unnamed, name } }
@@ -50,4 +50,13 @@ pub fn chain() -> Roadmap {
   ]
 
   first_quarter([core(3, ranked)], newcomer: 3)
+}
+
+// Backend lends 2 people to Web for two weeks.
+pub fn lending() -> Roadmap {
+  api = called("API", work(1, 60, 4, "01-04", promised: "01-29"))
+  first_quarter([
+    Team { ..core(4, [api]), name: "Backend", loans: [loan(2, 101, "01-11", "01-22")] },
+    web(2, [called("UI", work(2, 60, 4, "01-04", promised: "01-29"))]),
+  ])
 }

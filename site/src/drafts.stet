@@ -107,7 +107,7 @@ pub fn TeamDraft.change(self, plan: Roadmap) -> Change {
 
   staffing.resizes.sort_by(resize => resize.from)
   id = if @id is some(known) and plan.team(known) is not none { known } else { plan.unused_id() }
-  :put_team(id, name_or(@name, "New team"), staffing)
+  :put_team(id, name_or(@name, "New team"), staffing, plan.team(id)?.loans else [])
 }
 
 fn name_or(typed: Str, default: Str) -> Text {

@@ -49,9 +49,9 @@ fn outside_changes() -> List<Change> {
     :move(2, Place { team: 101, rank: 1 }),
     :move(3, Place { team: 100, rank: 0 }),
     :put(b(), Place { team: 100, rank: 1 }, true),
-    :put_team(101, "Z", Staffing { size: 1 }),
-    :put_team(101, "Web", Staffing { size: 2 }),
-    :put_team(101, "Web", Staffing { size: 1, resizes: [Resize { from: date("02-01"), size: 0 }] }),
+    :put_team(101, "Z", Staffing { size: 1 }, []),
+    :put_team(101, "Web", Staffing { size: 2 }, []),
+    :put_team(101, "Web", Staffing { size: 1, resizes: [Resize { from: date("02-01"), size: 0 }] }, []),
     :shift(3, :start, 1),
     :keep_newcomer,
     :remove(3),

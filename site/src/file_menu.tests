@@ -73,3 +73,24 @@ test "a file with a circle, or a wait for missing work, changes nothing" {
   expect tab.texts(css(".waits")) == ["Waits for A", "Waits for N"]
   expect tab.stored(:local, "roadmap") == json.encode(cases.chain())
 }
+
+test "loans are downloaded, and opened again" {
+  mine = pages.open(cases.lending())
+  choose(mine, "Download this roadmap")
+  theirs = open_tab("/", browser: "colleague")
+  open_file(theirs, mine.downloads()[0].body)
+  expect theirs.stored(:local, "roadmap") == json.encode(cases.lending())
+}
+
+test "a file whose loan is backwards, or to the lender or a missing team, changes nothing" {
+  (good, bad) = each(
+    (`"first":"2027-01-11","last":"2027-01-22"`, `"first":"2027-01-22","last":"2027-01-11"`),
+    (`"to":101`, `"to":100`),
+    (`"to":101`, `"to":102`),
+  )
+
+  tab = pages.open(cases.lending())
+  open_file(tab, json.encode(cases.lending()).replace(good, bad))
+  expect tab.is_visible("That file isn't a roadmap that this page can read.")
+  expect names(tab) == "API UI" and tab.stored(:local, "roadmap") == json.encode(cases.lending())
+}

@@ -1,6 +1,6 @@
 import time { Date }
 import ./impact { Impact }
-import ./roadmap { Crew, Effort, Id, Initiative, Roadmap, Team }
+import ./roadmap { Crew, Effort, Id, Initiative, Loan, Roadmap, Team }
 import ./staffing { Headcount, Resize, Staffing }
 import ./workdays { Day, PlanDate, Quarter, Span }
 
@@ -37,6 +37,10 @@ pub fn core(size: Headcount, initiatives: [Initiative]) -> Team {
 
 pub fn web(size: Headcount, initiatives: [Initiative]) -> Team {
   Team { id: 101, name: "Web", staffing: Staffing { size }, initiatives }
+}
+
+pub fn loan(people: Crew, to: Id, first: Str, last: Str) -> Loan {
+  Loan { to, people, first: date(first), last: date(last) }
 }
 
 pub fn first_quarter(teams: [Team], newcomer: Id? = none) -> Roadmap {

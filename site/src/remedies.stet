@@ -115,7 +115,7 @@ fn Search.change_for(self, remedy: Remedy) -> Change? {
     :effort(effort) => :put(Initiative { ..@work, effort }, @place, true)
     :extra_people(extra) => {
       team = try @plan.team(@place.team)
-      :put_team(team.id, team.name, try team.staffing.with_extra(extra, @work.start))
+      :put_team(team.id, team.name, try team.staffing.with_extra(extra, @work.start), team.loans)
     }
   }
 }

@@ -18,8 +18,18 @@ pub data Initiative {
   waits_for: List<Id> = [],
 }
 
-// A team's initiatives are in order of rank, highest first.
-pub data Team { key id: Id, name: Text, staffing: Staffing, initiatives: List<Initiative> = [] }
+// People who work for the team `to` from one date to another, including both.
+pub data Loan { to: Id, people: Crew, first: PlanDate, last: PlanDate } where first <= last
+
+// A team's initiatives are in order of rank, highest first. `staffing` counts its own people, lent
+// or not, and `loans` are those that it makes.
+pub data Team {
+  key id: Id,
+  name: Text,
+  staffing: Staffing,
+  initiatives: List<Initiative> = [],
+  loans: List<Loan> = [],
+}
 
 // The newcomer is the initiative that's on trial, whose cost to the others is reported.
 pub data Roadmap { quarter: Quarter, teams: List<Team>, newcomer: Id? = none }
@@ -36,7 +46,7 @@ pub type Change =
   | move(Id, Place)
   | remove(Id)
   | keep_newcomer
-  | put_team(Id, name: Text, Staffing)
+  | put_team(Id, name: Text, Staffing, List<Loan>)
   | remove_team(Id)
   | replace_all(Roadmap)
 
@@ -45,6 +55,7 @@ pub fn Team.rank_of(self, id: Id) -> Size? { @initiatives.find_where(work => wor
 // `rest` is `team` without the initiative at the rank `gone`, if any, and with no new waits.
 pub spec fn is_left_of(rest: Team, team: Team, gone: Size?) -> Bool {
   rest.staffing == team.staffing
+    and rest.loans == team.loans
     and (if gone is some(rank) { rank < team.initiatives.size } else { true })
     and rest.initiatives.size == team.initiatives.size - (if gone is none { 0 } else { 1 })
     and every rank, work in rest.initiatives {
@@ -76,7 +87,7 @@ pub fn Team.without(self, id: Id) -> Team {
   })
 
   if @rank_of(id) is some(rank) { initiatives.remove(rank) }
-  Team { id: @id, name: @name, staffing: copy @staffing, initiatives }
+  Team { id: @id, name: @name, staffing: copy @staffing, initiatives, loans: copy @loans }
 }
 
 pub fn Roadmap.team(self, id: Id) -> edit Team? { @teams.first_where(team => team.id == id) }
@@ -112,7 +123,7 @@ pub fn Roadmap.unused_id(self) -> Id {
 }
 
 // A change to something that has gone, as another tab can cause, does nothing. Nor does one that
-// would leave a circle of waits, or a wait for missing work.
+// would leave a circle of waits, a wait for missing work, or a loan that isn't to another team.
 pub fn Roadmap.apply(edit self, change: Change) {
   match change {
     :put(work, place, is_newcomer) => @put(work, place, is_newcomer)
@@ -120,7 +131,7 @@ pub fn Roadmap.apply(edit self, change: Change) {
     :move(id, place) => if @initiative(id) is some(work) { @put(work, place, @newcomer == id) }
     :remove(id) => @remove(id)
     :keep_newcomer => @newcomer = none
-    :put_team(id, name, staffing) => @put_team(id, name, staffing)
+    :put_team(id, name, staffing, loans) => @put_team(id, name, staffing, loans)
     :remove_team(id) => @remove_team(id)
     :replace_all(other) => @replace_all(other)
   }
@@ -160,22 +171,25 @@ fn Roadmap.remove(edit self, id: Id) {
   if @newcomer == id { @newcomer = none }
 }
 
-fn Roadmap.put_team(edit self, id: Id, name: Str, staffing: Staffing) {
+fn Roadmap.put_team(edit self, id: Id, name: Str, staffing: Staffing, loans: [Loan]) {
+  if not @allows_loans(id, loans) { return }
   if edit @team(id) is some(team) {
     team.name = name
     team.staffing = staffing
+    team.loans = loans
   } else {
-    @teams.push(Team { id, name, staffing })
+    @teams.push(Team { id, name, staffing, loans })
   }
 }
 
 fn Roadmap.remove_team(edit self, id: Id) {
   gone = @teams.remove(@teams.find_where(team => team.id == id) else return)
   for work in gone.initiatives { @remove(work.id) }
+  for edit team in @teams { team.loans.retain(loan => loan.to != id) }
 }
 
 fn Roadmap.replace_all(edit self, take other: Roadmap) {
-  if other.has_sound_waits() { self = other }
+  if other.has_sound_waits() and other.has_sound_loans() { self = other }
 }
 
 // Pairs of an initiative and one that it waits for.
@@ -206,6 +220,13 @@ fn Roadmap.has_sound_waits(self) -> Bool {
     and graph.dependency_order(ids, waits) is :sorted(_)
 }
 
+// Each loan is to another team that's on the roadmap.
+fn Roadmap.allows_loans(self, lender: Id, loans: [Loan]) -> Bool {
+  loans.all(loan => loan.to != lender and @team(loan.to) is not none)
+}
+
+fn Roadmap.has_sound_loans(self) -> Bool { @teams.all(team => @allows_loans(team.id, team.loans)) }
+
 fn Roadmap.has_lost_newcomer(self) -> Bool { @newcomer is some(id) and @place_of(id) is none }
 
 // Reads a saved roadmap, which may have been edited by hand.
@@ -213,5 +234,5 @@ pub fn Roadmap.parse(text: Str) -> Roadmap? {
   found = try json.try_decode<Roadmap>(text)
   ids = found.ids()
   if Set.of(ids).size < ids.size or found.has_lost_newcomer() { return none }
-  if found.has_sound_waits() { found } else { none }
+  if found.has_sound_waits() and found.has_sound_loans() { found } else { none }
 }

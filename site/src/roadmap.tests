@@ -1,4 +1,4 @@
-import ./helpers { Sketch, core, first_quarter, sketched, web, work }
+import ./helpers { Sketch, core, first_quarter, loan, sketched, web, work }
 
 fn sample() -> Roadmap {
   ranked = [work(1, 5, 1, "01-04"), work(2, 5, 1, "01-04"), work(3, 5, 1, "01-04")]
@@ -58,10 +58,11 @@ type Step =
   | move(Few, Few, Few)
   | remove(Few)
   | add_team
+  | lend(Few, Few)
   | remove_team(Few)
 
 test "whatever is done to a roadmap, it reads back as it was saved" (steps: List<Step>) {
-  var plan = each(sample(), chained())
+  var plan = each(sample(), chained(), lending())
   for step in steps {
     fresh = Initiative { ..work(1, 5, 1, "01-04"), id: plan.unused_id() }
     teams = plan.teams.map(team => team.id)
@@ -75,11 +76,19 @@ test "whatever is done to a roadmap, it reads back as it was saved" (steps: List
       }
       :move(id, team, rank) => :move(id, Place { team: teams.get(team) else 0, rank })
       :remove(id) => :remove(id)
-      :add_team => :put_team(fresh.id, "New", Staffing { size: 1 })
+      :add_team => :put_team(fresh.id, "New", Staffing { size: 1 }, [])
+      :lend(team, to) => {
+        lender = plan.teams.get(team) else continue
+        added = loan(1, teams.get(to) else 0, "01-11", "01-22")
+        :put_team(lender.id, lender.name, lender.staffing, lender.loans + [added])
+      }
       :remove_team(team) => :remove_team(teams.get(team) else 0)
     })
 
     expect can_be_done(plan.initiatives())
+    for (lender, to) in loans_in(plan) {
+      expect lender != to and plan.teams.any(team => team.id == to)
+    }
   }
 
   expect Roadmap.parse(json.encode(plan)) == plan
@@ -185,5 +194,53 @@ test "a wait is refused exactly when the work could then never be done" (waits: 
     expected = if can_be_done(wanted) { wanted } else { plan.initiatives() }
     plan.apply(:put(waiter, plan.place_of(id) else panic("it has no place"), false))
     expect plan.initiatives() == expected
+  }
+}
+
+// Core lends to Web and to Data, and Web lends to Core.
+fn lending() -> Roadmap {
+  var plan = sample()
+  plan.teams.push(Team { ..core(1, []), id: 102, name: "Data" })
+  plan.teams[0].loans = [loan(1, 101, "01-11", "01-22"), loan(2, 102, "02-01", "02-01")]
+  plan.teams[1].loans = [loan(1, 100, "01-25", "01-29")]
+  plan
+}
+
+// Pairs of a lender and its borrower.
+fn loans_in(plan: Roadmap) -> List<(Id, Id)> {
+  plan.teams.flat_map(team => team.loans.map(it => (team.id, it.to)))
+}
+
+test "deleting either team removes a loan, and deleting work doesn't" {
+  expect loans_in(lending().after(:remove_team(100))).is_empty()
+  expect loans_in(lending().after(:remove_team(101))) == [(100, 102)]
+  expect loans_in(lending().after(:remove_team(102))) == [(100, 101), (101, 100)]
+  expect loans_in(lending().after(:remove(2))) == loans_in(lending())
+}
+
+test "a file from before there were loans opens with none" {
+  older = json.encode(sample()).replace(`,"loans":[]`, "")
+  expect not older.contains("loans") and Roadmap.parse(older) == sample()
+}
+
+test "a loan to the lender, to work or to nothing gets in by no file and no edit" {
+  var spoiled = lending()
+  spoiled.teams[0].loans[1].to = each(100, 1, 9)
+  expect Roadmap.parse(json.encode(spoiled)) is none
+  expect lending().after(:replace_all(spoiled)) == lending()
+  put = Change.put_team(100, "Z", Staffing { size: 1 }, spoiled.teams[0].loans)
+  expect lending().after(put) == lending()
+}
+
+test "a file's loan is of 1 to 999 people, and doesn't end before it begins" {
+  text = json.encode(lending())
+  expect Roadmap.parse(text.replace(`"people":2`, `"people":999`)) is not none
+  for (good, bad) in [
+    (`"people":2`, `"people":0`),
+    (`"people":2`, `"people":1000`),
+    ("2027-01-22", "2027-01-10"),
+    ("2027-01-22", "2100-01-22"),
+  ] {
+    expect Roadmap.parse(text.replace(good, bad)) is none
   }
 }
