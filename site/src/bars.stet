@@ -179,7 +179,7 @@ pub fn names_of(awaited: [Awaited]) -> List<Text> {
   ordered.map(other => other.name)
 }
 
-// One team's part of the chart. `sizes` has its size on each day.
+// One team's part of the chart. `sizes` has the people who work for it on each day.
 pub data Lane { key id: Id, name: Text, sizes: List<Int>, bars: List<Bar> }
 
 // The most people that a bar's work could use on one of the chart's days.
@@ -209,9 +209,7 @@ pub spec fn is_fair(lane: Lane, chart: Span, offset: Int) -> Bool {
 pub fn Lane.new(impact: Impact, chart: Span) -> Lane {
   require impact.after.span.has(chart.first) and impact.after.span.has(chart.last)
   claim result.sizes.size == chart.size()
-  claim every offset, size in result.sizes {
-    size == impact.after.team.staffing.size_on(chart.first + offset)
-  }
+  claim every offset, size in result.sizes { size == impact.after.size_on(chart.first + offset) }
 
   // Every initiative has its bar, in order of rank.
   claim result.bars.size == impact.after.team.initiatives.size

@@ -1,7 +1,7 @@
 import time { Date }
 import ./helpers {
-  Few, Roll, Sketch, Tangle, chart, core, date, day, first_quarter, impact_on, sketched, tangled,
-  work,
+  Few, Pool, Roll, Sketch, Tangle, chart, core, date, day, first_quarter, impact_on, pooled,
+  sketched, tangled, work,
 }
 import ./model { Fate }
 
@@ -50,12 +50,12 @@ test "a team's bars have different colors" {
 test "a lane's sizes, bars and shadows are as the model has them" (sketch: Sketch, newcomer: Few) {
   team = sketched(sketch)
   lane = Lane(impact_on(team, newcomer, chart()), chart())
-  expect_numbers(lane, team, model.fates([team], newcomer, date("03-31")))
+  expect_numbers(lane, team, [team], model.fates([team], newcomer, date("03-31")))
 }
 
-fn expect_numbers(lane: Lane, team: Team, fates: [Fate]) {
+fn expect_numbers(lane: Lane, team: Team, teams: [Team], fates: [Fate]) {
   dates = model.weekdays(date("01-01"), date("03-31"))
-  expect lane.sizes == dates.map(on => model.size_on(team, on))
+  expect lane.sizes == dates.map(on => model.working_for(team.id, teams, on))
   expect lane.bars.map(bar => bar.id) == team.initiatives.map(it => it.id)
   busy = dates.map(on => fates.sum(fate => fate.after.people_on(on)))
   expect List.filled_by(dates.size, offset => lane.busy_on(offset)) == busy
@@ -76,11 +76,23 @@ test "a bar's stretches and overrun are as the model has them" (sketch: Sketch) 
 }
 
 test "with waits, each lane is as the model has it" (tangle: Tangle, newcomer: Roll) {
-  teams = tangled(tangle)
+  expect_lanes(tangled(tangle), newcomer)
+}
+
+test "with loans, each lane is as the model has it" (pool: Pool, newcomer: Roll) {
+  expect_lanes(pooled(pool), newcomer)
+}
+
+fn expect_lanes(teams: [Team], newcomer: Id) {
   fates = model.fates(teams, newcomer, date("03-31"))
   for index, on_team in impact.on_teams(first_quarter(teams, newcomer: newcomer), chart()) {
     lane = Lane(on_team, chart())
-    expect_numbers(lane, teams[index], fates.filter(fate => fate.after.team == teams[index].id))
+    expect_numbers(
+      lane,
+      teams[index],
+      teams,
+      fates.filter(fate => fate.after.team == teams[index].id),
+    )
     expect_stretches(lane, fates)
   }
 }

@@ -110,11 +110,8 @@ pub type Forecast {
   pub readonly awaited: List<List<Awaited>>,
   schedule: Schedule,
 }
-  // The schedule is for the team's size on each day, and for its initiatives as they were entered.
+  // The schedule is for each of the span's days, and for the initiatives as they were entered.
   claim @schedule.capacity.size == @span.size()
-  claim every offset, size in @schedule.capacity {
-    size == @team.staffing.size_on(@span.first + offset)
-  }
   claim @schedule.requests.size == @team.initiatives.size
   claim every rank, work in @team.initiatives {
     @schedule.requests[rank].effort == work.effort
@@ -163,17 +160,21 @@ pub spec fn agree_on_waits(forecasts: [Forecast]) -> Bool {
   }
 }
 
-pub fn for_teams(teams: [Team], span: Span) -> List<Forecast> {
+// `sizes` has the people who work for each team, on each of the span's days.
+pub fn for_teams(teams: [Team], sizes: [List<Size>], span: Span) -> List<Forecast> {
+  proved require sizes.size == teams.size and every row in sizes { row.size == span.size() }
   proved require every team in teams {
     every work in team.initiatives { span.first <= workdays.on_or_after(work.start) }
   }
 
   claim result.size == teams.size
   claim every index, forecast in result { forecast.team == teams[index] and forecast.span == span }
+  claim every index, forecast in result { forecast.sizes() == sizes[index] }
   claim agree_on_waits(result)
 
   spots = spots_by_id(teams)
-  workloads = teams.map(team => workload_of(team, spots, span))
+  workloads =
+    List.filled_by(teams.size, index => workload_of(teams[index], sizes[index], spots, span))
   schedules = waiting.schedule(workloads, span.size())
   List.filled_by(teams.size, index => Forecast(teams, index, workloads[index], schedules, span))
 }
@@ -230,17 +231,15 @@ fn spots_by_id(teams: [Team]) -> Map<Id, Spot> {
   spots
 }
 
-fn workload_of(team: Team, spots: Map<Id, Spot>, span: Span) -> Workload {
-  claim is_workload_of(result, team, span)
+fn workload_of(team: Team, sizes: [Size], spots: Map<Id, Spot>, span: Span) -> Workload {
+  proved require sizes.size == span.size()
+  claim is_workload_of(result, team, span) and result.capacity == sizes
   claim every rank, work in team.initiatives {
     every at, id in work.waits_for { spots.get(id) == result.waits[rank][at] }
   }
 
   Workload {
-    capacity: List.filled_by(
-      span.size(),
-      offset => Size(team.staffing.size_on(span.first + offset)),
-    ),
+    capacity: sizes,
     requests: team.initiatives.map(work => Request {
       start: workdays.on_or_after(work.start) - span.first,
       effort: work.effort,
@@ -285,8 +284,11 @@ pub spec fn Forecast.busy_on(self, day: Day) -> Int {
   sharing.busy(@schedule.shares, day - @span.first)
 }
 
+// The people who work for the team on each of the span's days.
+pub spec fn Forecast.sizes(self) -> [Size] { @schedule.capacity }
+
 pub fn Forecast.size_on(self, day: Day) -> Size {
-  claim result == @team.staffing.size_on(day)
+  claim result == @sizes()[day - @span.first]
 
   @schedule.capacity[day - @span.first]
 }
@@ -375,5 +377,7 @@ pub spec fn Forecast.has_no_waits(self) -> Bool {
 // `after` is `before` with one more initiative, at the rank `newcomer`, or else with the same ones.
 // Their waits may differ.
 pub spec fn has_one_more(after: Forecast, before: Forecast, newcomer: Size?) -> Bool {
-  after.span == before.span and roadmap.is_left_of(before.team, after.team, newcomer)
+  after.span == before.span
+    and after.sizes() == before.sizes()
+    and roadmap.is_left_of(before.team, after.team, newcomer)
 }

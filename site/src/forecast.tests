@@ -1,8 +1,16 @@
 import ./helpers { core, date, day, web, work }
+import ./lending
 import ./staffing { Resize }
 
+fn forecasts_of(teams: [Team], span: Span) -> List<Forecast> {
+  for_teams(teams, lending.sizes_through(teams, span), span)
+}
+
 fn forecast_of(team: Team) -> Forecast {
-  for_teams([team], span_for(team.initiatives, Span { first: day("01-01"), last: day("03-31") }))[0]
+  forecasts_of([team], span_for(team.initiatives, Span {
+    first: day("01-01"),
+    last: day("03-31"),
+  }))[0]
 }
 
 test "work skips weekends, and waits for higher-ranked work" {
@@ -20,7 +28,7 @@ test "work slows down when the team shrinks" {
 
 test "work that began before the chart carries on from where it was" {
   team = core(1, [work(1, 10, 1, "03-29")])
-  outlook = for_teams([team], span_for(team.initiatives, Span {
+  outlook = forecasts_of([team], span_for(team.initiatives, Span {
     first: day("04-01"),
     last: day("06-30"),
   }))[0]
@@ -61,6 +69,6 @@ test "two teams can each wait for the other" {
     web(1, [work(3, 1, 1, "01-04", waits_for: [2])]),
   ]
 
-  outlooks = for_teams(teams, helpers.chart())
+  outlooks = forecasts_of(teams, helpers.chart())
   expect outlooks[1].finish(0) == :on(day("01-05")) and outlooks[0].finish(0) == :on(day("01-06"))
 }

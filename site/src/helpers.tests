@@ -126,3 +126,21 @@ pub fn tangled(tangle: Tangle) -> List<Team> {
 
   teams
 }
+
+pub data LoanSketch { lender: Roll, is_to_next: Bool, people: Few, one_end: When, other_end: When }
+
+// The two teams of a tangle, and a third with no work, which lend to each other. Their loans may
+// overlap, and ask for more people than there are.
+pub data Pool { tangle: Tangle, spare: FewOrNobody, loans: List<LoanSketch> }
+
+pub fn pooled(pool: Pool) -> List<Team> {
+  var teams = tangled(pool.tangle)
+  teams.push(Team { ..core(pool.spare, []), id: 102, name: "Data" })
+  for it in pool.loans {
+    to = teams[(it.lender + (if it.is_to_next { 1 } else { 2 })) % 3].id
+    ends = [it.one_end.date(), it.other_end.date()].sorted()
+    teams[it.lender % 3].loans.push(Loan { to, people: it.people, first: ends[0], last: ends[1] })
+  }
+
+  teams
+}

@@ -1,5 +1,6 @@
 // What a newcomer costs a team. That's the difference between two forecasts, with it and without.
 import ./forecast { Finish, Forecast, Standing }
+import ./lending
 import ./roadmap { Initiative, Roadmap }
 import ./workdays { Span }
 
@@ -76,9 +77,10 @@ pub fn on_teams(plan: Roadmap, chart: Span) -> List<Impact> {
     every work in team.initiatives { forecast.is_covered(work, span.first, span.last) }
   }
 
-  after = forecast.for_teams(plan.teams, span)
+  sizes = lending.sizes_through(plan.teams, span)
+  after = forecast.for_teams(plan.teams, sizes, span)
   before = if plan.newcomer is some(id) {
-    forecast.for_teams(plan.teams.map(team => team.without(id)), span)
+    forecast.for_teams(plan.teams.map(team => team.without(id)), sizes, span)
   } else {
     copy after
   }

@@ -1,6 +1,6 @@
 import ./helpers {
-  Few, Roll, Sketch, Tangle, chart, core, date, day, first_quarter, impact_on, sketched, tangled,
-  web, work,
+  Few, Pool, Roll, Sketch, Tangle, chart, core, date, day, first_quarter, impact_on, pooled,
+  sketched, tangled, web, work,
 }
 import ./model
 import ./roadmap { Id, Team }
@@ -144,4 +144,12 @@ test "with waits too, the quarter that's shown changes only how far the forecast
   newcomer: Roll,
 ) {
   expect_the_same_in_autumn(tangled(tangle), newcomer)
+}
+
+test "with loans, every finish, and who's to blame for it, is as the model has it" (
+  pool: Pool,
+  newcomer: Roll,
+) {
+  expect_as_modeled(pooled(pool), newcomer)
+  expect_the_same_in_autumn(pooled(pool), newcomer)
 }

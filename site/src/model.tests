@@ -15,9 +15,22 @@ pub fn first_weekday(from: Date) -> Date {
 
 pub fn weekdays(first: Date, last: Date) -> List<Date> { first.through(last).filter(is_weekday) }
 
+// A team's own people, lent or not.
 pub fn size_on(team: Team, date: Date) -> Int {
   begun = team.staffing.resizes.filter(resize => resize.from <= date)
   begun.sorted_by(resize => resize.from).last()?.size else team.staffing.size
+}
+
+// The team that each of a team's own people works for. They go to its loans in turn, while there's
+// anyone left to go.
+pub fn postings(team: Team, date: Date) -> List<Id> {
+  running = team.loans.filter(loan => loan.first <= date and date <= loan.last)
+  places = running.flat_map(loan => List.filled(loan.people, loan.to))
+  List.filled_by(size_on(team, date), person => places.get(person) else team.id)
+}
+
+pub fn working_for(id: Id, teams: [Team], date: Date) -> Int {
+  teams.sum(team => postings(team, date).count(posting => posting == id))
 }
 
 // The last date that's scheduled.
@@ -85,7 +98,7 @@ fn diaries(teams: [Team], last: Date) -> List<Diary> {
     }
 
     for team in teams {
-      for _ in 0..size_on(team, date) {
+      for _ in 0..working_for(team.id, teams, date) {
         row = all.find_where(diary => diary.team == team.id and diary.can_use_another(date))
           else break
         all[row].worked.push(date)

@@ -1,5 +1,6 @@
 import ./helpers {
-  Few, Several, Sketch, Tangle, core, date, first_quarter, sketched, tangled, web, work,
+  Few, Pool, Several, Sketch, Tangle, core, date, first_quarter, loan, pooled, sketched, tangled,
+  web, work,
 }
 import ./model { Fate }
 import ./roadmap { Id, Team }
@@ -164,8 +165,21 @@ test "with waits, each offer spares every team, changes no wait, and is the mild
   steps: Several,
 ) {
   set_time_limit(5m)
-  newcomer = pick % max(tangled(tangle).sum(team => team.initiatives.size), 1) + 1
-  teams = with_tight_promises(tangled(tangle), newcomer)
+  expect_mildest_offers(tangled(tangle), pick, steps)
+}
+
+test "with loans, each offer spares every team, changes no loan, and is the mildest" (
+  pool: Pool,
+  pick: Several,
+  steps: Several,
+) {
+  set_time_limit(5m)
+  expect_mildest_offers(pooled(pool), pick, steps)
+}
+
+fn expect_mildest_offers(loose: [Team], pick: Several, steps: Several) {
+  newcomer = pick % max(loose.sum(team => team.initiatives.size), 1) + 1
+  teams = with_tight_promises(loose, newcomer)
   plan = first_quarter(teams, newcomer: newcomer)
   entered = model.fates(teams, newcomer, date("03-31"))
   found = offers(plan)
@@ -208,4 +222,12 @@ test "extra people aren't offered if they'd break a promise themselves" {
   expect enlarged[3].after.is_late() and not enlarged.any(it => it.is_broken() or it.is_worsened())
   expect offers(first_quarter(teams, newcomer: 1)).map(offer => offer.remedy)
     == [:rank(1), :start(date("01-18"))]
+}
+
+test "extra people first fill a loan that's short" {
+  // Core's one person is lent from January 5, and the loan has room for two more.
+  ranked = [work(1, 3, 3, "01-04"), work(2, 1, 1, "01-04", promised: "01-05")]
+  lender = Team { ..core(1, ranked), loans: [loan(3, 101, "01-05", "01-08")] }
+  expect offers(first_quarter([lender, web(0, [])], newcomer: 1)).map(offer => offer.remedy)
+    == [:rank(1), :start(date("01-05")), :extra_people(3)]
 }

@@ -3,8 +3,9 @@
 // changes. It's only tested, so it may rule a remedy out, but the page shows nothing that it works
 // out.
 import ./forecast
-import ./roadmap { Crew, Id, Roadmap }
-import ./staffing { Headcount, Staffing }
+import ./lending
+import ./roadmap { Crew, Id, Roadmap, Team }
+import ./staffing { Headcount }
 import ./workdays { Day, Span }
 
 type Remainder = Int where 0 <= it <= 99_999
@@ -25,6 +26,9 @@ data Job {
 // A team's jobs are those in `first..end`. They keep the people that they got on the day `since`,
 // until the team is shared out again on the day `until`.
 data Shift { first: Size, end: Size, since: Day, until: Day }
+
+// A team has this many people working for it, until its next level.
+data Level { from: Day, size: Size }
 
 // The jobs are in the chart's order, and so are the teams' shifts.
 data Run { jobs: List<Job> = [], shifts: List<Shift> = [] }
@@ -65,9 +69,32 @@ fn finished_jobs(plan: Roadmap) -> (List<Job>, List<Job>) {
     before.release(waiters[row], span.first)
   }
 
-  before.run_through(span.last, plan, waiters)
-  after.run_through(span.last, plan, waiters)
+  levels = levels_in(plan.teams, span)
+  before.run_through(span.last, levels, waiters)
+  after.run_through(span.last, levels, waiters)
   (take before.jobs, take after.jobs)
+}
+
+// Each team's levels, in order from the span's first day.
+fn levels_in(teams: [Team], span: Span) -> List<List<Level>> {
+  var turns = Set<Day>()
+  turns.add(span.first)
+  for team in teams {
+    for resize in team.staffing.resizes { turns.add(workdays.on_or_after(resize.from)) }
+    for loan in team.loans {
+      turns.add(workdays.on_or_after(loan.first))
+      turns.add(workdays.on_or_before(loan.last) + 1)
+    }
+  }
+
+  var levels = teams.map(_ => List<Level>())
+  for from in turns.keys().filter(day => span.has(day)).sorted() {
+    for team, size in lending.sizes_on(teams, from) {
+      if levels[team].last()?.size != size { levels[team].push(Level { from, size }) }
+    }
+  }
+
+  levels
 }
 
 fn Run.new(plan: Roadmap, today: Day) -> Run {
@@ -92,11 +119,11 @@ fn Run.new(plan: Roadmap, today: Day) -> Run {
 }
 
 // `waiters` has the jobs that wait for each job.
-fn Run.run_through(edit self, last: Day, plan: Roadmap, waiters: [List<Size>]) {
+fn Run.run_through(edit self, last: Day, levels: [List<Level>], waiters: [List<Size>]) {
   while @shifts.find_min_by(shift => shift.until) is some(team) and @shifts[team].until <= last {
     today = @shifts[team].until
     @work_until(team, today, waiters)
-    @share_out(team, today, last, plan.teams[team].staffing)
+    @share_out(team, today, last, levels[team])
   }
 
   for team in 0..@shifts.size { @work_until(team, last + 1, waiters) }
@@ -122,14 +149,10 @@ fn Run.release(edit self, waiters: [Size], today: Day) {
   }
 }
 
-fn Run.share_out(edit self, team: Size, today: Day, last: Day, staffing: Staffing) {
-  var until: Day = last + 1
-  for resize in staffing.resizes {
-    from = workdays.on_or_after(resize.from)
-    if from > today { until = min(until, from) }
-  }
-
-  var free = staffing.size_on(today)
+fn Run.share_out(edit self, team: Size, today: Day, last: Day, levels: [Level]) {
+  next = levels.partition_point(level => level.from <= today)
+  var until: Day = levels.get(next)?.from else (last + 1)
+  var free = levels[next - 1].size
   edit shift = @shifts[team]
   for row in shift.first..shift.end {
     edit job = @jobs[row]

@@ -1,4 +1,4 @@
-import ./helpers { Roll, Tangle, date, first_quarter, tangled }
+import ./helpers { Pool, Roll, Tangle, date, first_quarter, pooled, tangled }
 import ./model { Diary }
 
 fn agrees(job: Job, diary: Diary) -> Bool {
@@ -10,7 +10,15 @@ test "leaping finds the same finishes as the model, and the same harm" (
   tangle: Tangle,
   newcomer: Roll,
 ) {
-  plan = first_quarter(tangled(tangle), newcomer: newcomer)
+  expect_as_modeled(tangled(tangle), newcomer)
+}
+
+test "leaping misses no day on which a loan changes a team's people" (pool: Pool, newcomer: Roll) {
+  expect_as_modeled(pooled(pool), newcomer)
+}
+
+fn expect_as_modeled(teams: [Team], newcomer: Id) {
+  plan = first_quarter(teams, newcomer: newcomer)
   fates = model.fates(plan.teams, newcomer, date("03-31"))
   (before, after) = finished_jobs(plan)
   for row, fate in fates {

@@ -11,7 +11,7 @@ proof fn wanted_as_scheduled(bar: Bar, after: Forecast, rank: Size, chart: Span,
 
 proof fn fair_as_scheduled(lane: Lane, after: Forecast, chart: Span, offset: Size) {
   require offset < chart.size() and after.span.has(chart.first + offset)
-  require lane.sizes.get(offset) == after.team.staffing.size_on(chart.first + offset)
+  require lane.sizes.get(offset) == after.size_on(chart.first + offset)
   require lane.bars.size == after.team.initiatives.size
   require every rank, bar in lane.bars { accounts_for(bar, after, rank, chart) }
   claim is_fair(lane, chart, offset)

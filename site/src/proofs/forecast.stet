@@ -5,7 +5,7 @@ part of forecast
 pub proof fn goes_by_rank(forecast: Forecast, day: Day) {
   require forecast.span.has(day)
 
-  spec size = forecast.team.staffing.size_on(day)
+  spec size = forecast.size_on(day)
   spec count = forecast.team.initiatives.size
   claim forecast.busy_on(day) <= size
   claim every rank in 0..count { forecast.given_on(rank, day) <= forecast.can_use(rank, day) }
@@ -95,9 +95,6 @@ proof fn ask_for_the_same(after: Forecast, before: Forecast, newcomer: Size?) {
 
 spec fn is_workload_of(workload: Workload, team: Team, span: Span) -> Bool {
   workload.capacity.size == span.size()
-    and (every offset, size in workload.capacity {
-      size == team.staffing.size_on(span.first + offset)
-    })
     and workload.requests.size == team.initiatives.size
     and workload.waits.size == team.initiatives.size
     and every rank, work in team.initiatives {

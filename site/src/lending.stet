@@ -1,0 +1,43 @@
+// Where people work, once the teams' loans are counted.
+import ./roadmap { Loan, Team }
+import ./workdays { Day, Span }
+
+fn is_running(loan: Loan, day: Day) -> Bool {
+  workdays.on_or_after(loan.first) <= day <= workdays.on_or_before(loan.last)
+}
+
+// The people that each of a team's loans takes on a day. A team can't give more than it has, so the
+// loans are filled in order, and only from its own people.
+fn lent_on(team: Team, day: Day) -> List<Size> {
+  var lent = List<Size>(), at_home = team.staffing.size_on(day)
+  for loan in team.loans {
+    people = if is_running(loan, day) { min(loan.people, at_home) } else { 0 }
+    lent.push(people)
+    at_home -= people
+  }
+
+  lent
+}
+
+// How many people work for each team on a day.
+pub fn sizes_on(teams: [Team], day: Day) -> List<Size> {
+  var sizes = teams.map(team => Size(team.staffing.size_on(day)))
+  for lender, team in teams {
+    if team.loans.is_empty() { continue }
+    for at, people in lent_on(team, day) {
+      if people == 0 { continue }
+      borrower = teams.find_where(other => other.id == team.loans[at].to)
+        else panic("a loan is to a missing team")
+      sizes[lender] -= people
+      sizes[borrower] += people
+    }
+  }
+
+  sizes
+}
+
+// For each team, the people who work for it on each of a span's days.
+pub fn sizes_through(teams: [Team], span: Span) -> List<List<Size>> {
+  by_day = List.filled_by(span.size(), offset => sizes_on(teams, span.first + offset))
+  List.filled_by(teams.size, index => by_day.map(sizes => sizes[index]))
+}
