@@ -78,7 +78,7 @@
 .add { margin-left: 0.4rem; color: var(--muted-foreground); }
 
 .team {
-  min-height: 5rem;
+  grid-template-rows: minmax(5rem, auto);
   margin-bottom: 0.35rem;
   background: color-mix(in srgb, var(--foreground) 3%, transparent);
 
@@ -86,6 +86,19 @@
   .link { display: flex; gap: 0.35rem; justify-self: start; padding-block: 0.2rem; }
   .link small { color: inherit; }
   .link svg { width: 0.75rem; }
+}
+
+.loans {
+  grid-column: 1 / -1;
+  margin: 0;
+  padding: 0 1rem 0.5rem;
+  list-style: none;
+  color: var(--muted-foreground);
+  font-size: 0.75rem;
+  overflow-wrap: anywhere;
+
+  li { margin: 0; }
+  .warning { margin-left: 0.5rem; }
 }
 
 .load {

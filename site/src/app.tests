@@ -1,6 +1,6 @@
 import test_tabs { BrowserTab, css, open_blank_tab, open_tab, wait }
 import time { Date }
-import ./helpers { core, first_quarter, work }
+import ./helpers { core, first_quarter, loan, work }
 import ./pages { Edit, headline, make, open, part, result, sample }
 import ./roadmap { Initiative, Roadmap, Team }
 
@@ -11,6 +11,7 @@ test "the page fits a phone and a tablet, even with long names" {
   wordy.teams[0].name = "W".repeat(80)
   wordy.teams[0].initiatives[0].name = "W".repeat(80)
   wordy.teams[1].initiatives[0].waits_for = [1, 2, 3]
+  wordy.teams[0].loans = [loan(999, 101, "01-11", "01-22")]
   tab = open(wordy)
   for width in [360, 800, 1200] {
     tab.resize(width, 800)

@@ -97,6 +97,7 @@ view TeamLane(lane: Lane, index: Size) {
         <b>"{lane.booked().with_commas()} of {lane.sizes.sum().with_commas()}"</b>
         <small>"person-days used"</small>
       </div>
+      <Loans team={lane.id}/>
     </div>
     <sortable.Column
       board={gestures.ranking}
@@ -117,6 +118,22 @@ view TeamLane(lane: Lane, index: Size) {
       <Icon name={icons.plus}/>"Add an initiative"
     </button>
   </section>
+}
+
+view Loans(team: Id) {
+  live listings = shown.loans.filter(it => it.from == team or it.loan.to == team)
+
+  if @listings.is_empty() { return }
+  <ul class="loans">
+    for i, listing in @listings key i {
+      <li>
+        <span>{wording.loan(listing, team, plan.year)}</span>
+        if listing.short_days > 0 {
+          " " <span class="warning">{wording.shortfall(listing)}</span>
+        }
+      </li>
+    }
+  </ul>
 }
 
 // The team's size, filled with the work that its people are on.

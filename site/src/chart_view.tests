@@ -1,8 +1,10 @@
 import test_tabs { BrowserTab, css, open_blank_tab, open_tab, wait }
+import time { Date }
 import ./cases
-import ./helpers { Few, Sketch, core, date, first_quarter, sketched, web, work }
+import ./helpers { Few, Sketch, core, date, first_quarter, loan, sketched, web, work }
 import ./model
-import ./pages { drawn, names, open, part, result, sample, thickness }
+import ./pages { drawn, headline, loans, names, open, part, result, sample, thickness, used }
+import ./roadmap { Loan, Team }
 import ./staffing { Resize }
 
 with test_tabs
@@ -201,4 +203,68 @@ test "work that waits for a team of nobody is unfinished when the shared forecas
   expect result(tab, "A") == "Unfinished, 5 person-days left, Ends after Jun 28, 2028"
   expect result(tab, "B")
     == "Unfinished, 10 person-days left, Ends after Jun 28, 2028, Over 260 workdays late"
+}
+
+test "the chart counts lent people where they work, and both rows name the loan" {
+  tab = open(cases.lending())
+  expect headline(tab) == "Every promise holds"
+  expect tips(tab, "[data-name=API]") == [
+    "Jan 4 – Jan 8: 4 people",
+    "Jan 11 – Jan 22: 2 people, limited by the team's size",
+    "Jan 25 – Jan 29: 4 people",
+  ]
+  expect tips(tab, "[data-name=UI]") == [
+    "Jan 4 – Jan 8: 2 people, limited by the team's size",
+    "Jan 11 – Jan 22: 4 people",
+    "Jan 25 – Jan 28: 2 people, limited by the team's size",
+    "Jan 29: 2 people",
+  ]
+  expect result(tab, "API") == "Jan 29, Just in time" and result(tab, "UI") == result(tab, "API")
+  expect used(tab) == ["60 of 236", "60 of 148"]
+  expect loans(tab, "Backend") == ["Lends 2 to Web, Jan 11 – Jan 22"]
+  expect loans(tab, "Web") == ["Borrows 2 from Backend, Jan 11 – Jan 22"]
+  expect tab.texts(css(".team .title small")) == ["2 to 4 people", "2 to 4 people"]
+  expect thickness(tab, css("[aria-label=Backend] .capacity"))[5..7] == [4, 2]
+  expect thickness(tab, css("[aria-label=Web] .capacity"))[15..17] == [4, 2]
+}
+
+test "borrowed people who are idle still don't work for their own team" {
+  var plan = cases.lending()
+  plan.teams[1].initiatives[0].most_people = 2
+  tab = open(plan)
+  expect result(tab, "UI") == "Feb 12, 10 workdays late"
+  expect result(tab, "API") == "Jan 29, Just in time"
+  expect tab.count(css("[aria-label=Web] [data-tip='Jan 11: 2 of 4 people busy']")) == 1
+}
+
+test "a loan has its lines in just the quarters where it has a working day" {
+  var plan = cases.lending()
+  plan.teams.push(Team { ..core(1, []), id: 102, name: "Data" })
+  plan.teams[0].loans = [
+    loan(1, 101, "01-09", "01-10"),
+    loan(1, 101, "03-31", "04-01"),
+    loan(2, 101, "04-02", "04-02"),
+    Loan { ..loan(1, 101, "01-03", "01-03"), first: Date { year: 2026, month: 12, day: 31 } },
+  ]
+
+  tab = open(plan)
+  expect loans(tab, "Backend")
+    == ["Lends 1 to Web, Mar 31 – Apr 1", "Lends 1 to Web, Dec 31, 2026 – Jan 3"]
+  expect loans(tab, "Web").size == 2 and loans(tab, "Data").is_empty()
+  tab.click("Next quarter")
+  expect loans(tab, "Web")
+    == ["Borrows 1 from Backend, Mar 31 – Apr 1", "Borrows 2 from Backend, Apr 2"]
+  tab.click("Next quarter")
+  expect tab.count(css(".loans")) == 0
+}
+
+test "both rows say when a loan asks for more people than its team has" {
+  var plan = cases.lending()
+  plan.teams[0].loans.push(loan(3, 101, "01-20", "01-26"))
+  tab = open(plan)
+  note = "Backend has too few people for it on 3 workdays this quarter."
+  expect loans(tab, "Backend")
+    == ["Lends 2 to Web, Jan 11 – Jan 22", "Lends 3 to Web, Jan 20 – Jan 26 {note}"]
+  expect loans(tab, "Web")[1] == "Borrows 3 from Backend, Jan 20 – Jan 26 {note}"
+  expect used(tab) == ["60 of 224", "60 of 160"]
 }

@@ -50,6 +50,14 @@ pub fn drawn(tab: BrowserTab, name: Str, layer: Str = ".ribbon") -> List<Int> {
   thickness(tab, part(name, layer))[1..9].map(height => height / 2)
 }
 
+// The lines about loans in a team's row.
+pub fn loans(tab: BrowserTab, team: Str) -> List<Text> {
+  tab.texts(css(".lane[aria-label='{team}'] .team .loans li"))
+}
+
+// The person-days that each team uses.
+pub fn used(tab: BrowserTab) -> List<Text> { tab.texts(css(".team .result b")) }
+
 pub fn headline(tab: BrowserTab) -> Text { tab.texts(css("h1")).join("") }
 
 // Every kind of control that changes the roadmap.

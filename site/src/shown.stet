@@ -3,6 +3,7 @@ import ./bars { Lane }
 import ./editor
 import ./gestures
 import ./impact
+import ./lending
 import ./plan
 import ./report { Report }
 
@@ -12,4 +13,5 @@ live impacts = impact.on_teams(@roadmap, plan.chart)
 pub live is_preview = @roadmap != plan.saved
 pub live lanes = @impacts.map(impact => Lane(impact, plan.chart))
 pub live bars_by_id = Map.of(@lanes.flat_map(lane => lane.bars), bar => (bar.id, bar))
+pub live loans = lending.listed(@roadmap.teams, plan.chart)
 pub live report = Report(@impacts, plan.quarter)

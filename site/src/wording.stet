@@ -2,6 +2,8 @@
 import time
 import ./bars { Lane, Stretch }
 import ./forecast { Finish, Standing }
+import ./lending { Listing }
+import ./roadmap { Id }
 import ./workdays { Day, Span }
 
 pub fn month(date: time.Date) -> Str { time.month_names[date.month - 1] }
@@ -70,4 +72,19 @@ pub fn team_size(lane: Lane) -> Text {
 
 pub fn load(lane: Lane, chart: Span, offset: Size, year: Int) -> Text {
   "{day(chart.first + offset, year)}: {lane.busy_on(offset)} of {people(lane.sizes[offset])} busy"
+}
+
+// A loan, as it's told in the row of one of its two teams.
+pub fn loan(listing: Listing, team: Id, year: Int) -> Text {
+  (count, first, last) = (listing.loan.people, listing.loan.first, listing.loan.last)
+  dates = if first == last { date(first, year) } else { "{date(first, year)} – {date(last, year)}" }
+  if team == listing.from {
+    "Lends {count} to {listing.borrower}, {dates}"
+  } else {
+    "Borrows {count} from {listing.lender}, {dates}"
+  }
+}
+
+pub fn shortfall(listing: Listing) -> Text {
+  "{listing.lender} has too few people for it on {days(listing.short_days)} this quarter."
 }
