@@ -1,7 +1,7 @@
 import test_tabs { BrowserTab, css, open_blank_tab, open_tab, wait }
 import time { Date }
 import ./helpers { core, first_quarter, loan, work }
-import ./pages { Edit, headline, make, open, part, result, sample }
+import ./pages { Edit, click_each, headline, make, open, part, result, sample }
 import ./roadmap { Initiative, Roadmap, Team }
 
 with test_tabs
@@ -19,6 +19,8 @@ test "the page fits a phone and a tablet, even with long names" {
   }
 
   tab.click("Edit D")
+  expect not tab.overflows_horizontally(css("dialog.editor"))
+  click_each(tab, ["Cancel", "Edit team Web", "Lend people"])
   expect not tab.overflows_horizontally(css("dialog.editor"))
 }
 

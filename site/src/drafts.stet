@@ -1,6 +1,6 @@
 // Forms that may be half filled, and the change that each one makes once it's complete.
 import time { Date }
-import ./roadmap { Change, Crew, Effort, Id, Initiative, Place, Roadmap, Team }
+import ./roadmap { Change, Crew, Effort, Id, Initiative, Loan, Place, Roadmap, Team }
 import ./staffing { Headcount, Resize, Staffing }
 import ./workdays { PlanDate }
 
@@ -71,11 +71,27 @@ pub fn WorkDraft.change(self, plan: Roadmap) -> Change {
 
 pub data ResizeDraft { key row: Int, from: Date?, size: Headcount? }
 
+pub data LoanDraft { key row: Int, to: Id, people: Crew?, first: Date?, last: Date? }
+
+// `number` is its place in the form, from 1.
+fn LoanDraft.loan(self, number: Int) -> Loan {
+  people = @people
+    else fail Problem { message: "Enter how many people loan {number} is for, from 1 to 999." }
+  first = checked(@first, "the first day of loan {number}")
+  last = checked(@last, "the last day of loan {number}")
+  if last < first {
+    fail Problem { message: "The last day of loan {number} is before its first." }
+  }
+
+  Loan { to: @to, people, first, last }
+}
+
 pub data TeamDraft {
   id: Id? = none,
   name: Text = "",
   size: Headcount? = 4,
   resizes: List<ResizeDraft> = [],
+  loans: List<LoanDraft> = [],
 }
 
 pub fn TeamDraft.existing(team: Team) -> TeamDraft {
@@ -84,7 +100,24 @@ pub fn TeamDraft.existing(team: Team) -> TeamDraft {
     draft.resizes.push(ResizeDraft { row, from: resize.from, size: resize.size })
   }
 
+  for row, loan in team.loans {
+    draft.loans.push(LoanDraft {
+      row,
+      to: loan.to,
+      people: loan.people,
+      first: loan.first,
+      last: loan.last,
+    })
+  }
+
   draft
+}
+
+// They hold the same. A loan's row is only its key, which stays when an earlier loan goes.
+pub fn TeamDraft.is_like(self, other: TeamDraft) -> Bool {
+  self == TeamDraft { ..other, loans: @loans }
+    and @loans.map(it => LoanDraft { ..it, row: 0 })
+      == other.loans.map(it => LoanDraft { ..it, row: 0 })
 }
 
 pub fn TeamDraft.add_resize(edit self) {
@@ -92,6 +125,16 @@ pub fn TeamDraft.add_resize(edit self) {
   row = last.map(it => it.row + 1) else 0
   size = if last is some(resize) { resize.size } else { @size }
   @resizes.push(ResizeDraft { row, from: none, size })
+}
+
+pub fn TeamDraft.add_loan(edit self, to: Id) {
+  row = @loans.last().map(it => it.row + 1) else 0
+  @loans.push(LoanDraft { row, to, people: 1, first: none, last: none })
+}
+
+// Deleting a team removes the loans to it, even from a form that's open in another tab.
+pub fn TeamDraft.loans_left(self, plan: Roadmap) -> List<LoanDraft> {
+  @loans.filter(loan => plan.team(loan.to) is not none)
 }
 
 pub fn TeamDraft.change(self, plan: Roadmap) -> Change {
@@ -106,8 +149,10 @@ pub fn TeamDraft.change(self, plan: Roadmap) -> Change {
   }
 
   staffing.resizes.sort_by(resize => resize.from)
+  var loans = List<Loan>()
+  for at, draft in @loans_left(plan) { loans.push(draft.loan(at + 1)) }
   id = if @id is some(known) and plan.team(known) is not none { known } else { plan.unused_id() }
-  :put_team(id, name_or(@name, "New team"), staffing, plan.team(id)?.loans else [])
+  :put_team(id, name_or(@name, "New team"), staffing, loans)
 }
 
 fn name_or(typed: Str, default: Str) -> Text {

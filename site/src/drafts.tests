@@ -1,9 +1,10 @@
-import ./helpers { core, date, first_quarter, work }
+import ./helpers { core, date, first_quarter, loan, web, work }
 
 fn sample() -> Roadmap {
   var team = core(2, [work(1, 5, 1, "01-04"), work(2, 7, 3, "01-09", promised: "02-06")])
   team.staffing.resizes.push(Resize { from: date("02-01"), size: 0 })
-  first_quarter([team], newcomer: 2)
+  team.loans = [loan(2, 101, "02-06", "02-09"), loan(1, 101, "01-04", "01-04")]
+  first_quarter([team, web(1, [])], newcomer: 2)
 }
 
 fn draft_of(id: Id) -> WorkDraft {
@@ -36,4 +37,18 @@ test "a team can't have two sizes from one date" {
   draft.add_resize()
   draft.resizes[1].from = date("02-01")
   expect draft.change(sample()) fails Problem { message: "Two changes have the same date." }
+}
+
+test "a loan needs its people and believable dates, in order" {
+  var draft = TeamDraft.existing(sample().teams[0])
+  good = copy draft.loans[1]
+  for spoiled in [
+    LoanDraft { ..good, people: none },
+    LoanDraft { ..good, first: none },
+    LoanDraft { ..good, last: Date { year: 2100, month: 1, day: 4 } },
+    LoanDraft { ..good, first: date("01-05") },
+  ] {
+    draft.loans[1] = spoiled
+    expect draft.change(sample()) fails Problem { .. }
+  }
 }

@@ -39,7 +39,7 @@ live deletion: Change? = if @work?.id is some(id) {
 
 // If another tab deletes what's being edited, its id may go to the next thing that's added. So the
 // form gives the id up, and saving it then adds something new. It gives up a wait for deleted work
-// too, which doesn't count as a change to the form.
+// too, and a loan to a deleted team, neither of which counts as a change to the form.
 task give_up_deleted_id {
   restart on plan.saved
 
@@ -53,6 +53,9 @@ task give_up_deleted_id {
   if edit @team is some(draft) and draft.id is some(id) and plan.saved.team(id) is none {
     draft.id = none
   }
+
+  if edit @team is some(draft) { draft.loans = draft.loans_left(plan.saved) }
+  if edit @untouched.1 is some(draft) { draft.loans = draft.loans_left(plan.saved) }
 }
 
 fn change() -> Change? {
@@ -104,7 +107,7 @@ fn changed_elsewhere() -> Text? {
 
   if @team?.id is some(id) {
     now = TeamDraft.existing(try plan.saved.team(id))
-    if now != @untouched.1 { return now.name }
+    if not now.is_like(try @untouched.1) { return now.name }
   }
 
   none

@@ -1,6 +1,6 @@
 import json
 import test_tabs { css, open_tab }
-import ./helpers { date }
+import ./helpers { date, loan }
 import ./roadmap { Change, Initiative, Place }
 import ./staffing { Resize, Staffing }
 import ./pages { click_each, names, open, result, sample }
@@ -51,7 +51,13 @@ fn outside_changes() -> List<Change> {
     :put(b(), Place { team: 100, rank: 1 }, true),
     :put_team(101, "Z", Staffing { size: 1 }, []),
     :put_team(101, "Web", Staffing { size: 2 }, []),
-    :put_team(101, "Web", Staffing { size: 1, resizes: [Resize { from: date("02-01"), size: 0 }] }, []),
+    :put_team(
+      101,
+      "Web",
+      Staffing { size: 1, resizes: [Resize { from: date("02-01"), size: 0 }] },
+      [],
+    ),
+    :put_team(101, "Web", Staffing { size: 1 }, [loan(1, 100, "01-11", "01-22")]),
     :shift(3, :start, 1),
     :keep_newcomer,
     :remove(3),

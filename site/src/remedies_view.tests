@@ -1,7 +1,8 @@
 import test_tabs { css }
 import ./cases
 import ./helpers { core, date, first_quarter, work }
-import ./pages { headline, open, result, sample }
+import ./pages { headline, loans, open, result, sample }
+import ./roadmap { Initiative }
 
 with test_tabs
 
@@ -74,4 +75,24 @@ test "nothing is said to be missing if there are offers, or the newcomer harms o
   expect not open(sample()).is_visible("None found.")
   tab = open(first_quarter([core(1, [work(1, 5, 1, "01-04", promised: "01-05")])], newcomer: 1))
   expect headline(tab) == "A misses only its own promise" and tab.count(css(".remedies")) == 0
+}
+
+test "a loan is part of the plan with the newcomer and without, and no offer changes it" {
+  var plan = cases.lending()
+  plan.teams[0].initiatives.insert(0, Initiative { ..work(3, 8, 2, "01-11"), name: "SSO" })
+  plan.newcomer = 3
+  tab = open(plan)
+  expect result(tab, "SSO") == "Jan 14"
+  expect tab.texts(css("[data-trouble] li > *"))
+    == ["API", "2 workdays late", "Promised for Jan 29. Ends Feb 2 instead of Jan 29."]
+  expect headline(tab) == "SSO breaks 1 promise"
+  expect tab.texts(css(".remedies b"))
+    == ["Move it down to rank 2", "Start it on Feb 1", "Add 1 person to the team from Jan 11"]
+  tab.click(css(".remedies button:last-child"))
+  expect result(tab, "API") == "Jan 29, Just in time"
+  expect loans(tab, "Backend") == ["Lends 2 to Web, Jan 11 – Jan 22"]
+  tab.click("Edit team Backend")
+  expect tab.value("From, change 1") == "2027-01-11" and tab.value("People, change 1") == "5"
+  expect ["People", "First day", "Last day"].map(field => tab.value("{field}, loan 1"))
+    == ["2", "2027-01-11", "2027-01-22"]
 }
