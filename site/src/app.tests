@@ -126,3 +126,18 @@ test "the page copes with a promise at the end of the century" {
   tab.press_in("Start of Work 0.0", "right")
   expect result(tab, "Work 0.0") == "Jan 27, 22 workdays early"
 }
+
+test "the page copes with a thousand loans, and a team of more than 999" {
+  set_time_limit(120s)
+  var plan = large()
+  for edit team in plan.teams[1..] {
+    team.staffing.size = 999
+    team.loans = List.filled(333, loan(3, 200, "01-04", "01-08"))
+  }
+
+  tab = open(plan)
+  expect tab.texts(css(".team .title small"))[..2] == ["8 to 3005 people", "0 to 999 people"]
+  expect tab.count(css(".loans li")) == 1998 and tab.count(css(".loans .warning")) == 0
+  tab.press_in("Start of Work 0.0", "right")
+  expect result(tab, "Work 0.0") == "Jan 27, 22 workdays early"
+}

@@ -1,17 +1,17 @@
 // Where people work, once the teams' loans are counted.
+import time { Date }
 import ./roadmap { Id, Loan, Team }
 import ./workdays { Day, Span }
 
-fn is_running(loan: Loan, day: Day) -> Bool {
-  workdays.on_or_after(loan.first) <= day <= workdays.on_or_before(loan.last)
-}
+fn is_running(loan: Loan, date: Date) -> Bool { loan.first <= date <= loan.last }
 
 // The people that each of a team's loans takes on a day. A team can't give more than it has, so the
 // loans are filled in order, and only from its own people.
 fn lent_on(team: Team, day: Day) -> List<Size> {
+  date = workdays.date_of(day)
   var lent = List<Size>(), at_home = team.staffing.size_on(day)
   for loan in team.loans {
-    people = if is_running(loan, day) { min(loan.people, at_home) } else { 0 }
+    people = if is_running(loan, date) { min(loan.people, at_home) } else { 0 }
     lent.push(people)
     at_home -= people
   }
@@ -54,7 +54,7 @@ pub fn listed(teams: [Team], chart: Span) -> List<Listing> {
   for team in teams {
     by_day = List.filled_by(chart.size(), offset => lent_on(team, chart.first + offset))
     for at, loan in team.loans {
-      days = chart.map(day => day).filter(day => is_running(loan, day))
+      days = chart.map(day => day).filter(day => is_running(loan, workdays.date_of(day)))
       if days.is_empty() { continue }
       listings.push(Listing {
         loan,
