@@ -49,6 +49,12 @@ pub fn on_teams(plan: Roadmap, chart: Span) -> List<Impact> {
       and impact.after.span == forecast.span_for(plan.initiatives(), chart)
   }
 
+  // Each team has the people who work for it, given the loans, with the newcomer and without.
+  claim every index, impact in result {
+    lending.are_sizes_of(impact.after.sizes(), plan.teams, index, impact.after.span)
+      and impact.before.sizes() == impact.after.sizes()
+  }
+
   // Work waits for the finishes that these same forecasts give, with the newcomer and without.
   claim forecast.agree_on_waits(result.map(impact => impact.after))
   claim forecast.agree_on_waits(result.map(impact => impact.before))

@@ -24,6 +24,12 @@ pub fn on_or_before(date: Date) -> Day {
 }
 
 pub fn date_of(day: Day) -> Date {
+  // A working day falls among the dates just as it does among the days that they stand for.
+  claim every other: Date {
+    (other <= result) == (on_or_after(other) <= day)
+      and (result <= other) == (day <= on_or_before(other))
+  }
+
   Date.from_day_number(day.floor_div(5) * 7 + day.floor_mod(5) - 3)
 }
 
