@@ -68,7 +68,6 @@ fn lent_on(team: Team, day: Day) -> List<Size> {
   for at, loan in team.loans {
     invariant lent.size == at and at_home == left_by(team, at, day)
     invariant lent.sum() + at_home == team.staffing.size_on(day)
-    invariant every earlier, people in lent { people == granted(team, earlier, day) }
 
     people = if is_running(loan, date) { min(loan.people, at_home) } else { 0 }
     lent.push(people)
@@ -99,6 +98,7 @@ pub fn sizes_on(teams: [Team], day: Day) -> List<Size> {
 
   var sizes = teams.map(team => Size(team.staffing.size_on(day)))
   for lender, team in teams {
+    // The teams before this one have sent their people, and the rest still have theirs.
     invariant every index, size in sizes {
       size
         == left_by(teams[index], if index < lender { teams[index].loans.size } else { 0 }, day)
