@@ -20,6 +20,7 @@ It's a web page with no server, written in Stet. Stet's pages are experimental, 
 - **Drag a row's handle** to rank it, or to give it to another team. Space and the arrows do that too.
 - **Click an initiative's name** to edit it, and **a team's size** to enter hires, leavers and holidays.
 - **Waits for**, in an initiative's form, chooses the work that has to finish first. Click or type to find it, and remove it with its × or Backspace. A choice that would make a circle is refused, with the circle spelled out.
+- **Lend people**, in a team's form, sends some of its people to another team from one date to another. Edit or remove a loan in the lender's form.
 - A bar is as thick as the people on it. Point at a thin or dotted part to see what took them, at a hatched part to see what it's still waiting for, or at a team's strip to see how many are busy. Each one's form says the same in words.
 
 The roadmap is saved in the browser, and can be downloaded, opened and printed. Undo lasts until you leave the page, or another tab changes the roadmap. Leaving asks first if a form is half filled, or the browser couldn't save.
@@ -57,23 +58,32 @@ The brief left these open, and this is what the page does:
 - A browser that's killed can lose its last minute of saves. If what's saved can't be read, the page shows the example, and the next change sets the old text aside in the browser's storage, as "roadmap.unread".
 - If another tab deletes what an open form is editing, saving that form adds it as something new. If it changes it, the form asks before it saves or deletes.
 - If another tab deletes work that an open form waits for, the form drops that wait. If its change would make the form's waits a circle, the form says so and won't save. If it opens another roadmap, an unsaved wait may come to name other work, which the form shows.
-- Dates are from 2000 to 2099, a team has up to 999 people, and an effort is up to 99,999 person-days. Dates that are decades apart make a large roadmap slow to edit, and thousands of waits about halve its speed.
+- If another tab deletes a team that an open form lends to, the form drops that loan. If it opens another roadmap, an unsaved loan may come to name another team, which the form shows.
+- Dates are from 2000 to 2099, a team has up to 999 people of its own, and an effort is up to 99,999 person-days. Dates that are decades apart make a large roadmap slow to edit. Thousands of waits, or a hundred loans, about halve its speed, and with a thousand loans an edit takes about a second.
 
 ## What's proved
 
-These hold for any teams, initiatives and waits. The claims are in site/src.
+These hold for any teams, initiatives, waits and loans. The claims are in site/src.
 
-**The schedule** (sharing.stet, waiting.stet, forecast.stet, staffing.stet)
+**Who works where** (lending.stet, staffing.stet, impact.stet)
+
+- A team's own people on a day are the size that was set most recently.
+- On each of its working days, a loan gets the people that it asks for, or as many of the lender's own as its earlier loans leave. A team's size is its own people, less those that it lends, plus those that it borrows.
+- On every day, the teams' sizes add up to their own people. So nobody is counted twice, made up or lost.
+- Outside its dates, taking a loan away changes no team's size. On a day with no loans, each team has just its own people.
+- The forecasts use those sizes, with the newcomer and without.
+
+**The schedule** (sharing.stet, waiting.stet, forecast.stet)
 
 - At the end of any day of the forecast, the person-days that an initiative has had, plus those left, are exactly its effort. It has a finish date exactly when it gets them all, and that's the last day on which it has anyone.
-- A team never gives more than its size on that day, which is the size that was set most recently.
+- A team never gives more than its size on that day.
 - Nothing has anyone on a day unless everything that it waits for, in any team, finished on an earlier day.
 - Nothing gets people before its start, over its limit, or after it's done. If it isn't waiting, and gets fewer than it could use, nobody in its team is idle and nothing ranked lower has anyone.
 - Every team's forecast has the same days. They cover the chart and every start, and end 260 working days after the roadmap's latest start, promise or day of the chart.
 
 **The chart's numbers** (bars.stet)
 
-- Every initiative has a bar, in order of rank. Its people, and the numbers written on it, are the schedule's for those days. Its shadow is the schedule's without the newcomer. A lane's sizes are the team's.
+- Every initiative has a bar, in order of rank. Its people, and the numbers written on it, are the schedule's for those days. Its shadow is the schedule's without the newcomer. A lane's sizes are those of its team's forecast.
 - What was done before the chart, what's in the bar and the "person-days left" add up to the effort. Some are left exactly when the work doesn't finish by the chart's last day.
 - A lane keeps rules 2 and 3 by its own numbers, on each day of the chart, with waiting work counted as unable to use people.
 
@@ -87,9 +97,9 @@ These hold for any teams, initiatives and waits. The claims are in site/src.
 
 **Where the proofs stop**
 
-- They begin at working days. They take as given how a date becomes one, and so on which day a change of size begins, and how a span's days are counted.
+- They begin at working days. They take as given how a date becomes one, and so on which day a change of size begins, on which a loan begins and ends, and how a span's days are counted.
 - They end at numbers and lists. No claim covers what's drawn or worded from those, or that the page passes in the right roadmap and quarter (shown.stet).
-- Most are about calls that return. Some indexes and ranges are checked at run time, such as that a lane's days are within its forecast, and that a forecast is given no wait for missing work.
+- Most are about calls that return. Some indexes and ranges are checked at run time, such as that a lane's days are within its forecast, and that a forecast is given no wait for missing work, and sends nobody to a missing team.
 
 ## What's checked at run time
 
@@ -97,15 +107,18 @@ Each way to spare the other promises is tried on the roadmap before it's offered
 
 ## What's only tested
 
-site/src/model.tests follows the rules slowly on a calendar, without the program's functions. It's compared with the program on small generated teams, which have holidays, nobody at all, work with no promise, and work that began before the chart or outlasts the forecast. It's also compared on pairs of such teams, with waits in any direction.
+site/src/model.tests follows the rules slowly on a calendar, without the program's functions. It's compared with the program on small generated teams, which have holidays, nobody at all, work with no promise, and work that began before the chart or outlasts the forecast. It's also compared on pairs of such teams, with waits in any direction, and with a third team and loans among them, which may overlap or ask for too many.
 
 - Turning dates into working days and quarters. That's tested for every date that's allowed.
 - All that's drawn or put into words, including the "Unfinished" mark and the headline's words and counts. Page tests read those back. They compare the outlines and marks with the model, and the words with schedules that were worked out by hand.
 - Which days a bar's labels and its overrun cover, and what it's said to be behind or waiting for. The model checks those.
-- That a harmful newcomer gets an offer if there are no waits, that an offer changes only what it says, that extra people cost no promise themselves, and that an offer is the mildest of its kind, within the limit on cuts. The model judges those. The search tries one change at a time, so it can miss a combination that's cheaper.
+- Which loans have a line on the chart, and on how many days each is said to be short.
+- That a harmful newcomer gets an offer if there are no waits, that an offer changes only what it says, and so no loan, that extra people cost no promise themselves, and that an offer is the mildest of its kind, within the limit on cuts. The model judges those. The search tries one change at a time, so it can miss a combination that's cheaper.
 - That turning to another quarter changes no finish date, and no broken promise.
 - Dragging, the forms, undo, saving, files, leaving the page, today's date and two tabs at once. Of all those, it's only proved that a new id isn't in use, and that deleting work takes from a team just that work and the waits for it.
 - Rule 6. New waits are checked on every edit, and all of them whenever a roadmap is read. Those checks are compared with a plain one, over generated edits.
+- That no edit, file or other tab leaves a loan to a missing team or to the lender.
+- Rule 8. The schedules and offers that were tested before there were loans are still tested, with the same answers.
 
 ## Stet's parts
 
@@ -114,4 +127,5 @@ The page uses the look, extra/sortable and its dragging, extra/undo, combobox's 
 - extra/data_table, since the chart's rows are ordered by dragging, and the report is a few sentences.
 - extra/zoomable, since a quarter always fits the width, and a drag has to move a bar.
 - extra/panes, since the report moves under the chart in a narrow window, and the page scrolls as a whole.
+- combobox for a loan's borrower, which is a plain select of a few teams, as an initiative's team is.
 - tabs, since there's one screen.
