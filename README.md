@@ -63,12 +63,13 @@ The brief left these open, and this is what the page does:
 
 ## What's proved
 
-These hold for any teams, initiatives, waits and loans. The claims are in site/src.
+These hold for any teams, initiatives, waits and loans, within the limits under "Where the proofs stop". The *forecast* is the day-by-day schedule that the chart and the report are read from, and a *lane* is one team's part of the chart. The claims are in site/src.
 
 **Who works where** (lending.stet, staffing.stet, impact.stet)
 
-- A team's own people on a day are the size that was set most recently.
-- On each of its working days, a loan gets the people that it asks for, or as many of the lender's own as its earlier loans leave. A team's size is its own people, less those that it lends, plus those that it borrows.
+- A team's own people on a day are given by its latest change of size up to that day, or else by the size that it begins with.
+- On each of its working days, a loan gets the people that it asks for, if the lender has enough of its own. Otherwise it gets those who are left after the loans above it in the lender's form.
+- A team's size is its own people, less those that it lends, plus those that it borrows.
 - On every day, the teams' sizes add up to their own people. So nobody is counted twice, made up or lost.
 - Outside its dates, taking a loan away changes no team's size. On a day with no loans, each team has just its own people.
 - The forecasts use those sizes, with the newcomer and without.
@@ -83,23 +84,26 @@ These hold for any teams, initiatives, waits and loans. The claims are in site/s
 
 **The chart's numbers** (bars.stet)
 
-- Every initiative has a bar, in order of rank. Its people, and the numbers written on it, are the schedule's for those days. Its shadow is the schedule's without the newcomer. A lane's sizes are those of its team's forecast.
+- Every initiative has a bar, in order of rank. Its people on each day, and any number written on it, match the forecast. Its shadow matches the forecast without the newcomer.
+- A lane's size on each day matches the forecast. Its totals, such as "60 of 236 person-days used", are only tested.
 - What was done before the chart, what's in the bar and the "person-days left" add up to the effort. Some are left exactly when the work doesn't finish by the chart's last day.
-- A lane keeps rules 2 and 3 by its own numbers, on each day of the chart, with waiting work counted as unable to use people.
+- On each day, a lane's bars have no more people than its size. A bar has people only if those above it have all that they can use, and work that's waiting can use none.
 
 **Promises and blame** (forecast.stet, impact.stet, crowding.stet, report.stet)
 
-- A promise is late exactly when there's work left on its day. The days early or late are those between the promise and the finish. The days that it's "over" are those from the promise to the forecast's end, when some effort is still left.
-- In a team where nothing waits, and so in a roadmap with no waits, a newcomer never brings a finish forward, and moves only work that ranks below it in its own team.
-- A promise is broken exactly when it's late, and wouldn't be with just the newcomer, and the waits for it, taken out. It's "already late, now later" exactly when it would be late anyway, and ends later with the newcomer. Beyond the forecast, "later" means with more effort left.
-- Every other initiative is under the heading of the report that fits it, if any, and under no other. So work that ends sooner is never blamed on the newcomer. With a newcomer, the headline is bad news exactly when it misses its own promise, breaks another or makes a late one later.
-- Work has a wait to name exactly when something that it waits for is unfinished on the morning of its start. No other wait finishes later, or ties and is higher on the chart.
+- A promise is late exactly when there's work left on its day. The days early or late are those between the promise and the finish. Work that outlasts the forecast is "over" so many days late, counted from the promise to the forecast's end.
+- If none of a team's work waits, a newcomer makes none of it end sooner. It can delay that work only if it's in the same team, and ranks above it.
+- A promise is broken exactly when it's late, and wouldn't be if the newcomer were dropped. It's "already late, now later" exactly when it would be late anyway, and ends later with the newcomer.
+- Every other initiative is under the heading of the report that fits it, if any, and under no other. So work that ends sooner is never blamed on the newcomer.
+- With a newcomer, the headline is marked as bad news, which the page shows in red, exactly when the newcomer misses its own promise, breaks another or makes a late one later. The headline's words are only tested.
+- The report has a "Waits for" name exactly when something that the work waits for is unfinished on the morning of its start. It's the one that finishes last, or on a tie the highest on the chart.
 
 **Where the proofs stop**
 
 - They begin at working days. They take as given how a date becomes one, and so on which day a change of size begins, on which a loan begins and ends, and how a span's days are counted.
+- They see no further than the forecast. For work that outlasts it, "later" means with more effort left at its end. So if late work gets nobody in the forecast, with the newcomer or without, a real delay to it isn't blamed on the newcomer.
 - They end at numbers and lists. No claim covers what's drawn or worded from those, or that the page passes in the right roadmap and quarter (shown.stet).
-- Most are about calls that return. Some indexes and ranges are checked at run time, such as that a lane's days are within its forecast, and that a forecast is given no wait for missing work, and sends nobody to a missing team.
+- They say that an answer is right, but mostly not that there will be one. A wait for missing work, people lent to a missing team or a day outside the forecast would stop the calculation with an error.
 
 ## What's checked at run time
 
@@ -112,6 +116,7 @@ site/src/model.tests follows the rules slowly on a calendar, without the program
 - Turning dates into working days and quarters. That's tested for every date that's allowed.
 - All that's drawn or put into words, including the "Unfinished" mark and the headline's words and counts. Page tests read those back. They compare the outlines and marks with the model, and the words with schedules that were worked out by hand.
 - Which days a bar's labels and its overrun cover, and what it's said to be behind or waiting for. The model checks those.
+- A team's person-days, its range of sizes and how many of its people are busy.
 - Which loans have a line on the chart, and on how many days each is said to be short.
 - That a harmful newcomer gets an offer if there are no waits, that an offer changes only what it says, and so no loan, that extra people cost no promise themselves, and that an offer is the mildest of its kind, within the limit on cuts. The model judges those. The search tries one change at a time, so it can miss a combination that's cheaper.
 - That turning to another quarter changes no finish date, and no broken promise.
