@@ -68,7 +68,7 @@ These hold for any teams, initiatives, waits and loans, within the limits under 
 **Who works where** (lending.stet, staffing.stet, impact.stet)
 
 - A team's own people on a day are given by its latest change of size up to that day, or else by the size that it begins with.
-- On each of its working days, a loan gets the people that it asks for, if the lender has enough of its own. Otherwise it gets those who are left after the loans above it in the lender's form.
+- On each of its working days, a loan gets the people that it asks for, or all of the lender's own who are left, if that's fewer. A team's loans are filled in the order of its form.
 - A team's size is its own people, less those that it lends, plus those that it borrows.
 - On every day, the teams' sizes add up to their own people. So nobody is counted twice, made up or lost.
 - Outside its dates, taking a loan away changes no team's size. On a day with no loans, each team has just its own people.
@@ -101,9 +101,9 @@ These hold for any teams, initiatives, waits and loans, within the limits under 
 **Where the proofs stop**
 
 - They begin at working days. They take as given how a date becomes one, and so on which day a change of size begins, on which a loan begins and ends, and how a span's days are counted.
-- They see no further than the forecast. For work that outlasts it, "later" means with more effort left at its end. So if late work gets nobody in the forecast, with the newcomer or without, a real delay to it isn't blamed on the newcomer.
+- They see no further than the forecast. For work that outlasts it, "later" means with more effort left at its end. So if late work gets nobody in the forecast even without the newcomer, a real delay to it isn't blamed on the newcomer.
 - They end at numbers and lists. No claim covers what's drawn or worded from those, or that the page passes in the right roadmap and quarter (shown.stet).
-- They say that an answer is right, but mostly not that there will be one. A wait for missing work, people lent to a missing team or a day outside the forecast would stop the calculation with an error.
+- They say that an answer is right, but mostly not that there will be one. A wait for missing work, people lent to a missing team or a chart that's outside the forecast would stop the calculation with an error.
 
 ## What's checked at run time
 
