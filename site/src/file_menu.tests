@@ -44,6 +44,15 @@ test "replacing one's own work asks first, and can be undone" {
   expect names(tab) == "A B C D"
 }
 
+test "the question before replacing says what ends the chance to undo it" {
+  tab = pages.open(sample())
+  choose(tab, "Load the example")
+  expect tab.is_visible(
+    "You can undo this until you leave the page, or change the roadmap in another tab. "
+      + "To keep the roadmap, download it first."
+  )
+}
+
 test "a visitor can clear the example, and plan from nothing" {
   tab = open_tab("/")
   tab.click("Start your own")

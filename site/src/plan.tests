@@ -1,7 +1,8 @@
 import json
 import test_tabs { BrowserTab, css, open_blank_tab, open_tab, role }
-import ./helpers { work }
+import ./helpers { core, first_quarter, work }
 import ./pages { Edit, click_each, headline, make, names, open, result, sample }
+import ./roadmap { Initiative, Team }
 
 with test_tabs
 
@@ -158,4 +159,33 @@ test "the quarter outlasts a reload, and Undo turns back to where the change was
   expect tab.is_visible("Q2 2027")
   click_each(tab, ["Drop it", "Next quarter", "Undo"])
   expect tab.is_visible("Q2 2027") and open_tab("/").is_visible("Q2 2027")
+}
+
+// Clicks for as long as the button is enabled, and returns how many clicks that took.
+fn click_to_the_end(tab: BrowserTab, button: Str) -> Int {
+  var clicks = 0
+  while tab.is_enabled(button) {
+    tab.click(button)
+    clicks += 1
+  }
+
+  clicks
+}
+
+test "a replaced roadmap comes back, however many changes have followed" {
+  set_time_limit(10m)
+  presses = each(200, 1500)
+  api = Initiative { ..work(1, 60, 4, "01-04"), name: "API" }
+  tab = open(first_quarter([Team { ..core(4, [api]), name: "Backend" }]))
+  click_each(tab, ["More", "Load the example", "Replace"])
+  tab.focus("Start of Data export")
+  for press in 0..presses {
+    tab.press(if press % 2 == 0 { "right" } else { "left" })
+  }
+
+  edited = tab.stored(:local, "roadmap")
+  expect click_to_the_end(tab, "Undo") == presses + 1
+  expect tab.texts(css(".lane h2")) == ["Backend"] and names(tab) == "API"
+  expect click_to_the_end(tab, "Redo") == presses + 1
+  expect tab.stored(:local, "roadmap") == edited
 }
