@@ -1,18 +1,13 @@
 import json
 import test_tabs { BrowserTab, css, open_tab }
 import ./cases
-import ./pages { headline, names, sample }
+import ./pages { headline, names, open_file, sample }
 
 with test_tabs
 
 fn choose(tab: BrowserTab, item: Str) {
   tab.click("More")
   tab.click(item)
-}
-
-fn open_file(tab: BrowserTab, contents: [u8]) {
-  tab.add_file("plan.json", "application/json", contents)
-  tab.type("Open a roadmap", "plan.json")
 }
 
 test "a downloaded roadmap opens in another browser" {

@@ -102,3 +102,8 @@ fn save_a_name(tab: BrowserTab, form: Str) {
   tab.type("Name", "Z")
   tab.click("Save")
 }
+
+pub fn open_file(tab: BrowserTab, contents: [u8]) {
+  tab.add_file("plan.json", "application/json", contents)
+  tab.type("Open a roadmap", "plan.json")
+}

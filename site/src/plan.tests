@@ -1,7 +1,7 @@
 import json
 import test_tabs { BrowserTab, css, open_blank_tab, open_tab, role }
 import ./helpers { core, first_quarter, work }
-import ./pages { Edit, click_each, headline, make, names, open, result, sample }
+import ./pages { Edit, click_each, headline, make, names, open, open_file, result, sample }
 import ./roadmap { Initiative, Team }
 
 with test_tabs
@@ -188,4 +188,35 @@ test "a replaced roadmap comes back, however many changes have followed" {
   expect tab.texts(css(".lane h2")) == ["Backend"] and names(tab) == "API"
   expect click_to_the_end(tab, "Redo") == presses + 1
   expect tab.stored(:local, "roadmap") == edited
+}
+
+fn on_screen(tab: BrowserTab) -> List<Text> { tab.texts(css("h1, .title, .result")) }
+
+test "Undo and Redo retrace every change of a long visit, saved or not" {
+  set_time_limit(10m)
+  tab = open(sample())
+  var seen: List<List<Text>> = [on_screen(tab)]
+  for round, kind in Edit.all {
+    tab.set_storage_full(round % 3 == 1)
+    for _ in 0..20 {
+      tab.press_in("Start of D", "left")
+      seen.push(on_screen(tab))
+    }
+
+    click_each(tab, ["Next quarter", "Previous quarter", "Edit C", "Cancel"])
+    make(tab, kind)
+    seen.push(on_screen(tab))
+    open_file(tab, json.encode(sample()))
+    if kind != :start_blank { tab.click("Replace") }
+    seen.push(on_screen(tab))
+  }
+
+  for (button, route) in [("Undo", seen.reversed()), ("Redo", seen)] {
+    for expected in route[1..] {
+      tab.click(button)
+      expect on_screen(tab) == expected
+    }
+
+    expect tab.is_disabled(button)
+  }
 }
