@@ -23,7 +23,7 @@ It's a web page with no server, written in Stet. Stet's pages are experimental, 
 - **Lend people**, in a team's form, sends some of its people to another team from one date to another. Edit or remove a loan in the lender's form.
 - A bar is as thick as the people on it. Point at a thin or dotted part to see what took them, at a hatched part to see what it's still waiting for, or at a team's strip to see how many are busy. Each one's form says the same in words.
 
-The roadmap is saved in the browser, and can be downloaded, opened and printed. Undo lasts until you leave the page, or another tab changes the roadmap. Leaving asks first if a form is half filled, or the browser couldn't save.
+The roadmap is saved in the browser, and can be downloaded, opened and printed. Undo and Redo have no limit on steps, and last until you leave the page, or another tab changes the roadmap. Leaving asks first if a form is half filled, or the browser couldn't save.
 
 ## The rules
 
@@ -35,6 +35,7 @@ The roadmap is saved in the browser, and can be downloaded, opened and printed. 
 6. No edit, Undo, file or other tab leaves a roadmap with a circle of waits, or a wait for missing work.
 7. On a loan's working days, its people work for the borrower, by its ranks, and not for their own team, even if they're idle. Outside its dates, a loan changes no team's people.
 8. A roadmap with no loans has the schedule and the offers that it had before there were loans.
+9. Until you leave the page or another tab changes the roadmap, Undo can take back every change.
 
 The brief left these open, and this is what the page does:
 

@@ -52,7 +52,8 @@ action open(file: File) {
 action replace_with(other: Roadmap) {
   queue if running
 
-  detail = "You can undo this until you leave the page. To keep the roadmap, download it first."
+  detail = "You can undo this until you leave the page, or change the roadmap in another tab. "
+    + "To keep the roadmap, download it first."
   if not plan.has_own_work
       or await dialog.confirm("Replace this roadmap?", detail: detail, accept: "Replace") {
     plan.apply(:replace_all(other))

@@ -105,5 +105,6 @@ fn save_a_name(tab: BrowserTab, form: Str) {
 
 pub fn open_file(tab: BrowserTab, contents: [u8]) {
   tab.add_file("plan.json", "application/json", contents)
+  tab.click("Open a roadmap")
   tab.type("Open a roadmap", "plan.json")
 }

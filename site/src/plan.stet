@@ -10,7 +10,9 @@ import ./workdays { PlanDate, Quarter }
 
 pub var today = local_today()
 var quarter_at_load = Quarter.around(local_today())
-var history = History<Roadmap>.new(max_steps: 200)
+
+// The oldest step may hold the only copy of a roadmap that was replaced, so none is forgotten.
+var history = History<Roadmap>.new(max_steps: Size.largest())
 
 live store = storage.slot(
   "roadmap",

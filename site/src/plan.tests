@@ -161,33 +161,40 @@ test "the quarter outlasts a reload, and Undo turns back to where the change was
   expect tab.is_visible("Q2 2027") and open_tab("/").is_visible("Q2 2027")
 }
 
-// Clicks for as long as the button is enabled, and returns how many clicks that took.
-fn click_to_the_end(tab: BrowserTab, button: Str) -> Int {
-  var clicks = 0
-  while tab.is_enabled(button) {
-    tab.click(button)
-    clicks += 1
-  }
-
-  clicks
+fn backend() -> Roadmap {
+  api = Initiative { ..work(1, 60, 4, "01-04"), name: "API" }
+  first_quarter([Team { ..core(4, [api]), name: "Backend" }])
 }
 
-test "a replaced roadmap comes back, however many changes have followed" {
-  set_time_limit(10m)
-  presses = each(200, 1500)
-  api = Initiative { ..work(1, 60, 4, "01-04"), name: "API" }
-  tab = open(first_quarter([Team { ..core(4, [api]), name: "Backend" }]))
-  click_each(tab, ["More", "Load the example", "Replace"])
-  tab.focus("Start of Data export")
+// Backend has just been replaced. This nudges a bar to and fro, and then undoes and redoes it all.
+fn expect_backend_to_come_back(tab: BrowserTab, bar: Str, presses: Int) {
+  tab.focus("Start of {bar}")
   for press in 0..presses {
     tab.press(if press % 2 == 0 { "right" } else { "left" })
   }
 
   edited = tab.stored(:local, "roadmap")
-  expect click_to_the_end(tab, "Undo") == presses + 1
+  for _ in 0..presses + 1 { tab.click("Undo") }
+  expect tab.is_disabled("Undo")
   expect tab.texts(css(".lane h2")) == ["Backend"] and names(tab) == "API"
-  expect click_to_the_end(tab, "Redo") == presses + 1
-  expect tab.stored(:local, "roadmap") == edited
+  for _ in 0..presses + 1 { tab.click("Redo") }
+  expect tab.is_disabled("Redo") and tab.stored(:local, "roadmap") == edited
+}
+
+test "a roadmap that the example replaced comes back after 200 more changes" {
+  set_time_limit(5m)
+  tab = open(backend())
+  click_each(tab, ["More", "Load the example", "Replace"])
+  expect_backend_to_come_back(tab, "Data export", 200)
+}
+
+// The example is slow to draw so many times, so this replaces it with less.
+test "a roadmap that a file replaced comes back after 1,500 more changes" {
+  set_time_limit(15m)
+  tab = open(backend())
+  open_file(tab, json.encode(first_quarter([core(1, [work(1, 1, 1, "01-04")])])))
+  tab.click("Replace")
+  expect_backend_to_come_back(tab, "A", 1500)
 }
 
 fn on_screen(tab: BrowserTab) -> List<Text> { tab.texts(css("h1, .title, .result")) }
