@@ -1,6 +1,11 @@
-// The owner's examples of work that waits, and of loans.
+// The owner's examples.
+import time
 import ./helpers { core, first_quarter, loan, web, work }
 import ./roadmap { Initiative, Place, Roadmap, Team }
+import ./staffing { Headcount }
+import ./workdays { PlanDate }
+
+pub const december_first: PlanDate = time.Date { year: 2026, month: 12, day: 1 }
 
 fn called(name: Str, unnamed: Initiative) -> Initiative { Initiative { ..unnamed, name } }
 
@@ -59,4 +64,14 @@ pub fn lending() -> Roadmap {
     Team { ..core(4, [api]), name: "Backend", loans: [loan(2, 101, "01-11", "01-22")] },
     web(2, [called("UI", work(2, 60, 4, "01-04", promised: "01-29"))]),
   ])
+}
+
+// Old ranks above P, and they have the same start.
+pub fn old_and_promised(size: Headcount, start: PlanDate) -> Roadmap {
+  ranked = [
+    called("Old", work(1, 20, 1, "01-04")),
+    called("P", work(2, 20, 1, "01-04", promised: "01-15")),
+  ]
+
+  first_quarter([core(size, ranked.map(it => Initiative { ..it, start }))])
 }

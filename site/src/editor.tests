@@ -1,9 +1,10 @@
 import json
-import test_tabs { css, open_tab }
+import test_tabs { BrowserTab, css, open_tab }
+import ./cases { december_first, old_and_promised }
 import ./helpers { date, loan }
-import ./roadmap { Change, Initiative, Place }
+import ./roadmap { Change, Initiative, Place, Roadmap }
 import ./staffing { Resize, Staffing }
-import ./pages { click_each, names, open, result, sample }
+import ./pages { click_each, names, open, open_on, result, sample }
 
 with test_tabs
 
@@ -86,4 +87,52 @@ test "a reload asks before it loses a half-filled form" {
   tab.type("From, change 1", "2027-03-29")
   tab.reload()
   expect tab.browser_messages() == ["Leave site?"]
+}
+
+fn warns_of_the_past(tab: BrowserTab) -> Bool {
+  tab.is_visible(
+    "Other work would be rescheduled on days that have already passed, so its dates may be wrong."
+  )
+}
+
+test "deleting finished work asks before it hides a late promise" {
+  tab = open_on(date("01-08"), old_and_promised(1, december_first))
+  expect result(tab, "Old") == "Dec 28, 2026" and result(tab, "P") == "Jan 25, 6 workdays late"
+  click_each(tab, ["Edit Old", "Delete"])
+  expect warns_of_the_past(tab)
+  tab.click("Cancel")
+  expect names(tab) == "Old P" and result(tab, "P") == "Jan 25, 6 workdays late"
+  expect tab.stored(:local, "roadmap") == json.encode(old_and_promised(1, december_first))
+  click_each(tab, ["Delete", "Delete"])
+  expect names(tab) == "P" and result(tab, "P") == "Dec 28, 2026, 14 workdays early"
+  tab.click("Undo")
+  expect names(tab) == "Old P" and tab.is_disabled("Undo")
+}
+
+test "Delete asks only if other work's people would change before today" {
+  (deleted, size, start, asks) = each(
+    ("P", 1, december_first, false),
+    ("Old", 2, december_first, false),
+    ("Old", 1, date("01-08"), false),
+    ("Old", 1, date("01-07"), true),
+  )
+
+  tab = open_on(date("01-08"), old_and_promised(size, start))
+  click_each(tab, ["Edit {deleted}", "Delete"])
+  expect warns_of_the_past(tab) == asks and (names(tab) == "Old P") == asks
+}
+
+test "dropping the newcomer or deleting a team doesn't ask about the past" {
+  // API, in Backend, held up Web's UI in January.
+  tab = open(Roadmap { ..cases.screens(), newcomer: 1 })
+  click_each(tab, ["Edit API", "Delete"])
+  expect warns_of_the_past(tab)
+  click_each(tab, ["Cancel", "Cancel"])
+  if each(true, false) {
+    tab.click("Drop it")
+  } else {
+    click_each(tab, ["Edit team Backend", "Delete"])
+  }
+
+  expect names(tab) == "UI Docs" and not warns_of_the_past(tab)
 }

@@ -1,6 +1,8 @@
 // What the page tests share.
+import clock { FakeClock }
 import json
 import test_tabs { BrowserTab, css, open_blank_tab }
+import time { Date }
 import ./helpers { core, first_quarter, web, work }
 import ./roadmap { Roadmap }
 
@@ -26,6 +28,11 @@ pub fn open(plan: Roadmap) -> BrowserTab {
   tab.resize(1400, 1000)
   tab.visit("/")
   tab
+}
+
+// Opens it at noon on a date. Otherwise today is March 1.
+pub fn open_on(today: Date, plan: Roadmap) -> BrowserTab {
+  with Clock = FakeClock { ms: (24h * today.day_number() + 12h).ms() } { open(plan) }
 }
 
 // Part of the chart's row for the initiative with this name.
