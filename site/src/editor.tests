@@ -1,7 +1,8 @@
 import json
 import test_tabs { BrowserTab, css, open_tab }
 import ./cases { december_first, old_and_promised }
-import ./helpers { date, loan }
+import ./helpers { Pool, Several, When, date, first_quarter, loan, pooled }
+import ./model
 import ./roadmap { Change, Initiative, Place, Roadmap }
 import ./staffing { Resize, Staffing }
 import ./pages { click_each, names, open, open_on, result, sample }
@@ -135,4 +136,23 @@ test "dropping the newcomer or deleting a team doesn't ask about the past" {
   }
 
   expect names(tab) == "UI Docs" and not warns_of_the_past(tab)
+}
+
+test "no deletion rewrites the past unasked, whatever the waits, the loans and the day" (
+  pool: Pool,
+  pick: Several,
+  today: When,
+) {
+  set_time_limit(5m)
+  plan = first_quarter(pooled(pool))
+  deleted = plan.initiatives().get(pick % max(plan.initiatives().size, 1)) else return
+  tab = open_on(today.date(), plan)
+  click_each(tab, ["Edit {deleted.name}", "Delete"])
+  expect warns_of_the_past(tab) == model.shaped_the_past(plan.teams, deleted.id, today.date())
+  if warns_of_the_past(tab) {
+    expect tab.stored(:local, "roadmap") == json.encode(plan)
+    tab.click("Delete")
+  }
+
+  expect tab.stored(:local, "roadmap") == json.encode(plan.after(:remove(deleted.id)))
 }

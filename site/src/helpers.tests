@@ -65,7 +65,7 @@ pub data When { day: Several, roll: Roll }
 
 // Most dates are in January, so that generated work competes. The rest are before the chart, around
 // its end, or over a year away.
-fn When.date(self) -> PlanDate {
+pub fn When.date(self) -> PlanDate {
   skipped = match @roll {
     7 => -31
     8 => 440
