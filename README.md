@@ -19,6 +19,7 @@ It's a web page with no server, written in Stet. Stet's pages are experimental, 
 - **Drag a bar** to move its start, or a diamond to move its promise. The arrow keys move either by a day, or with Shift by a week. Escape abandons a drag. On a touch screen, rest a finger on it first.
 - **Drag a row's handle** to rank it, or to give it to another team. Space and the arrows do that too.
 - **Click an initiative's name** to edit it, and **a team's size** to enter hires, leavers and holidays.
+- **Delete**, in an initiative's form, asks first if that would change any other work's people on a day before today. "Drop it" and deleting a team don't ask. The page doesn't record progress, so other edits can rewrite the past too.
 - **Waits for**, in an initiative's form, chooses the work that has to finish first. Click or type to find it, and remove it with its × or Backspace. A choice that would make a circle is refused, with the circle spelled out.
 - **Lend people**, in a team's form, sends some of its people to another team from one date to another. Edit or remove a loan in the lender's form.
 - A bar is as thick as the people on it. Point at a thin or dotted part to see what took them, at a hatched part to see what it's still waiting for, or at a team's strip to see how many are busy. Each one's form says the same in words.

@@ -2,6 +2,7 @@
 import widgets/dialog
 import widgets/toasts
 import ./drafts { TeamDraft, WorkDraft }
+import ./impact
 import ./plan
 import ./roadmap { Change, Id }
 import ./team_form { TeamFields }
@@ -123,10 +124,31 @@ fn may_go_on(accept: Str) -> Bool {
   )
 }
 
+// The page doesn't record progress, so the people that deleted work has had go to other work.
+fn may_delete() -> Bool {
+  was_changed = changed_elsewhere() is not none
+  if not await may_go_on("Delete anyway") { return false }
+  doomed = plan.saved.initiative(@work?.id else return true) else return true
+  if not impact.shaped_the_past(plan.saved, doomed.id, workdays.on_or_after(plan.today)) {
+    return true
+  }
+
+  is_sure = await dialog.confirm(
+    "Delete “{doomed.name}”?",
+    detail: "Other work would be rescheduled on days that have already passed, "
+      + "so its dates may be wrong.",
+    accept: "Delete",
+    is_destructive: true,
+  )
+
+  // Another tab may have changed it while that question was open.
+  is_sure and (was_changed or await may_go_on("Delete anyway"))
+}
+
 action delete() {
   skip if running
 
-  if await may_go_on("Delete anyway") and @deletion is some(removal) and plan.apply(removal) {
+  if await may_delete() and @deletion is some(removal) and plan.apply(removal) {
     what = if @team is none { "the initiative" } else { "the team and its initiatives" }
     close()
     toasts.show("Deleted {what}. You can undo that.")

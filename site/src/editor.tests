@@ -5,6 +5,7 @@ import ./helpers { Pool, Several, When, date, first_quarter, loan, pooled }
 import ./model
 import ./roadmap { Change, Initiative, Place, Roadmap }
 import ./staffing { Resize, Staffing }
+import ./workdays { Quarter }
 import ./pages { click_each, names, open, open_on, result, sample }
 
 with test_tabs
@@ -68,7 +69,7 @@ fn outside_changes() -> List<Change> {
 
 test "a form asks exactly when it would undo another tab's change, and does nothing till then" {
   set_time_limit(120s)
-  tab = open(sample())
+  tab = open_on(date("01-04"), sample())
   tab.click(each("Edit B", "Edit team Web"))
   theirs = json.encode(sample().after(each(outside_changes())))
   tab.store(:local, "roadmap", theirs)
@@ -136,6 +137,28 @@ test "dropping the newcomer or deleting a team doesn't ask about the past" {
   }
 
   expect names(tab) == "UI Docs" and not warns_of_the_past(tab)
+}
+
+test "a change that another tab makes during the question about the past is asked about too" {
+  tab = open(sample())
+  click_each(tab, ["Edit B", "Delete"])
+  theirs = json.encode(sample().after(:shift(2, :promise, 1)))
+  tab.store(:local, "roadmap", theirs)
+  tab.click("Delete")
+  expect tab.is_visible("Another tab has changed “B”") and tab.stored(:local, "roadmap") == theirs
+  tab.click("Delete anyway")
+  expect names(tab) == "A C D"
+}
+
+test "on a weekend, Friday has passed, and the past is judged whichever quarter is shown" {
+  quarter = Quarter { year: each(2020, 2030), number: 1 }
+  tab = open_on(date(each("01-09", "01-10")), Roadmap {
+    ..old_and_promised(1, date("01-08")),
+    quarter,
+  })
+
+  click_each(tab, ["Edit Old", "Delete"])
+  expect warns_of_the_past(tab)
 }
 
 test "no deletion rewrites the past unasked, whatever the waits, the loans and the day" (

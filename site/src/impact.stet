@@ -1,8 +1,8 @@
 // What a newcomer costs a team. That's the difference between two forecasts, with it and without.
 import ./forecast { Finish, Forecast, Standing }
 import ./lending
-import ./roadmap { Initiative, Roadmap }
-import ./workdays { Span }
+import ./roadmap { Id, Initiative, Roadmap }
+import ./workdays { Day, Span }
 
 // When an initiative finishes without the newcomer, and with it. For the newcomer itself, `before`
 // is the same as `after`. If it spends any day waiting, `last_awaited` names what it waits for
@@ -207,4 +207,43 @@ pub fn Impact.does_harm(self) -> Bool {
   claim result == any rank in 0..@after.team.initiatives.size { @harms(rank) }
 
   @outcomes().any(outcome => outcome.is_broken() or outcome.is_worsened())
+}
+
+// Whether deleting an initiative would change any other's people on a day before today.
+pub fn shaped_the_past(plan: Roadmap, id: Id, today: Day) -> Bool {
+  claim result
+    == any impact in on_teams(
+      Roadmap { ..plan, newcomer: id },
+      Span { first: today, last: today },
+    ) {
+      not impact.is_same_before(today)
+    }
+
+  // The forecasts have to reach today, whichever quarter is shown.
+  impacts = on_teams(Roadmap { ..plan, newcomer: id }, Span { first: today, last: today })
+  impacts.any(impact => impact.moves_people_before(today))
+}
+
+// On every earlier day, the other work has the same people with the newcomer as without.
+spec fn Impact.is_same_before(self, today: Day) -> Bool {
+  every rank in 0..@after.team.initiatives.size {
+    if @rank_before(rank) is some(old_rank) {
+      every day: Day {
+        day >= today or @after.given_on(rank, day) == @before.given_on(old_rank, day)
+      }
+    }
+  }
+}
+
+fn Impact.moves_people_before(self, today: Day) -> Bool {
+  claim result == not @is_same_before(today)
+
+  for rank in 0..@after.team.initiatives.size {
+    old_rank = @rank_before(rank) else continue
+    for day in @after.span.first..today {
+      if @after.people_on(rank, day) != @before.people_on(old_rank, day) { return true }
+    }
+  }
+
+  false
 }

@@ -1,5 +1,5 @@
 import ./helpers {
-  Few, Pool, Roll, Sketch, Tangle, chart, core, date, day, first_quarter, impact_on, pooled,
+  Few, Pool, Roll, Sketch, Tangle, When, chart, core, date, day, first_quarter, impact_on, pooled,
   sketched, tangled, web, work,
 }
 import ./model
@@ -152,4 +152,14 @@ test "with loans, every finish, and who's to blame for it, is as the model has i
 ) {
   expect_as_modeled(pooled(pool), newcomer)
   expect_the_same_in_autumn(pooled(pool), newcomer)
+}
+
+test "work has shaped the past exactly when the model gives others other people without it" (
+  pool: Pool,
+  id: Roll,
+  today: When,
+) {
+  teams = pooled(pool)
+  expect shaped_the_past(first_quarter(teams), id, workdays.on_or_after(today.date()))
+    == model.shaped_the_past(teams, id, today.date())
 }

@@ -130,8 +130,11 @@ pub fn fates(teams: [Team], newcomer: Id?, chart_end: Date) -> List<Fate> {
 
 // Whether any other work would have had other people before today, if this had never been there.
 pub fn shaped_the_past(teams: [Team], id: Id, today: Date) -> Bool {
-  fates(teams, id, today).any(fate => fate.before is some(before)
-    and before.worked.filter(date => date < today) != fate.after.worked.filter(date => date < today))
+  fates(teams, id, today).any(
+    fate => fate.before is some(before)
+      and before.worked.filter(date => date < today)
+        != fate.after.worked.filter(date => date < today)
+  )
 }
 
 pub fn Fate.is_delayed(self) -> Bool {

@@ -87,7 +87,7 @@ pub fn make(tab: BrowserTab, kind: Edit) {
   match kind {
     :add_work => save_a_name(tab, "Add an initiative to Core")
     :edit_work => save_a_name(tab, "Edit B")
-    :delete_work => click_each(tab, ["Edit B", "Delete"])
+    :delete_work => click_each(tab, ["Edit B", "Delete", "Delete"])
     :add_team => save_a_name(tab, "Add a team")
     :edit_team => save_a_name(tab, "Edit team Web")
     :delete_team => click_each(tab, ["Edit team Web", "Delete"])

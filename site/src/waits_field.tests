@@ -107,7 +107,7 @@ test "a tab that missed a save leaves no circle, and no wait for deleted work" {
 test "a form gives up a wait for work that another tab deletes, though its id is used again" {
   (first, second) = (open(cases.two_waits()), open_tab("/"))
   first.click("Edit C")
-  click_each(second, ["Edit B", "Delete", "Squeeze one in", "Save"])
+  click_each(second, ["Edit B", "Delete", "Delete", "Squeeze one in", "Save"])
   expect chips(first).size == 1
   first.type("Name", "Z")
   first.click("Save")

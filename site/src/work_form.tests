@@ -1,6 +1,6 @@
 import json
 import test_tabs { BrowserTab, css, open_tab, role, wait }
-import ./pages { drawn, headline, names, open, part, result, sample }
+import ./pages { drawn, headline, make, names, open, part, result, sample }
 
 with test_tabs
 
@@ -117,8 +117,7 @@ test "saving a form for deleted work doesn't overwrite what another tab added si
   first = open(sample())
   second = open_tab("/")
   first.click("Edit B")
-  second.click("Edit B")
-  second.click("Delete")
+  make(second, :delete_work)
   second.click("Add an initiative to Web")
   second.type("Name", "E")
   second.click("Save")
