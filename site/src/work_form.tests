@@ -1,6 +1,11 @@
 import json
 import test_tabs { BrowserTab, css, open_tab, role, wait }
-import ./pages { drawn, headline, make, names, open, part, result, sample }
+import time { Date }
+import ./cases { december_first }
+import ./helpers { core, date, work }
+import ./pages { drawn, headline, make, names, open, open_on, part, result, sample }
+import ./roadmap { Initiative, Roadmap }
+import ./workdays { Quarter }
 
 with test_tabs
 
@@ -95,14 +100,50 @@ test "two tabs that add at the same time both keep their work" {
   expect names(first) == "Rush A B C D E" and names(second) == names(first)
 }
 
-test "a newcomer starts today, unless another quarter is shown" {
+test "a newcomer starts today, unless a later quarter is shown" {
   tab = open(sample())
   tab.click("Squeeze one in")
   expect tab.value("Start") == "2027-03-01"
   tab.click("Cancel")
   tab.click("Next quarter")
   tab.click("Squeeze one in")
-  expect tab.value("Start") == "2027-04-01"
+  expect shown_quarter(tab) == "Q2 2027" and tab.value("Start") == "2027-04-01"
+}
+
+// It was last changed in the quarter before, when Old kept its promise.
+fn last_quarter() -> Roadmap {
+  old_work = Initiative {
+    ..work(1, 20, 1, "01-04"),
+    name: "Old",
+    start: december_first,
+    promised: Date { year: 2026, month: 12, day: 31 },
+  }
+
+  Roadmap { quarter: Quarter { year: 2026, number: 4 }, teams: [core(1, [old_work])] }
+}
+
+fn shown_quarter(tab: BrowserTab) -> Text { tab.texts(css(".quarters b")).join("") }
+
+test "in a new quarter, a newcomer starts today, and breaks no promise that was kept" {
+  tab = open_on(date("01-08"), last_quarter())
+  tab.click("Squeeze one in")
+  expect shown_quarter(tab) == "Q1 2027" and tab.value("Start") == "2027-01-08"
+  tab.type("Name", "N")
+  tab.type("Effort in person-days", "50")
+  tab.click("Save")
+  expect result(tab, "N") == "Mar 18" and headline(tab) == "N fits, and breaks no promises"
+}
+
+test "on a Saturday, a newcomer starts on Monday" {
+  tab = open_on(date("01-09"), last_quarter())
+  tab.click("Squeeze one in")
+  expect shown_quarter(tab) == "Q1 2027" and tab.value("Start") == "2027-01-11"
+}
+
+test "other work still starts with the quarter that's shown, even if that has passed" {
+  tab = open_on(date("01-08"), last_quarter())
+  tab.click("Add an initiative to Core")
+  expect shown_quarter(tab) == "Q4 2026" and tab.value("Start") == "2026-10-01"
 }
 
 test "the form tells a bar's story in words" {
