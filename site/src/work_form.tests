@@ -3,9 +3,10 @@ import test_tabs { BrowserTab, css, open_tab, role, wait }
 import time { Date }
 import ./cases { december_first }
 import ./helpers { core, date, work }
+import ./model
 import ./pages { drawn, headline, make, names, open, open_on, part, result, sample }
 import ./roadmap { Initiative, Roadmap }
-import ./workdays { Quarter }
+import ./workdays { PlanDate, Quarter }
 
 with test_tabs
 
@@ -138,6 +139,23 @@ test "on a Saturday, a newcomer starts on Monday" {
   tab = open_on(date("01-09"), last_quarter())
   tab.click("Squeeze one in")
   expect shown_quarter(tab) == "Q1 2027" and tab.value("Start") == "2027-01-11"
+}
+
+test "a newcomer gets the first working day that's neither past nor before the chart, in view" {
+  set_time_limit(120s)
+
+  // In 2028, one quarter ends on a Friday, one on a Saturday and the year on a Sunday.
+  (month, day) = each((3, 31), (4, 1), (5, 17), (9, 29), (9, 30), (10, 1), (10, 2), (12, 30))
+  today: PlanDate = Date { year: 2028, month, day }
+  quarter = Quarter.around(today).plus(each(-9, -1, 0, 1, 2)) else panic("not a quarter")
+  tab = open_on(today, Roadmap { ..last_quarter(), quarter })
+  tab.click("Squeeze one in")
+  opening = Date { year: quarter.year, month: quarter.number * 3 - 2, day: 1 }
+  start = model.first_weekday(if opening > today { opening } else { today })
+  expect tab.value("Start") == "{start}"
+  expect shown_quarter(tab) == "Q{start.month.ceil_div(3)} {start.year}"
+  tab.click("Cancel")
+  expect tab.is_disabled("Undo")
 }
 
 test "other work still starts with the quarter that's shown, even if that has passed" {
