@@ -15,7 +15,7 @@ It's a web page with no server, written in Stet. Stet's pages are experimental, 
 
 ## Using it
 
-- **Squeeze one in** adds the *newcomer*. The chart follows as you type, and pale shadows show where the other bars were without it. Then keep it, drop it, or click one of the ways to spare the other promises.
+- **Squeeze one in** adds the *newcomer*. It proposes to start today, or on Monday after a weekend, and turns to that day's quarter if the one that's shown has ended. In a later quarter, it proposes the first working day. You can enter any start. The chart follows as you type, and pale shadows show where the other bars were without it. Then keep it, drop it, or click one of the ways to spare the other promises.
 - **Drag a bar** to move its start, or a diamond to move its promise. The arrow keys move either by a day, or with Shift by a week. Escape abandons a drag. On a touch screen, rest a finger on it first.
 - **Drag a row's handle** to rank it, or to give it to another team. Space and the arrows do that too.
 - **Click an initiative's name** to edit it, and **a team's size** to enter hires, leavers and holidays.

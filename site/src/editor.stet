@@ -7,7 +7,7 @@ import ./plan
 import ./roadmap { Change, Id }
 import ./team_form { TeamFields }
 import ./work_form { WorkFields }
-import ./workdays
+import ./workdays { PlanDate, Quarter }
 
 var work: WorkDraft? = none
 var team: TeamDraft? = none
@@ -89,14 +89,9 @@ pub fn add_work(team_id: Id) {
 // Something that has to be squeezed in is usually wanted first, and now.
 pub fn squeeze_in() {
   first_team = plan.saved.teams.first() else return
-  today = workdays.on_or_after(plan.today)
-  start = if plan.chart.has(today) { today } else { plan.chart.first }
-  show(work_draft: WorkDraft {
-    team: first_team.id,
-    rank: 0,
-    start: workdays.date_of(start),
-    is_newcomer: true,
-  })
+  start: PlanDate = workdays.date_of(max(workdays.on_or_after(plan.today), plan.chart.first))
+  plan.turn_to(Quarter.around(start))
+  show(work_draft: WorkDraft { team: first_team.id, rank: 0, start, is_newcomer: true })
 }
 
 // What the form's subject is now called, if another tab has changed it since the form opened.

@@ -84,7 +84,12 @@ fn save(next: Roadmap) -> ignorable Bool {
 }
 
 pub fn turn_page(quarters: Int) {
-  if @quarter.plus(quarters) is some(next) { @turned_to.set(next) }
+  if @quarter.plus(quarters) is some(next) { turn_to(next) }
+}
+
+// A tab that has never turned goes on following the quarter of the last change.
+pub fn turn_to(next: Quarter) {
+  if next != @quarter { @turned_to.set(next) }
 }
 
 // A device whose clock is far out gets the first date that a roadmap can have.
