@@ -1,8 +1,8 @@
 // The owner's examples.
 import time
-import ./helpers { core, first_quarter, loan, web, work }
+import ./helpers { core, date, first_quarter, loan, web, work }
 import ./roadmap { Initiative, Place, Roadmap, Team }
-import ./staffing { Headcount }
+import ./staffing { Headcount, Resize }
 import ./workdays { PlanDate }
 
 pub const december_first: PlanDate = time.Date { year: 2026, month: 12, day: 1 }
@@ -74,4 +74,15 @@ pub fn old_and_promised(size: Headcount, start: PlanDate) -> Roadmap {
   ]
 
   first_quarter([core(size, ranked.map(it => Initiative { ..it, start }))])
+}
+
+// A team of 2 has another size for the week of January 11.
+pub fn thin_week(size: Headcount, promised: Str) -> Roadmap {
+  var team = core(2, [
+    called("N", work(1, 10, 2, "01-04")),
+    called("P", work(2, 20, 2, "01-04", promised: promised)),
+  ])
+
+  team.staffing.resizes = [Resize { from: date("01-11"), size }, Resize { from: date("01-18"), size: 2 }]
+  first_quarter([team], newcomer: 1)
 }

@@ -1,4 +1,4 @@
-import test_tabs { css }
+import test_tabs { BrowserTab, css }
 import ./cases
 import ./helpers { core, date, first_quarter, work }
 import ./pages { headline, loans, open, result, sample }
@@ -95,4 +95,29 @@ test "a loan is part of the plan with the newcomer and without, and no offer cha
   expect tab.value("From, change 1") == "2027-01-11" and tab.value("People, change 1") == "5"
   expect ["People", "First day", "Last day"].map(field => tab.value("{field}, loan 1"))
     == ["2", "2027-01-11", "2027-01-22"]
+}
+
+// The changes of size in Core's form.
+fn sizes(tab: BrowserTab) -> List<Text> {
+  tab.click("Edit team Core")
+  List.filled_by(
+    tab.count(css(".resize")),
+    at => "{tab.value("People, change {at + 1}")} from {tab.value("From, change {at + 1}")}",
+  )
+}
+
+test "extra people don't work through a holiday" {
+  tab = open(cases.thin_week(0, "01-22"))
+  expect tab.texts(css(".remedies b"))
+    == ["Move it down to rank 2", "Start it on Jan 25", "Add 2 people to the team from Jan 4"]
+  tab.click(css(".remedies button:last-child"))
+  expect result(tab, "P") == "Jan 22, Just in time"
+  expect sizes(tab) == ["4 from 2027-01-04", "0 from 2027-01-11", "4 from 2027-01-18"]
+}
+
+test "extra people do work through a week that's only thin" {
+  tab = open(cases.thin_week(1, "01-20"))
+  tab.click(css(".remedies b", text: "Add 1 person to the team from Jan 4"))
+  expect result(tab, "P") == "Jan 20, Just in time"
+  expect sizes(tab) == ["3 from 2027-01-04", "2 from 2027-01-11", "3 from 2027-01-18"]
 }
