@@ -1,3 +1,4 @@
+import time
 import ./helpers {
   Few, Pool, Several, Sketch, Tangle, core, date, first_quarter, loan, pooled, sketched, tangled,
   web, work,
@@ -50,12 +51,25 @@ fn by_hand(take team: Team, newcomer: Id, remedy: Remedy) -> Team {
   team
 }
 
+// Whatever an offer does, a team has nobody of its own on just the same dates as before. A size can
+// only change on the date of a change, so those are the ones to look at.
+fn expect_no_holiday_lost(plan: Roadmap, offer: Offer) {
+  for index, changed in plan.after(offer.change).teams {
+    team = plan.teams[index]
+    dates = (team.staffing.resizes + changed.staffing.resizes).map(resize => resize.from)
+    for on in dates + [time.Date { year: 2000, month: 1, day: 1 }] {
+      expect (model.size_on(changed, on) == 0) == (model.size_on(team, on) == 0)
+    }
+  }
+}
+
 test "every offer works, and a harmful newcomer always gets one" (sketch: Sketch, newcomer: Few) {
   team = sketched(sketch)
   plan = beside_another(team, newcomer)
   found = offers(plan)
   expect found.is_empty() != is_harmful(team, newcomer)
   for offer in found {
+    expect_no_holiday_lost(plan, offer)
     changed = by_hand(team, newcomer, offer.remedy)
     expect plan.after(offer.change) == beside_another(changed, newcomer)
     expect not is_harmful(changed, newcomer)
@@ -189,6 +203,7 @@ fn expect_mildest_offers(loose: [Team], pick: Several, steps: Several) {
   }
 
   for offer in found {
+    expect_no_holiday_lost(plan, offer)
     changed = teams.map(team => by_hand(team, newcomer, offer.remedy))
     expect plan.after(offer.change) == first_quarter(changed, newcomer: newcomer)
     expect spares_all(teams, newcomer, offer.remedy)
