@@ -35,8 +35,9 @@ The roadmap is saved in the browser, and can be downloaded, opened and printed. 
 5. No initiative has anyone on a day unless everything that it waits for finished on an earlier day. Until then it can't use people, so lower ranks get them. Waiting raises nothing's rank.
 6. No edit, Undo, file or other tab leaves a roadmap with a circle of waits, or a wait for missing work.
 7. On a loan's working days, its people work for the borrower, by its ranks, and not for their own team, even if they're idle. Outside its dates, a loan changes no team's people.
-8. A roadmap with no loans has the schedule and the offers that it had before there were loans.
+8. A roadmap with no loans has the schedule and the offers that it had before there were loans, apart from what rule 10 changes.
 9. Until you leave the page or another tab changes the roadmap, Undo can take back every change.
+10. No offer raises a size of 0. Where a team's own size is 0, extra people leave it at 0. The page can't tell a holiday from an empty team, so extra people staff neither.
 
 The brief left these open, and this is what the page does:
 

@@ -39,11 +39,12 @@ fn by_hand(take team: Team, newcomer: Id, remedy: Remedy) -> Team {
     :extra_people(extra) => {
       from = team.initiatives[rank].start
       size = model.size_on(team, model.first_weekday(from))
+      is_off = size == 0 or model.size_on(team, from) == 0
       edit resizes = team.staffing.resizes
-      if resizes.all(it => it.from != from) { resizes.push(Resize { from, size }) }
+      if not is_off and resizes.all(it => it.from != from) { resizes.push(Resize { from, size }) }
       resizes.sort_by(it => it.from)
       for edit resize in resizes {
-        if resize.from >= from { resize.size += extra }
+        if resize.from >= from and resize.size != 0 { resize.size += extra }
       }
     }
   }

@@ -36,15 +36,23 @@ pub fn Staffing.size_on(self, day: Day) -> Headcount {
   latest?.size else @size
 }
 
-// Adds people from a date onward. It's none if the team would be too large.
+// Adds people from a date onward, apart from where the size is 0, which may be a holiday. It's none
+// if the team would be too large.
 pub fn Staffing.with_extra(self, extra: Size, from: PlanDate) -> Staffing? {
+  day = workdays.on_or_after(from)
+
+  // If the date is on a weekend, a holiday may end or begin between it and its working day.
+  earlier = Staffing { size: @size, resizes: @resizes.filter(resize => resize.from < from) }
+  is_staffed = earlier.size_on(day) > 0 and @size_on(day) > 0
   var resizes = copy @resizes
-  if not resizes.any(resize => resize.from == from) {
-    resizes.push(Resize { from, size: @size_on(workdays.on_or_after(from)) })
+  if is_staffed and not resizes.any(resize => resize.from == from) {
+    resizes.push(Resize { from, size: @size_on(day) })
   }
 
   for edit resize in resizes {
-    if resize.from >= from { resize.size = try Headcount.of(resize.size + extra) }
+    if resize.from >= from and resize.size > 0 {
+      resize.size = try Headcount.of(resize.size + extra)
+    }
   }
 
   Staffing { size: @size, resizes: resizes.sorted_by(resize => resize.from) }
