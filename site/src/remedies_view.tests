@@ -121,3 +121,33 @@ test "extra people do work through a week that's only thin" {
   expect result(tab, "P") == "Jan 20, Just in time"
   expect sizes(tab) == ["3 from 2027-01-04", "2 from 2027-01-11", "3 from 2027-01-18"]
 }
+
+// What each offer says, below its label and the newcomer's own end.
+fn warnings(tab: BrowserTab) -> List<List<Text>> {
+  List.filled_by(
+    tab.count(css(".remedies button")),
+    at => tab.texts(css(".remedies button:nth-child({at + 1}) small ~ small")),
+  )
+}
+
+test "an offer says which promise it would make late, or later" {
+  (promised, now, then, is_told) = each(
+    ("01-15", "2 workdays early", "8 workdays late", true),
+    ("01-12", "1 workday late", "11 workdays late", true),
+    ("01-26", "9 workdays early", "1 workday late", true),
+    ("01-27", "10 workdays early", "Just in time", false),
+  )
+
+  tab = open(cases.lucky_delay(promised))
+  expect headline(tab) == "N breaks 1 promise" and result(tab, "P") == "Jan 13, {now}"
+  labels = tab.texts(css(".remedies b"))
+  expect labels
+    == ["Move it down to rank 2", "Start it on Jan 11", "Add 1 person to the team from Jan 4"]
+  lines: List<Text> = if is_told { ["P would be {then}."] } else { [] }
+  expect warnings(tab) == [lines, lines, lines]
+  for label in labels {
+    tab.click(css(".remedies b", text: label))
+    expect result(tab, "P") == "Jan 27, {then}"
+    tab.click("Undo")
+  }
+}
