@@ -83,14 +83,20 @@ pub fn thin_week(size: Headcount, promised: Str) -> Roadmap {
     called("P", work(2, 20, 2, "01-04", promised: promised)),
   ])
 
-  team.staffing.resizes = [Resize { from: date("01-11"), size }, Resize { from: date("01-18"), size: 2 }]
+  team.staffing.resizes = [
+    Resize { from: date("01-11"), size },
+    Resize { from: date("01-18"), size: 2 },
+  ]
   first_quarter([team], newcomer: 1)
 }
 
 // N delays X, which H waits for. That leaves H's team free for P, which ends on January 13.
 pub fn lucky_delay(promised: Str) -> Roadmap {
   teams = [
-    core(1, [called("N", work(1, 5, 1, "01-04")), called("X", work(2, 5, 1, "01-04", promised: "01-08"))]),
+    core(1, [
+      called("N", work(1, 5, 1, "01-04")),
+      called("X", work(2, 5, 1, "01-04", promised: "01-08")),
+    ]),
     web(1, [
       called("H", work(3, 10, 1, "01-04", waits_for: [2])),
       called("P", work(4, 8, 1, "01-04", promised: promised)),

@@ -1,8 +1,9 @@
 // Looks for single changes after which the newcomer harms no other promise, in any team.
 import ./impact { Impact, Outcome }
+import ./report { Report }
 import ./roadmap { Change, Crew, Effort, Initiative, Place, Roadmap }
 import ./screening
-import ./workdays { PlanDate }
+import ./workdays { PlanDate, Span }
 
 // Waiting over half a year, or hiring a crowd, isn't squeezing it in.
 const longest_wait = 130
@@ -10,8 +11,9 @@ const most_extra_people = 20
 
 pub type Remedy = rank(Size) | start(PlanDate) | crew(Crew) | effort(Effort) | extra_people(Size)
 
-// `newcomer` is how the newcomer itself fares after the change.
-pub data Offer { remedy: Remedy, change: Change, newcomer: Outcome }
+// `newcomer` is how the newcomer itself fares after the change. `setbacks` are the other promises
+// that then end late, and later than they do now, in the chart's order.
+pub data Offer { remedy: Remedy, change: Change, newcomer: Outcome, setbacks: List<Outcome> }
 
 // `impacts` are those of `plan`, before any remedy.
 type Search { plan: Roadmap, impacts: List<Impact>, work: Initiative, place: Place }
@@ -23,9 +25,27 @@ pub spec fn works(offer: Offer, plan: Roadmap) -> Bool {
     and any impact in impacts { impact.newcomer() == offer.newcomer }
 }
 
+// The offer names every other promise that it would make late or later, and only those.
+pub spec fn is_frank(offer: Offer, plan: Roadmap) -> Bool {
+  now = Report(impact.on_teams(plan, reach_of(offer.remedy, plan)), plan.quarter).others
+  then = Report(impacts_in(plan.after(offer.change)), plan.quarter).others
+  are_setbacks(offer.setbacks, now, then)
+}
+
+spec fn are_setbacks(named: [Outcome], now: [Outcome], then: [Outcome]) -> Bool {
+  (every outcome in named { then.has(outcome) }) and every outcome in then {
+    any current in now {
+      current.work.id == outcome.work.id
+        and named.has(outcome)
+          == (outcome.standing().is_late() and outcome.after.is_later_than(current.after))
+    }
+  }
+}
+
 // The mildest remedy of each kind that works. There are none if the newcomer does no harm.
 pub fn offers(plan: Roadmap) -> List<Offer> {
   claim every offer in result { works(offer, plan) }
+  claim every offer in result { is_frank(offer, plan) }
 
   id = plan.newcomer else return []
   (some(work), some(place)) = (plan.initiative(id), plan.place_of(id)) else return []
@@ -49,8 +69,16 @@ pub fn offers(plan: Roadmap) -> List<Offer> {
 
 fn impacts_in(plan: Roadmap) -> List<Impact> { impact.on_teams(plan, plan.quarter.span()) }
 
+// A start that's past the chart can lengthen the forecast, and two finishes compare only if their
+// forecasts end together. So this is the chart, stretched to any start that the remedy gives.
+fn reach_of(remedy: Remedy, plan: Roadmap) -> Span {
+  chart = plan.quarter.span()
+  :start(start) = remedy else return chart
+  Span { ..chart, last: max(chart.last, workdays.on_or_after(start)) }
+}
+
 fn Search.first_of(self, steps: Int, remedy_at: fn(Int) -> Remedy?) -> Offer? {
-  claim if result is some(found) { works(found, @plan) }
+  claim if result is some(found) { works(found, @plan) and is_frank(found, @plan) }
 
   for step in 1..=steps {
     if @attempt(try remedy_at(step)) is some(offer) { return offer }
@@ -62,7 +90,7 @@ fn Search.first_of(self, steps: Int, remedy_at: fn(Int) -> Remedy?) -> Offer? {
 // Halving the range ends at a cut where one more person-day wouldn't work, or else tries 1. Without
 // waits, less effort never does more harm, so that's the mildest cut.
 fn Search.largest_effort(self) -> Offer? {
-  claim if result is some(found) { works(found, @plan) }
+  claim if result is some(found) { works(found, @plan) and is_frank(found, @plan) }
 
   var best: Offer? = none
   var fits = 0, too_much = Int(@work.effort)
@@ -80,7 +108,7 @@ fn Search.largest_effort(self) -> Offer? {
 
 // Every offer comes from here, so each one has been tried on the roadmap.
 fn Search.attempt(self, remedy: Remedy) -> Offer? {
-  claim if result is some(found) { works(found, @plan) }
+  claim if result is some(found) { works(found, @plan) and is_frank(found, @plan) }
 
   change = try @change_for(remedy)
   changed = @plan.after(change)
@@ -89,7 +117,7 @@ fn Search.attempt(self, remedy: Remedy) -> Offer? {
   if impacts.any(it => it.does_harm()) { return none }
   if remedy is :extra_people(_) and @is_set_back(impacts) { return none }
   home = try impacts.first_where(it => it.newcomer_rank is not none)
-  Offer { remedy, change, newcomer: try home.newcomer() }
+  Offer { remedy, change, newcomer: try home.newcomer(), setbacks: [] }
 }
 
 // Extra people can cost a promise themselves, by freeing work that ranks above it. The newcomer is
