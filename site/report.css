@@ -64,7 +64,7 @@
   }
 
   button:hover { background: var(--selected); }
-  button small { grid-column: 1; }
+  button small { grid-column: 1; overflow-wrap: anywhere; }
   b, svg { color: var(--primary-text); }
   svg { grid-area: 1 / 2 / 3; }
 }

@@ -22,6 +22,16 @@ pub spec fn Finish.is_later_than(self, other: Finish) -> Bool {
   }
 }
 
+pub fn Finish.is_sooner_than(self, other: Finish) -> Bool {
+  claim result == other.is_later_than(self)
+
+  match (self, other) {
+    (:on(day), :on(other_day)) => day < other_day
+    (:beyond(_, left), :beyond(_, other_left)) => left < other_left
+    else => self is :on(_)
+  }
+}
+
 // The numbers are working days.
 pub type Standing = unpromised | kept(spare: Int) | late(days: Int) | late_by_over(days: Int)
 

@@ -16,11 +16,7 @@ pub fn Outcome.is_delayed(self) -> Bool { @after != @before and not @is_sooner()
 pub fn Outcome.is_sooner(self) -> Bool {
   claim result == @before.is_later_than(@after)
 
-  match (@after, @before) {
-    (:on(day), :on(day_before)) => day < day_before
-    (:beyond(_, left), :beyond(_, left_before)) => left < left_before
-    else => @after is :on(_)
-  }
+  @after.is_sooner_than(@before)
 }
 
 pub fn Outcome.was_late(self) -> Bool { @before.standing(@work.promised).is_late() }

@@ -17,6 +17,7 @@ pub data Offer { remedy: Remedy, change: Change, newcomer: Outcome, setbacks: Li
 
 // `impacts` are those of `plan`, before any remedy.
 type Search { plan: Roadmap, impacts: List<Impact>, work: Initiative, place: Place }
+  claim identical(@impacts, impacts_in(@plan))
 
 // Once the offer is taken, the newcomer harms no promise, and fares just as the offer says.
 pub spec fn works(offer: Offer, plan: Roadmap) -> Bool {
@@ -117,7 +118,22 @@ fn Search.attempt(self, remedy: Remedy) -> Offer? {
   if impacts.any(it => it.does_harm()) { return none }
   if remedy is :extra_people(_) and @is_set_back(impacts) { return none }
   home = try impacts.first_where(it => it.newcomer_rank is not none)
-  Offer { remedy, change, newcomer: try home.newcomer(), setbacks: [] }
+  setbacks = setbacks_among(@others_now(remedy), Report(impacts, @plan.quarter).others)
+  Offer { remedy, change, newcomer: try home.newcomer(), setbacks }
+}
+
+// How the other work fares without the remedy, in a forecast that's as long as the one with it.
+fn Search.others_now(self, remedy: Remedy) -> List<Outcome> {
+  reach = reach_of(remedy, @plan)
+  if reach == @plan.quarter.span() { return Report(@impacts, @plan.quarter).others }
+  Report(impact.on_teams(@plan, reach), @plan.quarter).others
+}
+
+fn setbacks_among(now: [Outcome], then: [Outcome]) -> List<Outcome> {
+  claim are_setbacks(result, now, then)
+
+  finishes = Map.of(now, it => (it.work.id, it.after))
+  then.filter(it => finishes[it.work.id].is_sooner_than(it.after) and it.standing().is_late())
 }
 
 // Extra people can cost a promise themselves, by freeing work that ranks above it. The newcomer is

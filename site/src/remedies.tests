@@ -1,4 +1,5 @@
 import time
+import ./forecast { Standing }
 import ./helpers {
   Few, Pool, Several, Sketch, Tangle, core, date, first_quarter, loan, pooled, sketched, tangled,
   web, work,
@@ -192,6 +193,22 @@ test "with loans, each offer spares every team, changes no loan, and is the mild
   expect_mildest_offers(pooled(pool), pick, steps)
 }
 
+fn told(offer: Offer) -> List<(Id, Standing)> {
+  offer.setbacks.map(it => (it.work.id, it.standing()))
+}
+
+// The other promises that end late once the teams are changed, and later than they did. Both are
+// followed up to the same date.
+fn set_back(teams: [Team], changed: [Team], newcomer: Id) -> List<(Id, Standing)> {
+  starts = changed.flat_map(team => team.initiatives.map(it => model.first_weekday(it.start)))
+  chart_end = (starts + [date("03-31")]).max() else panic("there's always one")
+  now = Map.of(model.fates(teams, none, chart_end), it => (it.after.work.id, it.after))
+  model.fates(changed, none, chart_end)
+    .map(it => Fate { before: now[it.after.work.id], after: it.after })
+    .filter(it => it.after.work.id != newcomer and it.after.is_late() and it.is_delayed())
+    .map(it => (it.after.work.id, it.after.standing()))
+}
+
 fn expect_mildest_offers(loose: [Team], pick: Several, steps: Several) {
   newcomer = pick % max(loose.sum(team => team.initiatives.size), 1) + 1
   teams = with_tight_promises(loose, newcomer)
@@ -208,6 +225,7 @@ fn expect_mildest_offers(loose: [Team], pick: Several, steps: Several) {
     changed = teams.map(team => by_hand(team, newcomer, offer.remedy))
     expect plan.after(offer.change) == first_quarter(changed, newcomer: newcomer)
     expect spares_all(teams, newcomer, offer.remedy)
+    expect told(offer) == set_back(teams, changed, newcomer)
     if offer.remedy is :effort(cut) { expect not spares_all(teams, newcomer, :effort(cut + 1)) }
     outlook =
       Map.of(model.fates(changed, newcomer, date("03-31")), it => (it.after.work.id, it.after))
@@ -246,4 +264,31 @@ test "extra people first fill a loan that's short" {
   lender = Team { ..core(1, ranked), loans: [loan(3, 101, "01-05", "01-08")] }
   expect offers(first_quarter([lender, web(0, [])], newcomer: 1)).map(offer => offer.remedy)
     == [:rank(1), :start(date("01-05")), :extra_people(3)]
+}
+
+test "a later start lengthens the forecast, but that alone makes no promise later" {
+  // C outlasts the forecast that's shown. In the longer one it has had nobody, ends, or goes on.
+  (size, effort) = each((0, 5), (1, 326), (1, 999))
+  teams = [
+    core(1, [work(1, 5, 1, "01-04"), work(2, 70, 1, "01-04", promised: "01-08")]),
+    web(size, [work(3, effort, 1, "01-04", promised: "01-08")]),
+  ]
+
+  found = offers(first_quarter(teams, newcomer: 1))
+  expect found.any(offer => offer.remedy == :start(date("04-12")))
+  expect found.all(offer => offer.setbacks.is_empty())
+}
+
+test "a promise is set back even if only the longer forecast sees it end" {
+  // D outlasts the forecast that's shown. Without A in the way, B frees C, which ranks above D.
+  teams = [
+    core(1, [work(1, 999, 1, "01-04"), work(2, 70, 1, "01-04", promised: "01-08")]),
+    web(1, [work(3, 2, 1, "01-04", waits_for: [2]), work(4, 326, 1, "01-04", promised: "01-08")]),
+  ]
+
+  plan = first_quarter(teams, newcomer: 1)
+  offer = offers(plan).first_where(it => it.remedy == :start(date("04-12"))) else panic("no offer")
+
+  // D would have ended on its 326th working day, and C takes 2 more. Its promise was for its 5th.
+  expect told(offer) == [(4, :late(323))]
 }

@@ -33,6 +33,11 @@ view OfferButton(offer: Offer) {
         " · " <span class="danger">{wording.standing(@standing)}</span>
       }
     </small>
+    for setback in offer.setbacks key setback.work.id {
+      <small>
+        <span class="danger">{wording.setback(setback.work.name, setback.standing())}</span>
+      </small>
+    }
     <Icon name={icons.arrow_right}/>
   </button>
 }

@@ -2,7 +2,7 @@ import test_tabs { BrowserTab, css }
 import ./cases
 import ./helpers { core, date, first_quarter, work }
 import ./pages { headline, loans, open, result, sample }
-import ./roadmap { Initiative }
+import ./roadmap { Initiative, Team }
 
 with test_tabs
 
@@ -150,4 +150,20 @@ test "an offer says which promise it would make late, or later" {
     expect result(tab, "P") == "Jan 27, {then}"
     tab.click("Undo")
   }
+}
+
+test "an offer's lines are in the chart's order, and say \"over\" beyond the forecast" {
+  // Q is like P, but its team is higher on the chart, and what it loses its person to is huge.
+  var plan = cases.lucky_delay("01-15")
+  ranked = [
+    work(5, 999, 1, "01-04", waits_for: [2]),
+    Initiative { ..work(6, 8, 1, "01-04", promised: "01-15"), name: "Q" },
+  ]
+
+  plan.teams.insert(0, Team { ..core(1, ranked), id: 102, name: "Data" })
+  lines: List<Text> = ["Q would be over 313 workdays late.", "P would be 8 workdays late."]
+  tab = open(plan)
+  expect warnings(tab) == [lines, lines, lines]
+  tab.click(css(".remedies button:first-child"))
+  expect tab.texts(css("[data-trouble] .badge")) == ["Over 313 workdays late", "8 workdays late"]
 }

@@ -43,6 +43,10 @@ pub fn standing(promise: Standing) -> Text {
   }
 }
 
+pub fn setback(name: Str, promise: Standing) -> Text {
+  "{name} would be {standing(promise).lower_ascii()}."
+}
+
 pub fn list(names: [Text]) -> Text {
   if names.size < 2 { return names.join("") }
   "{names[..names.size - 1].join(", ")} and {names[names.size - 1]}"
