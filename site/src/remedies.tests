@@ -266,6 +266,24 @@ test "extra people first fill a loan that's short" {
     == [:rank(1), :start(date("01-05")), :extra_people(3)]
 }
 
+// The roadmaps above seldom have a setback. Here the newcomer holds up work at the top of a drawn
+// team, which is lucky for the rest of that team until an offer is taken.
+test "each offer names just the promises that the model ends late, and later than now" (
+  sketch: Sketch,
+  efforts: (Several, Several, Several),
+  is_above: Bool,
+) {
+  set_time_limit(5m)
+  var lucky = Team { ..sketched(sketch), id: 101 }
+  lucky.initiatives.insert(0, work(9, efforts.0 * 3, 4, "01-01", waits_for: [8]))
+  home =
+    core(1, [work(7, efforts.1, 1, "01-01"), work(8, efforts.2, 1, "01-01", promised: "01-01")])
+  teams: List<Team> = if is_above { [lucky, home] } else { [home, lucky] }
+  for offer in offers(first_quarter(teams, newcomer: 7)) {
+    expect told(offer) == set_back(teams, teams.map(team => by_hand(team, 7, offer.remedy)), 7)
+  }
+}
+
 test "a later start lengthens the forecast, but that alone makes no promise later" {
   // C outlasts the forecast that's shown. In the longer one it has had nobody, ends, or goes on.
   (size, effort) = each((0, 5), (1, 326), (1, 999))
