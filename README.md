@@ -9,10 +9,6 @@ It's a web page with no server, written in Stet. Stet's pages are experimental, 
     stet prove
     stet release        # writes the site to site/dist
 
-## Open questions
-
-1. **What should happen when a team's loans ask for more people than it has?** The ticket allows any loan of 1 to 999, and a holiday can shrink the lender later, but no team may give more than it has (rule 2). So the loan is saved as entered, and on each day lends only the people who are there. A team's loans are filled in the order of its form, and only from its own people, so borrowed ones aren't lent on. Both teams' rows say when a loan is short.
-
 ## Using it
 
 - **Squeeze one in** adds the *newcomer*. It proposes to start today, or on Monday after a weekend, and turns to that day's quarter if the one that's shown has ended. In a later quarter, it proposes the first working day. You can enter any start. The chart follows as you type, and pale shadows show where the other bars were without it. Then keep it, drop it, or click one of the ways to spare the other promises.
@@ -38,6 +34,7 @@ The roadmap is saved in the browser, and can be downloaded, opened and printed. 
 8. A roadmap with no loans has the schedule and the offers that it had before there were loans, apart from what rule 10 changes.
 9. Until you leave the page or another tab changes the roadmap, Undo can take back every change.
 10. No offer raises a size of 0. Where a team's own size is 0, extra people leave it at 0. The page can't tell a holiday from an empty team, so extra people staff neither.
+11. No offer makes a promise late without saying so. Each promise but the newcomer's own that would then end late, and later than it does now, gets a line, in the chart's order.
 
 The brief left these open, and this is what the page does:
 
@@ -46,6 +43,7 @@ The brief left these open, and this is what the page does:
 - The quarter is only a window. Work carries over from one to the next, and today's date doesn't affect the schedule. Each tab turns its own. Until it has turned or edited, it shows the quarter in which the roadmap was last changed.
 - An initiative can wait for any number of others, in any team. Deleting or dropping work, or deleting its team, removes the waits for it. A roadmap from before there were waits opens with none.
 - A team can make any number of loans, each of 1 to 999 people, to another team, from a first day to a last. Both days are included. The sizes in a team's form count its own people, lent or not. The chart's sizes, strips and person-days count people where they work.
+- A loan may ask for more people than its team has. It's saved as entered, and on each day lends only the people who are there. A team's loans are filled in the order of its form, and only from its own people, so borrowed ones aren't lent on. Both teams' rows say when a loan is short.
 - A loan with a working day in the quarter has a line in both teams' rows, with its dates as they were entered. A loan of one day gives its date once.
 - Loans are part of the plan, with the newcomer and without. Deleting either team removes the loan. A roadmap from before there were loans opens with none. A file is refused if a loan has its dates backwards, or is to a missing team or to the lender.
 - All teams share one forecast, which ends 260 working days past the roadmap's latest start or promise, or past the chart's end if that's later. Work that's still going then is reported as "over" so many days late. If it outlasts the forecast both with the newcomer and without, it's later or sooner by the effort that it has left then. So work that has had nobody either way is "Late in any case".
@@ -54,6 +52,7 @@ The brief left these open, and this is what the page does:
 - If listed work spends any working day waiting, its line names whichever of the things that it waits for finishes last. On a tie, or among several that outlast the forecast, that's the highest on the chart.
 - A way to spare the other promises spares every team's, and never makes or changes a wait or a loan. It starts the newcomer at most 130 working days later, or adds at most 20 people to the newcomer's team. Extra people must leave the newcomer blameless in the larger team. They're the team's own, so they first fill any of its loans that's short.
 - Extra people aren't offered if they cost a promise themselves, as they can by freeing higher-ranked work early. No promise may end late, and later than it would with neither the newcomer nor the extra people.
+- An offer can still make a promise late, or later, if it's the newcomer that lets that work end sooner. The offer stays, with its line. A start that's past the chart can lengthen the forecast, and then "later than it does now" is judged over the longer one.
 - Each offer is the mildest of its kind, apart from a cut in effort. With waits, less effort may do more harm. So a cut is one where one more person-day wouldn't work, though a smaller cut might, and a cut may be missed if cutting to 1 doesn't work.
 - Offers only lower the newcomer, start it later, limit its people, cut it or add people. If a promise waits for the newcomer itself, none of those may work. When a harmful newcomer gets no offer, the heading stays, with "None found." under it.
 - A drag never moves a date further from the quarter that's shown. That takes Undo, the form, or turning to the date's quarter.
@@ -101,6 +100,11 @@ These hold for any teams, initiatives, waits and loans, within the limits under 
 - With a newcomer, the headline is marked as bad news, which the page shows in red, exactly when the newcomer misses its own promise, breaks another or makes a late one later. The headline's words are only tested.
 - The report has a "Waits for" name exactly when something that the work waits for is unfinished on the morning of its start. It's the one that finishes last, or on a tie the highest on the chart.
 
+**Warnings** (remedies.stet, impact.stet)
+
+- An offer lists exactly the other promises that would then end late, and later than they do now. The list's order, and that both forecasts end on the same day, are only tested.
+- An initiative is found to have shaped the past exactly when some other has different people without it, on a day of the forecast before today. That Delete then asks is only tested.
+
 **Where the proofs stop**
 
 - They begin at working days. They take as given how a date becomes one, and so on which day a change of size begins, on which a loan begins and ends, and how a span's days are counted.
@@ -121,12 +125,12 @@ site/src/model.tests follows the rules slowly on a calendar, without the program
 - Which days a bar's labels and its overrun cover, and what it's said to be behind or waiting for. The model checks those.
 - A team's person-days, its range of sizes and how many of its people are busy.
 - Which loans have a line on the chart, and on how many days each is said to be short.
-- That a harmful newcomer gets an offer if there are no waits, that an offer changes only what it says, and so no loan, that extra people cost no promise themselves, and that an offer is the mildest of its kind, within the limit on cuts. The model judges those. The search tries one change at a time, so it can miss a combination that's cheaper.
+- That a harmful newcomer gets an offer if there are no waits, that an offer changes only what it says, and so no loan, that extra people cost no promise themselves and leave a size of 0 alone, and that an offer is the mildest of its kind, within the limit on cuts. The model judges those. The search tries one change at a time, so it can miss a combination that's cheaper.
 - That turning to another quarter changes no finish date, and no broken promise.
-- Dragging, the forms, undo, saving, files, leaving the page, today's date and two tabs at once. Of all those, it's only proved that a new id isn't in use, and that deleting work takes from a team just that work and the waits for it.
+- Dragging, the forms, undo, saving, files, leaving the page, today's date, where a newcomer starts, and two tabs at once. Of all those, it's only proved that a new id isn't in use, and that deleting work takes from a team just that work and the waits for it.
 - Rule 6. New waits are checked on every edit, and all of them whenever a roadmap is read. Those checks are compared with a plain one, over generated edits.
 - That no edit, file or other tab leaves a loan to a missing team or to the lender.
-- Rule 8. The schedules and offers that were tested before there were loans are still tested, with the same answers.
+- Rule 8. The schedules and offers that were tested before there were loans are still tested, with the same answers, apart from extra people at a size of 0.
 
 ## Stet's parts
 
