@@ -103,7 +103,7 @@ These hold for any teams, initiatives, waits and loans, within the limits under 
 **Warnings** (remedies.stet, impact.stet)
 
 - An offer lists exactly the other promises that would then end late, and later than they do now. The list's order, and that both forecasts end on the same day, are only tested.
-- An initiative is found to have shaped the past exactly when some other has different people without it, on a day of the forecast before today. That Delete then asks is only tested.
+- Deleting an initiative is found to change the past exactly when some other work would have different people without it, on a day before today. That Delete then asks, and knows what day it is, is only tested.
 
 **Where the proofs stop**
 
