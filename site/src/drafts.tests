@@ -1,6 +1,7 @@
 import ./helpers { core, date, first_quarter, loan, web, work }
 
-fn sample() -> Roadmap {
+// Core has a promise, a change of size and loans, for its forms to hold.
+fn filled_in() -> Roadmap {
   var team = core(2, [work(1, 5, 1, "01-04"), work(2, 7, 3, "01-09", promised: "02-06")])
   team.staffing.resizes.push(Resize { from: date("02-01"), size: 0 })
   team.loans = [loan(2, 101, "02-06", "02-09"), loan(1, 101, "01-04", "01-04")]
@@ -8,15 +9,16 @@ fn sample() -> Roadmap {
 }
 
 fn draft_of(id: Id) -> WorkDraft {
-  WorkDraft.existing(sample(), id) else panic("no such initiative")
+  WorkDraft.existing(filled_in(), id) else panic("no such initiative")
 }
 
 test "saving a form that wasn't touched changes nothing" {
   for id in [1, 2] {
-    expect sample().after(draft_of(id).change(sample())) == sample()
+    expect filled_in().after(draft_of(id).change(filled_in())) == filled_in()
   }
 
-  expect sample().after(TeamDraft.existing(sample().teams[0]).change(sample())) == sample()
+  expect filled_in().after(TeamDraft.existing(filled_in().teams[0]).change(filled_in()))
+    == filled_in()
 }
 
 test "an initiative needs a team, its numbers and believable dates" {
@@ -28,19 +30,19 @@ test "an initiative needs a team, its numbers and believable dates" {
     WorkDraft { ..draft_of(1), start: none },
     WorkDraft { ..draft_of(1), promised: typo },
   ] {
-    expect draft.change(sample()) fails Problem { .. }
+    expect draft.change(filled_in()) fails Problem { .. }
   }
 }
 
 test "a team can't have two sizes from one date" {
-  var draft = TeamDraft.existing(sample().teams[0])
+  var draft = TeamDraft.existing(filled_in().teams[0])
   draft.add_resize()
   draft.resizes[1].from = date("02-01")
-  expect draft.change(sample()) fails Problem { message: "Two changes have the same date." }
+  expect draft.change(filled_in()) fails Problem { message: "Two changes have the same date." }
 }
 
 test "a loan needs its people and believable dates, in order" {
-  var draft = TeamDraft.existing(sample().teams[0])
+  var draft = TeamDraft.existing(filled_in().teams[0])
   good = copy draft.loans[1]
   for spoiled in [
     LoanDraft { ..good, people: none },
@@ -49,6 +51,6 @@ test "a loan needs its people and believable dates, in order" {
     LoanDraft { ..good, first: date("01-05") },
   ] {
     draft.loans[1] = spoiled
-    expect draft.change(sample()) fails Problem { .. }
+    expect draft.change(filled_in()) fails Problem { .. }
   }
 }

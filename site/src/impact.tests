@@ -19,14 +19,14 @@ fn crowded() -> Impact {
   impact_on(team, 2, chart())
 }
 
-fn names(is_wanted: fn(Outcome) -> Bool) -> Text {
+fn names_where(is_wanted: fn(Outcome) -> Bool) -> Text {
   crowded().outcomes().filter(is_wanted).map(outcome => outcome.work.name).join("")
 }
 
 test "the newcomer is blamed only for what it changes" {
-  expect names(it => it.is_broken()) == "C"
-  expect names(it => it.is_worsened()) == "D"
-  expect names(it => it.is_delayed()) == "CDEF"
+  expect names_where(it => it.is_broken()) == "C"
+  expect names_where(it => it.is_worsened()) == "D"
+  expect names_where(it => it.is_delayed()) == "CDEF"
   expect crowded().outcomes().map(it => it.standing())
     == [:late(2), :late(7), :late(2), :late(4), :kept(0), :unpromised]
 }
@@ -92,10 +92,10 @@ test "every finish, and who's to blame for it, is as the model has it" (
   sketch: Sketch,
   newcomer: Few,
 ) {
-  expect_as_modeled([sketched(sketch)], newcomer)
+  expect_outcomes_as_modeled([sketched(sketch)], newcomer)
 }
 
-fn expect_as_modeled(teams: [Team], newcomer: Id) {
+fn expect_outcomes_as_modeled(teams: [Team], newcomer: Id) {
   outcomes = outcomes_of(teams, newcomer, chart())
   fates = model.fates(teams, newcomer, date("03-31"))
   expect outcomes.map(it => it.work) == fates.map(it => it.after.work)
@@ -136,7 +136,7 @@ test "with waits, every finish, and who's to blame for it, is as the model has i
   tangle: Tangle,
   newcomer: Roll,
 ) {
-  expect_as_modeled(tangled(tangle), newcomer)
+  expect_outcomes_as_modeled(tangled(tangle), newcomer)
 }
 
 test "with waits too, the quarter that's shown changes only how far the forecast looks" (
@@ -150,7 +150,7 @@ test "with loans, every finish, and who's to blame for it, is as the model has i
   pool: Pool,
   newcomer: Roll,
 ) {
-  expect_as_modeled(pooled(pool), newcomer)
+  expect_outcomes_as_modeled(pooled(pool), newcomer)
   expect_the_same_in_autumn(pooled(pool), newcomer)
 }
 

@@ -1,6 +1,7 @@
 import ./helpers { Sketch, core, first_quarter, loan, sketched, web, work }
 
-fn sample() -> Roadmap {
+// Core has A, B and C, and Web has D. There are no waits or loans, and B is the newcomer.
+fn unlinked() -> Roadmap {
   ranked = [work(1, 5, 1, "01-04"), work(2, 5, 1, "01-04"), work(3, 5, 1, "01-04")]
   first_quarter([core(2, ranked), web(1, [work(4, 5, 1, "01-04")])], newcomer: 2)
 }
@@ -10,10 +11,10 @@ fn order(plan: Roadmap) -> Text {
 }
 
 test "an initiative moves within its team or to another, and is never lost" {
-  expect order(sample().after(:move(1, Place { team: 100, rank: 1 }))) == "BAC|D"
-  expect order(sample().after(:move(2, Place { team: 101, rank: 9 }))) == "AC|DB"
-  expect sample().after(:move(2, Place { team: 101, rank: 0 })).newcomer == 2
-  expect sample().after(:move(2, Place { team: 7, rank: 0 })) == sample()
+  expect order(unlinked().after(:move(1, Place { team: 100, rank: 1 }))) == "BAC|D"
+  expect order(unlinked().after(:move(2, Place { team: 101, rank: 9 }))) == "AC|DB"
+  expect unlinked().after(:move(2, Place { team: 101, rank: 0 })).newcomer == 2
+  expect unlinked().after(:move(2, Place { team: 7, rank: 0 })) == unlinked()
 }
 
 test "a date on a weekend shifts from the working day that it counts as" {
@@ -26,14 +27,14 @@ test "a date on a weekend shifts from the working day that it counts as" {
 
 test "the trial ends when the newcomer is kept or goes" {
   for change in [Change.keep_newcomer, :remove(2), :remove_team(100)] {
-    expect sample().after(change).newcomer is none
+    expect unlinked().after(change).newcomer is none
   }
 
-  expect sample().after(:remove(1)).after(:remove_team(101)).newcomer == 2
+  expect unlinked().after(:remove(1)).after(:remove_team(101)).newcomer == 2
 }
 
 test "a file that's been spoiled isn't read" {
-  text = json.encode(sample())
+  text = json.encode(unlinked())
   for (good, bad) in [
     (`"id":3`, `"id":1`),
     (`"newcomer":2`, `"newcomer":9`),
@@ -50,19 +51,20 @@ test "a file with the largest id still leaves one to use" {
   expect first_quarter([core(1, [last])]).unused_id() == 1
 }
 
-type Few = Int where 0 <= it <= 5
+// An id or a position, which may be of nothing.
+type Pick = Int where 0 <= it <= 5
 
 type Step =
-  | add(Few, Bool)
-  | wait(Few, Few)
-  | move(Few, Few, Few)
-  | remove(Few)
+  | add(Pick, Bool)
+  | wait(Pick, Pick)
+  | move(Pick, Pick, Pick)
+  | remove(Pick)
   | add_team
-  | lend(Few, Few)
-  | remove_team(Few)
+  | lend(Pick, Pick)
+  | remove_team(Pick)
 
 test "whatever is done to a roadmap, it reads back as it was saved" (steps: List<Step>) {
-  var plan = each(sample(), chained(), lending())
+  var plan = each(unlinked(), with_waits(), with_loans())
   for step in steps {
     fresh = Initiative { ..work(1, 5, 1, "01-04"), id: plan.unused_id() }
     teams = plan.teams.map(team => team.id)
@@ -98,7 +100,7 @@ type Drag = Int where -70 <= it <= 70
 
 test "dragging a date changes that date, and nothing else" (
   sketch: Sketch,
-  rank: Few,
+  rank: Pick,
   milestone: Milestone,
   days: Drag,
 ) {
@@ -118,8 +120,8 @@ test "dragging a date changes that date, and nothing else" (
 
 test "dragging a row keeps its estimate, and the order of the rest" (
   sketch: Sketch,
-  id: Few,
-  rank: Few,
+  id: Pick,
+  rank: Pick,
   stays: Bool,
 ) {
   var plan = first_quarter([web(1, [work(9, 5, 1, "01-04")]), sketched(sketch)], newcomer: 9)
@@ -135,8 +137,8 @@ test "dragging a row keeps its estimate, and the order of the rest" (
 }
 
 // D waits for B and C, and B waits for A.
-fn chained() -> Roadmap {
-  var plan = sample()
+fn with_waits() -> Roadmap {
+  var plan = unlinked()
   plan.teams[0].initiatives[1].waits_for = [1]
   plan.teams[1].initiatives[0].waits_for = [2, 3]
   plan
@@ -150,28 +152,28 @@ test "waits survive renaming, ranking and a change of team" {
     :move(2, Place { team: 101, rank: 0 }),
   )
 
-  expect chained().after(change) != chained()
-  expect chained().after(change).waits() == [(2, 1), (4, 2), (4, 3)]
+  expect with_waits().after(change) != with_waits()
+  expect with_waits().after(change).waits() == [(2, 1), (4, 2), (4, 3)]
 }
 
 test "deleting work or its team removes the waits for it, and no others" {
-  expect chained().after(:remove(2)).waits() == [(4, 3)]
-  expect chained().after(:remove_team(100)).waits().is_empty()
-  expect chained().after(:remove_team(101)).waits() == [(2, 1)]
+  expect with_waits().after(:remove(2)).waits() == [(4, 3)]
+  expect with_waits().after(:remove_team(100)).waits().is_empty()
+  expect with_waits().after(:remove_team(101)).waits() == [(2, 1)]
 }
 
 test "a file from before there were waits opens with none" {
-  older = json.encode(sample()).replace(`,"waits_for":[]`, "")
-  expect not older.contains("waits_for") and Roadmap.parse(older) == sample()
+  older = json.encode(unlinked()).replace(`,"waits_for":[]`, "")
+  expect not older.contains("waits_for") and Roadmap.parse(older) == unlinked()
 }
 
 test "a circle, or a wait for a team or for nothing, gets in by no file and no edit" {
-  var spoiled = chained()
+  var spoiled = with_waits()
   spoiled.teams[0].initiatives[0].waits_for = [3, each(1, 2, 4, 9, 100)]
   expect Roadmap.parse(json.encode(spoiled)) is none
-  expect chained().after(:replace_all(spoiled)) == chained()
+  expect with_waits().after(:replace_all(spoiled)) == with_waits()
   put = Change.put(spoiled.teams[0].initiatives[0], Place { team: 101, rank: 0 }, true)
-  expect chained().after(put) == chained()
+  expect with_waits().after(put) == with_waits()
 }
 
 // Whether everything could be done, one at a time. A circle or a missing wait would stop that.
@@ -185,8 +187,10 @@ fn can_be_done(all: [Initiative]) -> Bool {
   true
 }
 
-test "a wait is refused exactly when the work could then never be done" (waits: List<(Few, Few)>) {
-  var plan = sample()
+test "a wait is refused exactly when the work could then never be done" (
+  waits: List<(Pick, Pick)>,
+) {
+  var plan = unlinked()
   for (id, awaited) in waits {
     var waiter = plan.initiative(id) else continue
     waiter.waits_for.push(awaited)
@@ -198,8 +202,8 @@ test "a wait is refused exactly when the work could then never be done" (waits: 
 }
 
 // Core lends to Web and to Data, and Web lends to Core.
-fn lending() -> Roadmap {
-  var plan = sample()
+fn with_loans() -> Roadmap {
+  var plan = unlinked()
   plan.teams.push(Team { ..core(1, []), id: 102, name: "Data" })
   plan.teams[0].loans = [loan(1, 101, "01-11", "01-22"), loan(2, 102, "02-01", "02-01")]
   plan.teams[1].loans = [loan(1, 100, "01-25", "01-29")]
@@ -212,28 +216,28 @@ fn loans_in(plan: Roadmap) -> List<(Id, Id)> {
 }
 
 test "deleting either team removes a loan, and deleting work doesn't" {
-  expect loans_in(lending().after(:remove_team(100))).is_empty()
-  expect loans_in(lending().after(:remove_team(101))) == [(100, 102)]
-  expect loans_in(lending().after(:remove_team(102))) == [(100, 101), (101, 100)]
-  expect loans_in(lending().after(:remove(2))) == loans_in(lending())
+  expect loans_in(with_loans().after(:remove_team(100))).is_empty()
+  expect loans_in(with_loans().after(:remove_team(101))) == [(100, 102)]
+  expect loans_in(with_loans().after(:remove_team(102))) == [(100, 101), (101, 100)]
+  expect loans_in(with_loans().after(:remove(2))) == loans_in(with_loans())
 }
 
 test "a file from before there were loans opens with none" {
-  older = json.encode(sample()).replace(`,"loans":[]`, "")
-  expect not older.contains("loans") and Roadmap.parse(older) == sample()
+  older = json.encode(unlinked()).replace(`,"loans":[]`, "")
+  expect not older.contains("loans") and Roadmap.parse(older) == unlinked()
 }
 
 test "a loan to the lender, to work or to nothing gets in by no file and no edit" {
-  var spoiled = lending()
+  var spoiled = with_loans()
   spoiled.teams[0].loans[1].to = each(100, 1, 9)
   expect Roadmap.parse(json.encode(spoiled)) is none
-  expect lending().after(:replace_all(spoiled)) == lending()
+  expect with_loans().after(:replace_all(spoiled)) == with_loans()
   put = Change.put_team(100, "Z", Staffing { size: 1 }, spoiled.teams[0].loans)
-  expect lending().after(put) == lending()
+  expect with_loans().after(put) == with_loans()
 }
 
 test "a file's loan is of 1 to 999 people, and doesn't end before it begins" {
-  text = json.encode(lending())
+  text = json.encode(with_loans())
   expect Roadmap.parse(text.replace(`"people":2`, `"people":999`)) is not none
   for (good, bad) in [
     (`"people":2`, `"people":0`),

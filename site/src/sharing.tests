@@ -30,10 +30,13 @@ test "work that doesn't fit has effort left, and no last day" {
   expect shares[0].last_day() == 1 and shares[1].last_day() is none
 }
 
-type Few = Int where 0 <= it <= 6
+type UpToSix = Int where 0 <= it <= 6
 
 // The model goes a day at a time, as a manager would, where the code goes a request at a time.
-test "matches handing people out each morning" (sizes: List<Few>, asks: List<(Few, Few, Few)>) {
+test "matches handing people out each morning" (
+  sizes: List<UpToSix>,
+  asks: List<(UpToSix, UpToSix, UpToSix)>,
+) {
   requests = asks.map(((effort, most, start)) => ask(effort * 3, most, start: start))
   shares = scheduled(sizes.map(size => Size(size)), requests).shares
   var left = requests.map(request => request.effort)
