@@ -1,8 +1,8 @@
 import test_tabs { BrowserTab, css, open_blank_tab, open_tab, wait }
 import time { Date }
-import ./helpers { core, first_quarter, loan, work }
+import ./helpers { called, core, first_quarter, loan, work }
 import ./pages { Edit, click_each, headline, make, open, part, result, sample }
-import ./roadmap { Initiative, Roadmap, Team }
+import ./roadmap { Id, Roadmap, Team }
 
 with test_tabs
 
@@ -81,10 +81,8 @@ test "nothing breaks under random use" {
 // Four teams of eight, each with more than twice the work that fits in the quarter.
 fn large() -> Roadmap {
   teams = List.filled_by(4, team => Team {
-    ..core(8, List.filled_by(25, rank => Initiative {
-      ..work(1, 50, 3, "01-04", promised: "02-26"),
-      id: team * 25 + rank + 1,
-      name: "Work {team}.{rank}",
+    ..core(8, List.filled_by(25, rank => {
+      called("Work {team}.{rank}", work(team * 25 + rank + 1, 50, 3, "01-04", promised: "02-26"))
     })),
     id: 200 + team,
   })
@@ -102,11 +100,10 @@ test "the page copes with a hundred initiatives" {
 test "the page copes with a chain of a hundred waits, across five teams" {
   set_time_limit(120s)
   teams = List.filled_by(5, team => Team {
-    ..core(8, List.filled_by(20, rank => Initiative {
-      ..work(1, 3, 3, "01-04", promised: "05-20"),
-      id: rank * 5 + team + 1,
-      name: "Work {team}.{rank}",
-      waits_for: if rank + team == 0 { [] } else { [rank * 5 + team] },
+    ..core(8, List.filled_by(20, rank => {
+      id = rank * 5 + team + 1
+      waits_for: List<Id> = if id == 1 { [] } else { [id - 1] }
+      called("Work {team}.{rank}", work(id, 3, 3, "01-04", promised: "05-20", waits_for: waits_for))
     })),
     id: 200 + team,
   })

@@ -1,18 +1,21 @@
 // The owner's examples.
 import time
-import ./helpers { core, date, first_quarter, loan, web, work }
+import ./helpers { called, core, date, first_quarter, loan, web, work }
 import ./roadmap { Initiative, Place, Roadmap, Team }
 import ./staffing { Headcount, Resize }
-import ./workdays { PlanDate }
+import ./workdays { PlanDate, Quarter }
 
 pub const december_first: PlanDate = time.Date { year: 2026, month: 12, day: 1 }
 
-fn called(name: Str, unnamed: Initiative) -> Initiative { Initiative { ..unnamed, name } }
+// One team, with one initiative.
+pub fn backend() -> Roadmap {
+  first_quarter([Team { ..core(4, [called("API", work(1, 60, 4, "01-04"))]), name: "Backend" }])
+}
 
 // Web's UI waits for Backend's API.
 pub fn screens() -> Roadmap {
   first_quarter([
-    Team { ..core(4, [called("API", work(1, 60, 4, "01-04"))]), name: "Backend" },
+    backend().teams[0],
     web(2, [
       called("UI", work(2, 30, 2, "01-04", promised: "02-16", waits_for: [1])),
       called("Docs", work(3, 40, 2, "01-04", promised: "02-05")),
@@ -74,6 +77,17 @@ pub fn old_and_promised(size: Headcount, start: PlanDate) -> Roadmap {
   ]
 
   first_quarter([core(size, ranked.map(it => Initiative { ..it, start }))])
+}
+
+// It was last changed in the quarter before, when Old kept its promise.
+pub fn last_quarter() -> Roadmap {
+  old_work = Initiative {
+    ..called("Old", work(1, 20, 1, "01-04")),
+    start: december_first,
+    promised: time.Date { year: 2026, month: 12, day: 31 },
+  }
+
+  Roadmap { quarter: Quarter { year: 2026, number: 4 }, teams: [core(1, [old_work])] }
 }
 
 // A team of 2 has another size for the week of January 11.

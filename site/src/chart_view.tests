@@ -1,10 +1,10 @@
 import test_tabs { BrowserTab, css, open_blank_tab, open_tab, wait }
 import time { Date }
 import ./cases
-import ./helpers { Few, Sketch, core, date, first_quarter, loan, sketched, web, work }
+import ./helpers { Few, Sketch, core, data_team, date, first_quarter, loan, sketched, web, work }
 import ./model
 import ./pages { drawn, headline, loans, names, open, part, result, sample, thickness, used }
-import ./roadmap { Loan, Team }
+import ./roadmap { Loan }
 import ./staffing { Resize }
 
 with test_tabs
@@ -239,7 +239,7 @@ test "borrowed people who are idle still don't work for their own team" {
 
 test "a loan has its lines in just the quarters where it has a working day" {
   var plan = cases.lending()
-  plan.teams.push(Team { ..core(1, []), id: 102, name: "Data" })
+  plan.teams.push(data_team(1, []))
   plan.teams[0].loans = [
     loan(1, 101, "01-09", "01-10"),
     loan(1, 101, "03-31", "04-01"),

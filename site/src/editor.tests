@@ -1,7 +1,7 @@
 import json
 import test_tabs { BrowserTab, css, open_tab }
 import ./cases { december_first, old_and_promised }
-import ./helpers { Pool, Several, When, date, first_quarter, loan, pooled }
+import ./helpers { Pool, Several, When, called, date, first_quarter, loan, pooled }
 import ./model
 import ./roadmap { Change, Initiative, Place, Roadmap }
 import ./staffing { Resize, Staffing }
@@ -44,7 +44,7 @@ fn put_b(changed: Initiative) -> Change { :put(changed, Place { team: 100, rank:
 // A change to each thing that the forms for B and for Web hold, and some that are to neither.
 fn outside_changes() -> List<Change> {
   [
-    put_b(Initiative { ..b(), name: "Z" }),
+    put_b(called("Z", b())),
     put_b(Initiative { ..b(), effort: 40 }),
     put_b(Initiative { ..b(), most_people: 1 }),
     :shift(2, :start, 1),

@@ -1,3 +1,4 @@
+// Builds the teams and roadmaps that tests use, by hand or from generated values.
 import time { Date }
 import ./impact { Impact }
 import ./roadmap { Crew, Effort, Id, Initiative, Loan, Roadmap, Team }
@@ -31,12 +32,18 @@ pub fn work(
   }
 }
 
+pub fn called(name: Str, unnamed: Initiative) -> Initiative { Initiative { ..unnamed, name } }
+
 pub fn core(size: Headcount, initiatives: [Initiative]) -> Team {
   Team { id: 100, name: "Core", staffing: Staffing { size }, initiatives }
 }
 
 pub fn web(size: Headcount, initiatives: [Initiative]) -> Team {
   Team { id: 101, name: "Web", staffing: Staffing { size }, initiatives }
+}
+
+pub fn data_team(size: Headcount, initiatives: [Initiative]) -> Team {
+  Team { id: 102, name: "Data", staffing: Staffing { size }, initiatives }
 }
 
 pub fn loan(people: Crew, to: Id, first: Str, last: Str) -> Loan {
@@ -135,7 +142,7 @@ pub data Pool { tangle: Tangle, spare: FewOrNobody, loans: List<LoanSketch> }
 
 pub fn pooled(pool: Pool) -> List<Team> {
   var teams = tangled(pool.tangle)
-  teams.push(Team { ..core(pool.spare, []), id: 102, name: "Data" })
+  teams.push(data_team(pool.spare, []))
   for it in pool.loans {
     to = teams[(it.lender + (if it.is_to_next { 1 } else { 2 })) % 3].id
     ends = [it.one_end.date(), it.other_end.date()].sorted()

@@ -1,4 +1,4 @@
-import ./helpers { Pool, Roll, core, date, day, loan, pooled, web }
+import ./helpers { Pool, Roll, core, data_team, date, day, loan, pooled, web }
 import ./model
 import ./staffing { Resize }
 
@@ -7,7 +7,7 @@ fn three_teams(from_core: List<Loan>, from_web: List<Loan> = []) -> List<Team> {
   [
     Team { ..core(3, []), loans: from_core },
     Team { ..web(1, []), loans: from_web },
-    Team { ..core(0, []), id: 102, name: "Data" },
+    data_team(0, []),
   ]
 }
 

@@ -1,8 +1,9 @@
 import json
 import test_tabs { BrowserTab, css, open_blank_tab, open_tab, role }
+import ./cases
 import ./helpers { core, first_quarter, work }
 import ./pages { Edit, click_each, headline, make, names, open, open_file, result, sample }
-import ./roadmap { Initiative, Team }
+import ./roadmap
 
 with test_tabs
 
@@ -161,11 +162,6 @@ test "the quarter outlasts a reload, and Undo turns back to where the change was
   expect tab.is_visible("Q2 2027") and open_tab("/").is_visible("Q2 2027")
 }
 
-fn backend() -> Roadmap {
-  api = Initiative { ..work(1, 60, 4, "01-04"), name: "API" }
-  first_quarter([Team { ..core(4, [api]), name: "Backend" }])
-}
-
 // Backend has just been replaced. This nudges a bar to and fro, and then undoes and redoes it all.
 fn expect_backend_to_come_back(tab: BrowserTab, bar: Str, presses: Int) {
   tab.focus("Start of {bar}")
@@ -183,7 +179,7 @@ fn expect_backend_to_come_back(tab: BrowserTab, bar: Str, presses: Int) {
 
 test "a roadmap that the example replaced comes back after 200 more changes" {
   set_time_limit(5m)
-  tab = open(backend())
+  tab = open(cases.backend())
   click_each(tab, ["More", "Load the example", "Replace"])
   expect_backend_to_come_back(tab, "Data export", 200)
 }
@@ -191,7 +187,7 @@ test "a roadmap that the example replaced comes back after 200 more changes" {
 // The example is slow to draw so many times, so this replaces it with less.
 test "a roadmap that a file replaced comes back after 1,500 more changes" {
   set_time_limit(15m)
-  tab = open(backend())
+  tab = open(cases.backend())
   open_file(tab, json.encode(first_quarter([core(1, [work(1, 1, 1, "01-04")])])))
   tab.click("Replace")
   expect_backend_to_come_back(tab, "A", 1500)

@@ -1,8 +1,7 @@
 import test_tabs { BrowserTab, css }
 import ./cases
-import ./helpers { core, date, first_quarter, work }
+import ./helpers { called, core, data_team, date, first_quarter, work }
 import ./pages { headline, loans, open, result, sample }
-import ./roadmap { Initiative, Team }
 
 with test_tabs
 
@@ -79,7 +78,7 @@ test "nothing is said to be missing if there are offers, or the newcomer harms o
 
 test "a loan is part of the plan with the newcomer and without, and no offer changes it" {
   var plan = cases.lending()
-  plan.teams[0].initiatives.insert(0, Initiative { ..work(3, 8, 2, "01-11"), name: "SSO" })
+  plan.teams[0].initiatives.insert(0, called("SSO", work(3, 8, 2, "01-11")))
   plan.newcomer = 3
   tab = open(plan)
   expect result(tab, "SSO") == "Jan 14"
@@ -157,10 +156,10 @@ test "an offer's lines are in the chart's order, and say \"over\" beyond the for
   var plan = cases.lucky_delay("01-15")
   ranked = [
     work(5, 999, 1, "01-04", waits_for: [2]),
-    Initiative { ..work(6, 8, 1, "01-04", promised: "01-15"), name: "Q" },
+    called("Q", work(6, 8, 1, "01-04", promised: "01-15")),
   ]
 
-  plan.teams.insert(0, Team { ..core(1, ranked), id: 102, name: "Data" })
+  plan.teams.insert(0, data_team(1, ranked))
   lines: List<Text> = ["Q would be over 313 workdays late.", "P would be 8 workdays late."]
   tab = open(plan)
   expect warnings(tab) == [lines, lines, lines]

@@ -1,4 +1,4 @@
-import ./helpers { Sketch, core, first_quarter, loan, sketched, web, work }
+import ./helpers { Sketch, called, core, data_team, first_quarter, loan, sketched, web, work }
 
 // Core has A, B and C, and Web has D. There are no waits or loans, and B is the newcomer.
 fn unlinked() -> Roadmap {
@@ -145,7 +145,7 @@ fn with_waits() -> Roadmap {
 }
 
 test "waits survive renaming, ranking and a change of team" {
-  renamed = Initiative { ..work(1, 5, 1, "01-04"), name: "Z" }
+  renamed = called("Z", work(1, 5, 1, "01-04"))
   change = each(
     Change.put(renamed, Place { team: 100, rank: 0 }, false),
     :move(2, Place { team: 100, rank: 0 }),
@@ -204,7 +204,7 @@ test "a wait is refused exactly when the work could then never be done" (
 // Core lends to Web and to Data, and Web lends to Core.
 fn with_loans() -> Roadmap {
   var plan = unlinked()
-  plan.teams.push(Team { ..core(1, []), id: 102, name: "Data" })
+  plan.teams.push(data_team(1, []))
   plan.teams[0].loans = [loan(1, 101, "01-11", "01-22"), loan(2, 102, "02-01", "02-01")]
   plan.teams[1].loans = [loan(1, 100, "01-25", "01-29")]
   plan

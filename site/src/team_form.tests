@@ -1,7 +1,7 @@
 import json
 import test_tabs { BrowserTab, css, open_tab }
 import ./cases
-import ./helpers { core, first_quarter, loan }
+import ./helpers { core, data_team, first_quarter, loan }
 import ./pages { click_each, drawn, headline, loans, names, open, result, sample, used }
 import ./roadmap { Roadmap, Team }
 
@@ -176,7 +176,7 @@ test "a team that's alone has nobody to lend to, but a new one can lend to it" {
 // Backend lends to Data, and then to Web. Data's id is the next to be used if it's freed.
 fn two_loans() -> Roadmap {
   var plan = cases.lending()
-  plan.teams.push(Team { ..core(1, []), id: 3, name: "Data" })
+  plan.teams.push(Team { ..data_team(1, []), id: 3 })
   plan.teams[0].loans.insert(0, loan(1, 3, "02-01", "02-05"))
   plan
 }

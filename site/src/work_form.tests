@@ -1,11 +1,11 @@
 import json
 import test_tabs { BrowserTab, css, open_tab, role, wait }
 import time { Date }
-import ./cases { december_first }
-import ./helpers { core, date, work }
+import ./cases { last_quarter }
+import ./helpers { date, work }
 import ./model
 import ./pages { drawn, headline, make, names, open, open_on, part, result, sample }
-import ./roadmap { Initiative, Roadmap }
+import ./roadmap { Roadmap }
 import ./workdays { PlanDate, Quarter }
 
 with test_tabs
@@ -109,18 +109,6 @@ test "a newcomer starts today, unless a later quarter is shown" {
   tab.click("Next quarter")
   tab.click("Squeeze one in")
   expect shown_quarter(tab) == "Q2 2027" and tab.value("Start") == "2027-04-01"
-}
-
-// It was last changed in the quarter before, when Old kept its promise.
-fn last_quarter() -> Roadmap {
-  old_work = Initiative {
-    ..work(1, 20, 1, "01-04"),
-    name: "Old",
-    start: december_first,
-    promised: Date { year: 2026, month: 12, day: 31 },
-  }
-
-  Roadmap { quarter: Quarter { year: 2026, number: 4 }, teams: [core(1, [old_work])] }
 }
 
 fn shown_quarter(tab: BrowserTab) -> Text { tab.texts(css(".quarters b")).join("") }
