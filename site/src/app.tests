@@ -1,7 +1,7 @@
 import test_tabs { BrowserTab, css, open_blank_tab, open_tab, wait }
 import time { Date }
 import ./helpers { called, core, first_quarter, loan, work }
-import ./pages { Edit, click_each, headline, make, open, part, result, sample }
+import ./pages { Edit, click_each, headline, make, on_screen, open, part, result, sample }
 import ./roadmap { Id, Roadmap, Team }
 
 with test_tabs
@@ -51,10 +51,9 @@ test "a form repeats the verdict, since on a phone it covers the chart" {
 }
 
 fn expect_a_question_only_at_a_loss(tab: BrowserTab) {
-  before = tab.texts(css("h1, .title, .result"))
+  before = on_screen(tab)
   tab.reload()
-  expect (tab.browser_messages() == ["Leave site?"])
-    == (tab.texts(css("h1, .title, .result")) != before)
+  expect (tab.browser_messages() == ["Leave site?"]) == (on_screen(tab) != before)
 }
 
 test "leaving asks exactly when it would lose what's in a form" {

@@ -1,6 +1,6 @@
 import time { Date }
 import ./helpers {
-  Few, Pool, Roll, Sketch, Tangle, chart, core, date, day, first_quarter, impact_on, pooled,
+  Few, Pool, Roll, Sketch, Tangle, chart, core, day, first_quarter, impact_on, pooled, quarter_end,
   sketched, tangled, work,
 }
 import ./model { Fate }
@@ -50,11 +50,11 @@ test "a team's bars have different colors" {
 test "a lane's sizes, bars and shadows are as the model has them" (sketch: Sketch, newcomer: Few) {
   team = sketched(sketch)
   lane = Lane(impact_on(team, newcomer, chart()), chart())
-  expect_numbers(lane, team, [team], model.fates([team], newcomer, date("03-31")))
+  expect_numbers(lane, team, [team], model.fates([team], newcomer))
 }
 
 fn expect_numbers(lane: Lane, team: Team, teams: [Team], fates: [Fate]) {
-  dates = model.weekdays(date("01-01"), date("03-31"))
+  dates = model.chart_dates()
   expect lane.sizes == dates.map(on => model.working_for(team.id, teams, on))
   expect lane.bars.map(bar => bar.id) == team.initiatives.map(it => it.id)
   busy = dates.map(on => fates.sum(fate => fate.after.people_on(on)))
@@ -64,7 +64,7 @@ fn expect_numbers(lane: Lane, team: Team, teams: [Team], fates: [Fate]) {
     fate = fates[rank]
     expect bar.people == dates.map(on => fate.after.people_on(on))
     expect bar.people_before == dates.map(on => fate.before?.people_on(on) else 0)
-    expect bar.left == fate.after.left_after(date("03-31"))
+    expect bar.left == fate.after.left_after(quarter_end)
     expect (bar.people + bar.people_before).all(people => people <= lane.thickest())
   }
 }
@@ -72,7 +72,7 @@ fn expect_numbers(lane: Lane, team: Team, teams: [Team], fates: [Fate]) {
 test "a bar's stretches and overrun are as the model has them" (sketch: Sketch) {
   team = sketched(sketch)
   lane = Lane(impact_on(team, none, chart()), chart())
-  expect_stretches(lane, model.fates([team], none, date("03-31")))
+  expect_stretches(lane, model.fates([team], none))
 }
 
 test "with waits, each lane is as the model has it" (tangle: Tangle, newcomer: Roll) {
@@ -84,7 +84,7 @@ test "with loans, each lane is as the model has it" (pool: Pool, newcomer: Roll)
 }
 
 fn expect_lanes(teams: [Team], newcomer: Id) {
-  fates = model.fates(teams, newcomer, date("03-31"))
+  fates = model.fates(teams, newcomer)
   for index, on_team in impact.on_teams(first_quarter(teams, newcomer: newcomer), chart()) {
     lane = Lane(on_team, chart())
     expect_numbers(
@@ -99,7 +99,7 @@ fn expect_lanes(teams: [Team], newcomer: Id) {
 
 // `fates` has every team's.
 fn expect_stretches(lane: Lane, fates: [Fate]) {
-  dates = model.weekdays(date("01-01"), date("03-31"))
+  dates = model.chart_dates()
   diaries = fates.map(fate => fate.after).filter(diary => diary.team == lane.id)
   for rank, bar in lane.bars {
     diary = diaries[rank]

@@ -1,7 +1,9 @@
 import test_tabs { BrowserTab, css, open_blank_tab, open_tab, wait }
 import time { Date }
 import ./cases
-import ./helpers { Few, Sketch, core, data_team, date, first_quarter, loan, sketched, web, work }
+import ./helpers {
+  Few, Sketch, core, data_team, date, first_quarter, loan, quarter_end, sketched, web, work,
+}
 import ./model
 import ./pages { drawn, headline, loans, names, open, part, result, sample, thickness, used }
 import ./roadmap { Loan }
@@ -39,7 +41,7 @@ test "a team's strip shows its size, and how much of it is used" {
   shrinking.teams[0].staffing.resizes.push(Resize { from: date("01-13"), size: 2 })
   tab = open(shrinking)
   expect tab.texts(css(".team .title small")) == ["2 to 3 people", "1 person"]
-  expect tab.texts(css(".team .result b")) == ["24 of 136", "5 of 64"]
+  expect used(tab) == ["24 of 136", "5 of 64"]
   expect thickness(tab, css("[aria-label=Core] .capacity"))[6..10] == [3, 3, 2, 2]
   expect thickness(tab, css(".layer.tone-3"))[6..11] == [1, 1, 2, 1, 0]
   expect tab.attribute(css("[aria-label=Core] .days :nth-child(10)"), "data-tip")
@@ -141,10 +143,10 @@ test "the page draws what the model works out" (sketch: Sketch, newcomer: Few) {
   var plan = first_quarter([web(1, []), team])
   if newcomer <= team.initiatives.size { plan.newcomer = newcomer }
   tab = open(plan)
-  dates = model.weekdays(date("01-01"), date("03-31"))
+  dates = model.chart_dates()
   expect thickness(tab, css("[aria-label=Core] .capacity"))
     == dates.map(on => model.size_on(team, on))
-  for rank, fate in model.fates([team], newcomer, date("03-31")) {
+  for rank, fate in model.fates([team], newcomer) {
     name = fate.after.work.name
     people = dates.map(on => fate.after.people_on(on))
     expect thickness(tab, css("[aria-label=Core] .layer:nth-child({rank + 2})")) == people
@@ -153,7 +155,7 @@ test "the page draws what the model works out" (sketch: Sketch, newcomer: Few) {
     expect thickness(tab, part(name, ".ribbon")) == people.map(count => count * 2)
     expect thickness(tab, part(name, ".before"))
       == dates.map(on => (fate.before?.people_on(on) else 0) * 2)
-    left = fate.after.left_after(date("03-31"))
+    left = fate.after.left_after(quarter_end)
     expect result(tab, name).starts_with("Unfinished, {left.with_commas()} person-day")
       == (left > 0)
     expect (tab.count(part(name, ".runs-off")) > 0) == (left > 0)
@@ -177,7 +179,7 @@ test "a row names what it waits for, and waiting isn't drawn as a pause" {
 
 test "another team's bar has a shadow of where it was without the newcomer" {
   shadow = thickness(open(cases.screens_with_sso()), part("UI", ".before"))
-  dates = model.weekdays(date("01-01"), date("03-31"))
+  dates = model.chart_dates()
   expect shadow == dates.map(on => if date("01-25") <= on <= date("02-12") { 4 } else { 0 })
 }
 

@@ -1,18 +1,13 @@
 import json
-import test_tabs { BrowserTab, css, open_tab }
+import test_tabs { css, open_tab }
 import ./cases
-import ./pages { headline, names, open_file, sample }
+import ./pages { click_each, headline, names, open_file, sample, used }
 
 with test_tabs
 
-fn choose(tab: BrowserTab, item: Str) {
-  tab.click("More")
-  tab.click(item)
-}
-
 test "a downloaded roadmap opens in another browser" {
   mine = pages.open(sample())
-  choose(mine, "Download this roadmap")
+  click_each(mine, ["More", "Download this roadmap"])
   file = mine.downloads()[0]
   expect file.name == "roadmap-2027-q1.json"
   theirs = open_tab("/", browser: "colleague")
@@ -29,11 +24,9 @@ test "a file that isn't a roadmap changes nothing" {
 
 test "replacing one's own work asks first, and can be undone" {
   tab = pages.open(sample())
-  choose(tab, "Load the example")
-  tab.click("Cancel")
+  click_each(tab, ["More", "Load the example", "Cancel"])
   expect names(tab) == "A B C D"
-  choose(tab, "Start a blank roadmap")
-  tab.click("Replace")
+  click_each(tab, ["More", "Start a blank roadmap", "Replace"])
   expect headline(tab) == "Nothing is planned yet" and tab.is_disabled("Squeeze one in")
   tab.click("Undo")
   expect names(tab) == "A B C D"
@@ -41,7 +34,7 @@ test "replacing one's own work asks first, and can be undone" {
 
 test "the question before replacing says what ends the chance to undo it" {
   tab = pages.open(sample())
-  choose(tab, "Load the example")
+  click_each(tab, ["More", "Load the example"])
   expect tab.is_visible(
     "You can undo this until you leave the page, or change the roadmap in another tab. "
       + "To keep the roadmap, download it first."
@@ -56,12 +49,12 @@ test "a visitor can clear the example, and plan from nothing" {
   tab.click("Squeeze one in")
   tab.click("Save")
   expect headline(tab) == "New initiative fits, and breaks no promises"
-  expect tab.texts(css(".team .result b")) == ["20 of 256"]
+  expect used(tab) == ["20 of 256"]
 }
 
 test "waits are downloaded, and opened again" {
   mine = pages.open(cases.chain())
-  choose(mine, "Download this roadmap")
+  click_each(mine, ["More", "Download this roadmap"])
   theirs = open_tab("/", browser: "colleague")
   open_file(theirs, mine.downloads()[0].body)
   expect theirs.texts(css(".waits")) == ["Waits for A", "Waits for N"]
@@ -80,7 +73,7 @@ test "a file with a circle, or a wait for missing work, changes nothing" {
 
 test "loans are downloaded, and opened again" {
   mine = pages.open(cases.lending())
-  choose(mine, "Download this roadmap")
+  click_each(mine, ["More", "Download this roadmap"])
   theirs = open_tab("/", browser: "colleague")
   open_file(theirs, mine.downloads()[0].body)
   expect theirs.stored(:local, "roadmap") == json.encode(cases.lending())

@@ -56,6 +56,9 @@ pub fn first_quarter(teams: [Team], newcomer: Id? = none) -> Roadmap {
 
 pub fn chart() -> Span { Quarter { year: 2027, number: 1 }.span() }
 
+// The last date of that chart.
+pub const quarter_end: PlanDate = Date { year: 2027, month: 3, day: 31 }
+
 // For a team that's alone on its roadmap.
 pub fn impact_on(team: Team, newcomer: Id?, shown: Span) -> Impact {
   impact.on_teams(first_quarter([team], newcomer: newcomer), shown)[0]

@@ -1,5 +1,5 @@
 import ./helpers {
-  Few, Pool, Roll, Sketch, Tangle, When, chart, core, date, day, first_quarter, impact_on, pooled,
+  Few, Pool, Roll, Sketch, Tangle, When, chart, core, day, first_quarter, impact_on, pooled,
   sketched, tangled, web, work,
 }
 import ./model
@@ -97,7 +97,7 @@ test "every finish, and who's to blame for it, is as the model has it" (
 
 fn expect_outcomes_as_modeled(teams: [Team], newcomer: Id) {
   outcomes = outcomes_of(teams, newcomer, chart())
-  fates = model.fates(teams, newcomer, date("03-31"))
+  fates = model.fates(teams, newcomer)
   expect outcomes.map(it => it.work) == fates.map(it => it.after.work)
   for rank, fate in fates {
     outcome = outcomes[rank]

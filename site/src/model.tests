@@ -2,6 +2,7 @@
 // answers with none of the program's functions, so that a slip there isn't repeated here.
 import time { Date }
 import ./forecast { Finish, Standing }
+import ./helpers { quarter_end }
 import ./roadmap { Id, Initiative, Team }
 import ./workdays
 
@@ -14,6 +15,9 @@ pub fn first_weekday(from: Date) -> Date {
 }
 
 pub fn weekdays(first: Date, last: Date) -> List<Date> { first.through(last).filter(is_weekday) }
+
+// The working days of the quarter that the tests show.
+pub fn chart_dates() -> List<Date> { weekdays(helpers.date("01-01"), quarter_end) }
 
 // A team's own people, lent or not.
 pub fn size_on(team: Team, date: Date) -> Int {
@@ -119,7 +123,7 @@ fn dropping(take team: Team, newcomer: Id?) -> Team {
 pub data Fate { before: Diary?, after: Diary }
 
 // Every team's initiatives, in the chart's order.
-pub fn fates(teams: [Team], newcomer: Id?, chart_end: Date) -> List<Fate> {
+pub fn fates(teams: [Team], newcomer: Id?, chart_end: Date = quarter_end) -> List<Fate> {
   last = horizon(teams, chart_end)
   without = diaries(teams.map(team => dropping(team, newcomer)), last)
   diaries(teams, last).map(after => Fate {
@@ -130,7 +134,7 @@ pub fn fates(teams: [Team], newcomer: Id?, chart_end: Date) -> List<Fate> {
 
 // Whether any other work would have had other people before today, if this had never been there.
 pub fn shaped_the_past(teams: [Team], id: Id, today: Date) -> Bool {
-  fates(teams, id, today).any(
+  fates(teams, id, chart_end: today).any(
     fate => fate.before is some(before)
       and before.worked.filter(date => date < today)
         != fate.after.worked.filter(date => date < today)
@@ -166,6 +170,8 @@ pub fn last_awaited(all: [Fate], diary: Diary) -> Text? {
 pub fn Fate.is_broken(self) -> Bool { @before?.is_late() == false and @after.is_late() }
 
 pub fn Fate.is_worsened(self) -> Bool { @before?.is_late() == true and @is_delayed() }
+
+pub fn Fate.is_harmed(self) -> Bool { @is_broken() or @is_worsened() }
 
 // Whether the program's finish is the one in a diary.
 pub fn agrees(finish: Finish, diary: Diary) -> Bool {

@@ -67,6 +67,9 @@ pub fn used(tab: BrowserTab) -> List<Text> { tab.texts(css(".team .result b")) }
 
 pub fn headline(tab: BrowserTab) -> Text { tab.texts(css("h1")).join("") }
 
+// The headline, and the words at both ends of each of the chart's rows.
+pub fn on_screen(tab: BrowserTab) -> List<Text> { tab.texts(css("h1, .title, .result")) }
+
 // Every kind of control that changes the roadmap.
 pub type Edit =
   | add_work

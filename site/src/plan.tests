@@ -2,7 +2,9 @@ import json
 import test_tabs { BrowserTab, css, open_blank_tab, open_tab, role }
 import ./cases
 import ./helpers { core, first_quarter, work }
-import ./pages { Edit, click_each, headline, make, names, open, open_file, result, sample }
+import ./pages {
+  Edit, click_each, headline, make, names, on_screen, open, open_file, result, sample, used,
+}
 import ./roadmap
 
 with test_tabs
@@ -35,7 +37,7 @@ test "unfinished work carries on in the next quarter" {
   expect tab.is_visible("Q2 2027") and tab.is_disabled("Undo")
   expect tab.texts(css(".axis b")) == ["April", "May", "June"]
   expect result(tab, "D") == "Apr 8"
-  expect tab.texts(css(".team .result b")) == ["0 of 195", "6 of 65"]
+  expect used(tab) == ["0 of 195", "6 of 65"]
 }
 
 test "Undo can't erase what another tab did" {
@@ -192,8 +194,6 @@ test "a roadmap that a file replaced comes back after 1,500 more changes" {
   tab.click("Replace")
   expect_backend_to_come_back(tab, "A", 1500)
 }
-
-fn on_screen(tab: BrowserTab) -> List<Text> { tab.texts(css("h1, .title, .result")) }
 
 test "Undo and Redo retrace every change of a long visit, saved or not" {
   set_time_limit(10m)

@@ -1,8 +1,8 @@
 import time
 import ./forecast { Standing }
 import ./helpers {
-  Few, Pool, Several, Sketch, Tangle, core, date, first_quarter, loan, pooled, sketched, tangled,
-  web, work,
+  Few, Pool, Several, Sketch, Tangle, core, date, first_quarter, loan, pooled, quarter_end,
+  sketched, tangled, web, work,
 }
 import ./model { Fate }
 import ./roadmap { Id, Team }
@@ -15,10 +15,10 @@ test "there's nothing to offer for a newcomer that does no harm, or for none" {
 }
 
 // The offers are judged by the model, and not by `does_harm`, which chose them.
-fn fates(team: Team, newcomer: Id) -> List<Fate> { model.fates([team], newcomer, date("03-31")) }
+fn fates(team: Team, newcomer: Id) -> List<Fate> { model.fates([team], newcomer) }
 
 fn is_harmful(team: Team, newcomer: Id) -> Bool {
-  fates(team, newcomer).any(fate => fate.is_broken() or fate.is_worsened())
+  fates(team, newcomer).any(fate => fate.is_harmed())
 }
 
 // The other team is there to be left alone.
@@ -148,20 +148,20 @@ test "the search waits up to 130 working days, and adds up to 20 people" {
 
 // Whether a remedy leaves the newcomer blameless, and costs no promise itself.
 fn spares_all(teams: [Team], newcomer: Id, remedy: Remedy) -> Bool {
-  changed = model.fates(teams.map(team => by_hand(team, newcomer, remedy)), newcomer, date("03-31"))
+  changed = model.fates(teams.map(team => by_hand(team, newcomer, remedy)), newcomer)
   var judged = copy changed
   if remedy is :extra_people(_) {
-    for row, fate in model.fates(teams, newcomer, date("03-31")) {
+    for row, fate in model.fates(teams, newcomer) {
       judged.push(Fate { before: fate.before, after: changed[row].after })
     }
   }
 
-  not judged.any(fate => fate.is_broken() or fate.is_worsened())
+  not judged.any(fate => fate.is_harmed())
 }
 
 // Work that would be on time without the newcomer gets no days to spare, so that harm is common.
 fn with_tight_promises(take teams: List<Team>, newcomer: Id) -> List<Team> {
-  without = model.fates(teams, newcomer, date("03-31")).map(fate => fate.before)
+  without = model.fates(teams, newcomer).map(fate => fate.before)
   for edit team in teams {
     for edit it in team.initiatives {
       if without[it.id - 1] is some(diary)
@@ -201,9 +201,9 @@ fn told(offer: Offer) -> List<(Id, Standing)> {
 // followed up to the same date.
 fn set_back(teams: [Team], changed: [Team], newcomer: Id) -> List<(Id, Standing)> {
   starts = changed.flat_map(team => team.initiatives.map(it => model.first_weekday(it.start)))
-  chart_end = (starts + [date("03-31")]).max() else panic("there's always one")
-  now = Map.of(model.fates(teams, none, chart_end), it => (it.after.work.id, it.after))
-  model.fates(changed, none, chart_end)
+  chart_end = (starts + [quarter_end]).max() else panic("there's always one")
+  now = Map.of(model.fates(teams, none, chart_end: chart_end), it => (it.after.work.id, it.after))
+  model.fates(changed, none, chart_end: chart_end)
     .map(it => Fate { before: now[it.after.work.id], after: it.after })
     .filter(it => it.after.work.id != newcomer and it.after.is_late() and it.is_delayed())
     .map(it => (it.after.work.id, it.after.standing()))
@@ -213,9 +213,9 @@ fn expect_mildest_offers(loose: [Team], pick: Several, steps: Several) {
   newcomer = pick % max(loose.sum(team => team.initiatives.size), 1) + 1
   teams = with_tight_promises(loose, newcomer)
   plan = first_quarter(teams, newcomer: newcomer)
-  entered = model.fates(teams, newcomer, date("03-31"))
+  entered = model.fates(teams, newcomer)
   found = offers(plan)
-  if not entered.any(fate => fate.is_broken() or fate.is_worsened()) {
+  if not entered.any(fate => fate.is_harmed()) {
     expect found.is_empty()
     return
   }
@@ -227,8 +227,7 @@ fn expect_mildest_offers(loose: [Team], pick: Several, steps: Several) {
     expect spares_all(teams, newcomer, offer.remedy)
     expect told(offer) == set_back(teams, changed, newcomer)
     if offer.remedy is :effort(cut) { expect not spares_all(teams, newcomer, :effort(cut + 1)) }
-    outlook =
-      Map.of(model.fates(changed, newcomer, date("03-31")), it => (it.after.work.id, it.after))
+    outlook = Map.of(model.fates(changed, newcomer), it => (it.after.work.id, it.after))
     expect model.agrees(offer.newcomer.after, outlook[newcomer])
     for before in entered.filter_map(fate => fate.before) {
       expect before.is_late() or not outlook[before.work.id].is_late()
@@ -252,8 +251,8 @@ test "extra people aren't offered if they'd break a promise themselves" {
     ]),
   ]
 
-  enlarged = model.fates(teams.map(team => by_hand(team, 1, :extra_people(1))), 1, date("03-31"))
-  expect enlarged[3].after.is_late() and not enlarged.any(it => it.is_broken() or it.is_worsened())
+  enlarged = model.fates(teams.map(team => by_hand(team, 1, :extra_people(1))), 1)
+  expect enlarged[3].after.is_late() and not enlarged.any(it => it.is_harmed())
   expect offers(first_quarter(teams, newcomer: 1)).map(offer => offer.remedy)
     == [:rank(1), :start(date("01-18"))]
 }

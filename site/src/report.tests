@@ -1,6 +1,6 @@
 import ./helpers {
-  Few, Roll, Sketch, Tangle, chart, core, date, first_quarter, impact_on, sketched, tangled, web,
-  work,
+  Few, Roll, Sketch, Tangle, chart, core, first_quarter, impact_on, quarter_end, sketched, tangled,
+  web, work,
 }
 import ./model { Fate }
 import ./roadmap { Id, Initiative, Team }
@@ -85,7 +85,7 @@ fn report_on_teams(teams: [Team], newcomer: Id?) -> Report {
 
 fn expect_lists_as_modeled(teams: [Team], newcomer: Id) {
   report = report_on_teams(teams, newcomer)
-  fates = model.fates(teams, newcomer, date("03-31"))
+  fates = model.fates(teams, newcomer)
   for trouble in Trouble.all {
     expect report.under(trouble).map(it => it.work)
       == fates.filter(fate => belongs(fate, trouble)).map(fate => fate.after.work)
@@ -94,9 +94,9 @@ fn expect_lists_as_modeled(teams: [Team], newcomer: Id) {
   on_trial = fates.first_where(fate => fate.before is none)?.after
   expect report.newcomer?.work == on_trial?.work
   own = on_trial else return
-  is_bad = own.is_late() or fates.any(fate => fate.is_broken() or fate.is_worsened())
+  is_bad = own.is_late() or fates.any(fate => fate.is_harmed())
   expect report.has_bad_news() == is_bad
-  expect report.verdict().starts_with("fits") == (not is_bad and own.left_after(date("03-31")) == 0)
+  expect report.verdict().starts_with("fits") == (not is_bad and own.left_after(quarter_end) == 0)
 }
 
 fn belongs(fate: Fate, trouble: Trouble) -> Bool {
@@ -116,7 +116,7 @@ test "the report says how things would have been, exactly for the work that's de
 ) {
   impact = impact_on(sketched(sketch), newcomer, chart())
   report = Report([impact], Quarter { year: 2027, number: 1 })
-  for rank, fate in model.fates([sketched(sketch)], newcomer, date("03-31")) {
+  for rank, fate in model.fates([sketched(sketch)], newcomer) {
     before = fate.before else fate.after
     otherwise = before.finish().map(it => wording.date(it, 2027))
       else before.left_after(before.horizon).with_commas()

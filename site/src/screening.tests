@@ -1,4 +1,4 @@
-import ./helpers { Pool, Roll, Tangle, date, first_quarter, pooled, tangled }
+import ./helpers { Pool, Roll, Tangle, first_quarter, pooled, tangled }
 import ./model { Diary }
 
 fn ends_as_in(job: Job, diary: Diary) -> Bool {
@@ -19,12 +19,12 @@ test "leaping misses no day on which a loan changes a team's people" (pool: Pool
 
 fn expect_leaps_as_modeled(teams: [Team], newcomer: Id) {
   plan = first_quarter(teams, newcomer: newcomer)
-  fates = model.fates(plan.teams, newcomer, date("03-31"))
+  fates = model.fates(plan.teams, newcomer)
   (before, after) = finished_jobs(plan)
   for row, fate in fates {
     expect ends_as_in(after[row], fate.after)
     if fate.before is some(diary) { expect ends_as_in(before[row], diary) }
   }
 
-  expect does_harm(plan) == fates.any(fate => fate.is_broken() or fate.is_worsened())
+  expect does_harm(plan) == fates.any(fate => fate.is_harmed())
 }
