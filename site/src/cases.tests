@@ -119,3 +119,30 @@ pub fn lucky_delay(promised: Str) -> Roadmap {
 
   first_quarter(teams, newcomer: 1)
 }
+
+// The newcomer N is to start on a Saturday.
+pub fn saturday_start() -> Roadmap {
+  ranked = [
+    called("N", work(1, 5, 1, "01-09")),
+    called("P", work(2, 10, 1, "01-04", promised: "01-15")),
+  ]
+
+  first_quarter([core(1, ranked)], newcomer: 1)
+}
+
+// A team of 1 has another size from March 1, long after its work has ended.
+pub fn growing_to(size: Headcount) -> Roadmap {
+  var team = core(1, [
+    called("N", work(1, 5, 1, "01-04")),
+    called("P", work(2, 5, 1, "01-04", promised: "01-08")),
+  ])
+
+  team.staffing.resizes = [Resize { from: date("03-01"), size }]
+  first_quarter([team], newcomer: 1)
+}
+
+// A keeps its promise and B doesn't. There's no newcomer.
+pub fn one_missed() -> Roadmap {
+  ranked = [work(1, 5, 1, "01-04", promised: "01-08"), work(2, 5, 1, "01-04", promised: "01-13")]
+  first_quarter([core(1, ranked)])
+}

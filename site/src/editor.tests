@@ -6,9 +6,11 @@ import ./model
 import ./roadmap { Change, Initiative, Place, Roadmap }
 import ./staffing { Resize, Staffing }
 import ./workdays { Quarter }
-import ./pages { click_each, names, open, open_on, result, sample }
+import ./pages { click_each, loans, names, open, open_on, result, sample }
 
 with test_tabs
+
+fn has_open_form(tab: BrowserTab) -> Bool { tab.count(css("dialog.editor")) > 0 }
 
 test "renaming a team doesn't quietly erase a holiday that another tab entered meanwhile" {
   first = open(sample())
@@ -75,12 +77,12 @@ test "a form asks exactly when it would undo another tab's change, and does noth
   tab.store(:local, "roadmap", theirs)
   tab.click("Save")
   expect tab.stored(:local, "roadmap") == theirs
-  if tab.count(css("dialog.editor")) == 0 { return }
+  if not has_open_form(tab) { return }
 
   click_each(tab, ["Keep editing", "Delete", "Keep editing"])
   expect tab.stored(:local, "roadmap") == theirs
   click_each(tab, each(["Save", "Save anyway"], ["Delete", "Delete anyway"]))
-  expect tab.stored(:local, "roadmap") != theirs and tab.count(css("dialog.editor")) == 0
+  expect tab.stored(:local, "roadmap") != theirs and not has_open_form(tab)
 }
 
 test "a reload asks before it loses a half-filled form" {
@@ -89,6 +91,50 @@ test "a reload asks before it loses a half-filled form" {
   tab.type("From, change 1", "2027-03-29")
   tab.reload()
   expect tab.browser_messages() == ["Leave site?"]
+}
+
+test "a loan or a wait that goes with another tab's deletion isn't a change to the form" {
+  (plan, form, link, deleted) = each(
+    (cases.lending(), "Edit team Backend", ".loan", "Web"),
+    (cases.screens(), "Edit UI", ".chip", "Backend"),
+  )
+
+  tab = open_on(date("01-08"), plan)
+  tab.click(form)
+  expect tab.count(css(link)) == 1
+  click_each(open_tab("/"), ["Edit team {deleted}", "Delete"])
+  expect has_open_form(tab) and tab.count(css(link)) == 0
+  tab.press("escape")
+  expect not tab.is_visible("Discard your changes?") and not has_open_form(tab)
+}
+
+test "Escape asks before it loses the removal of a loan" {
+  tab = open_on(date("01-08"), cases.lending())
+  click_each(tab, ["Edit team Backend", "Remove loan 1"])
+  tab.press("escape")
+  expect tab.is_visible("Discard your changes?")
+  tab.click("Keep editing")
+  expect has_open_form(tab) and tab.count(css(".loan")) == 0
+  tab.press("escape")
+  tab.click("Discard")
+  expect not has_open_form(tab) and tab.is_disabled("Undo")
+  expect loans(tab, "Backend") == ["Lends 2 to Web, Jan 11 – Jan 22"]
+  expect loans(tab, "Web") == ["Borrows 2 from Backend, Jan 11 – Jan 22"]
+}
+
+test "a form whose subject another tab deletes is for something new, and asks before it's lost" {
+  (form, change, title) = each(
+    ("Edit B", Change.remove(2), "New initiative"),
+    ("Edit team Web", Change.remove_team(101), "New team"),
+  )
+
+  tab = open(sample())
+  tab.click(form)
+  expect tab.is_visible("Delete")
+  tab.store(:local, "roadmap", json.encode(sample().after(change)))
+  expect tab.texts(css("dialog.editor h2")) == [title] and not tab.is_visible("Delete")
+  tab.press("escape")
+  expect tab.is_visible("Discard your changes?")
 }
 
 fn warns_of_the_past(tab: BrowserTab) -> Bool {
@@ -148,6 +194,22 @@ test "a change that another tab makes during the question about the past is aske
   expect tab.is_visible("Another tab has changed “B”") and tab.stored(:local, "roadmap") == theirs
   tab.click("Delete anyway")
   expect names(tab) == "A C D"
+}
+
+test "Delete asks once about another tab's change, and then about the past" {
+  tab = open_on(date("01-08"), old_and_promised(1, december_first))
+  tab.click("Edit Old")
+  other = open_tab("/")
+  other.click("Edit Old")
+  other.type("Effort in person-days", "25")
+  other.click("Save")
+  tab.click("Delete")
+  expect tab.is_visible("Another tab has changed “Old”") and not tab.is_visible("Delete “Old”?")
+  tab.click("Delete anyway")
+  expect tab.is_visible("Delete “Old”?") and names(tab) == "Old P"
+  tab.click("Delete")
+  expect not tab.is_visible("Another tab has changed “Old”") and not has_open_form(tab)
+  expect names(tab) == "P" and result(tab, "P") == "Dec 28, 2026, 14 workdays early"
 }
 
 test "on a weekend, Friday has passed, and the past is judged whichever quarter is shown" {

@@ -1,7 +1,7 @@
 import test_tabs { BrowserTab, css }
 import ./cases
 import ./helpers { called, core, data_team, date, first_quarter, work }
-import ./pages { headline, loans, open, result, sample }
+import ./pages { headline, loans, open, open_on, result, sample }
 
 with test_tabs
 
@@ -121,6 +121,22 @@ test "extra people do work through a week that's only thin" {
   expect sizes(tab) == ["3 from 2027-01-04", "2 from 2027-01-11", "3 from 2027-01-18"]
 }
 
+test "extra people come from the newcomer's start, even if that's a Saturday" {
+  tab = open_on(date("01-08"), cases.saturday_start())
+  expect tab.texts(css(".remedies b"))
+    == ["Move it down to rank 2", "Start it on Jan 18", "Add 1 person to the team from Jan 9"]
+  tab.click(css(".remedies button:last-child"))
+  expect result(tab, "N") == "Jan 15" and result(tab, "P") == "Jan 15, Just in time"
+  expect sizes(tab) == ["2 from 2027-01-09"]
+}
+
+test "extra people aren't offered if the team would ever have more than 999" {
+  others: List<Text> = ["Move it down to rank 2", "Start it on Jan 11"]
+  expect open_on(date("01-08"), cases.growing_to(999)).texts(css(".remedies b")) == others
+  expect open_on(date("01-08"), cases.growing_to(998)).texts(css(".remedies b"))
+    == others + ["Add 1 person to the team from Jan 4"]
+}
+
 // What each offer says, below its label and the newcomer's own end.
 fn warnings(tab: BrowserTab) -> List<List<Text>> {
   List.filled_by(
@@ -165,4 +181,21 @@ test "an offer's lines are in the chart's order, and say \"over\" beyond the for
   expect warnings(tab) == [lines, lines, lines]
   tab.click(css(".remedies button:first-child"))
   expect tab.texts(css("[data-trouble] .badge")) == ["Over 313 workdays late", "8 workdays late"]
+}
+
+test "the newcomer's own promise is told with its end, and gets no line among the others" {
+  var plan = cases.lucky_delay("01-15")
+  plan.teams[0].initiatives[0].promised = date("01-12")
+  tab = open_on(date("01-08"), plan)
+  expect tab.texts(css(".remedies button > :is(b, small)")) == [
+    "Move it down to rank 2",
+    "It ends Jan 15 · 3 workdays late",
+    "P would be 8 workdays late.",
+    "Start it on Jan 11",
+    "It ends Jan 15 · 3 workdays late",
+    "P would be 8 workdays late.",
+    "Add 1 person to the team from Jan 4",
+    "It ends Jan 8",
+    "P would be 8 workdays late.",
+  ]
 }

@@ -1,6 +1,7 @@
 import test_tabs { BrowserTab, css }
 import ./cases
-import ./pages { headline, open, result, sample }
+import ./helpers { date }
+import ./pages { headline, open, open_on, result, sample }
 
 with test_tabs
 
@@ -18,6 +19,15 @@ test "the report can be copied" {
   tab = open(sample())
   tab.click("Copy this report")
   expect (tab.copied() else "").contains("Promises it breaks:\n- B: 2 workdays late.")
+}
+
+test "with no newcomer, the copied report has just the missed promises, under no heading" {
+  tab = open_on(date("01-08"), cases.one_missed())
+  tab.click("Copy this report")
+  expect tab.copied() == """
+    Q1 2027: 1 of 2 promises will be missed.
+    - B: 2 workdays late. Promised for Jan 13. Ends Jan 15.
+    """
 }
 
 fn listed(tab: BrowserTab, trouble: Trouble) -> List<Text> {

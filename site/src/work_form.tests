@@ -4,7 +4,7 @@ import time { Date }
 import ./cases { last_quarter }
 import ./helpers { date, work }
 import ./model
-import ./pages { drawn, headline, make, names, open, open_on, part, result, sample }
+import ./pages { click_each, drawn, headline, make, names, open, open_on, part, result, sample }
 import ./roadmap { Roadmap }
 import ./workdays { PlanDate, Quarter }
 
@@ -121,6 +121,16 @@ test "in a new quarter, a newcomer starts today, and breaks no promise that was 
   tab.type("Effort in person-days", "50")
   tab.click("Save")
   expect result(tab, "N") == "Mar 18" and headline(tab) == "N fits, and breaks no promises"
+}
+
+test "canceling a newcomer stays in its quarter, and saves nothing" {
+  tab = open_on(date("01-08"), last_quarter())
+  expect shown_quarter(tab) == "Q4 2026"
+  click_each(tab, ["Squeeze one in", "Cancel"])
+  expect shown_quarter(tab) == "Q1 2027" and tab.is_disabled("Undo")
+  tab.reload()
+  expect shown_quarter(tab) == "Q1 2027" and tab.is_disabled("Undo")
+  expect tab.stored(:local, "roadmap") == json.encode(last_quarter())
 }
 
 test "on a Saturday, a newcomer starts on Monday" {
