@@ -6,6 +6,60 @@ import ./workdays { PlanDate }
 
 pub data Problem { message: Text }
 
+// What a form holds. Its subject is an initiative or a team.
+pub type Draft = work(WorkDraft) | team(TeamDraft)
+
+// It's none for a subject that isn't on the roadmap yet.
+pub fn Draft.id(self) -> Id? {
+  match self {
+    :work(work) => work.id
+    :team(team) => team.id
+  }
+}
+
+pub fn Draft.change(self, plan: Roadmap) -> Change {
+  match self {
+    :work(work) => work.change(plan)
+    :team(team) => team.change(plan)
+  }
+}
+
+pub fn Draft.deletion(self) -> Change? {
+  id = try @id()
+  if self is :work(_) { :remove(id) } else { :remove_team(id) }
+}
+
+// What the roadmap now calls the subject, if it no longer has it as this draft does.
+pub fn Draft.name_if_changed(self, plan: Roadmap) -> Text? {
+  match self {
+    :work(work) => {
+      now = try WorkDraft.existing(plan, try work.id)
+      if now == work { none } else { now.name }
+    }
+    :team(team) => {
+      now = TeamDraft.existing(try plan.team(try team.id))
+      if now.is_like(team) { none } else { now.name }
+    }
+  }
+}
+
+// A deleted subject's id may go to the next thing that's added. So the draft gives it up, and
+// saving it then adds something new.
+pub fn Draft.give_up_deleted_id(edit self, plan: Roadmap) {
+  match edit self {
+    :work(work) => if work.id is some(id) and plan.place_of(id) is none { work.id = none }
+    :team(team) => if team.id is some(id) and plan.team(id) is none { team.id = none }
+  }
+}
+
+// Drops its waits for deleted work, or its loans to deleted teams.
+pub fn Draft.drop_dead_links(edit self, plan: Roadmap) {
+  match edit self {
+    :work(work) => work.waits_for = work.waits_left(plan)
+    :team(team) => team.loans = team.loans_left(plan)
+  }
+}
+
 // A new initiative has no id yet.
 pub data WorkDraft {
   id: Id? = none,
@@ -46,7 +100,7 @@ pub fn WorkDraft.circle(self, plan: Roadmap) -> Text? {
 }
 
 // Deleting work removes the waits for it, even from a form that's open in another tab.
-pub fn WorkDraft.waits_left(self, plan: Roadmap) -> List<Id> {
+fn WorkDraft.waits_left(self, plan: Roadmap) -> List<Id> {
   @waits_for.filter(id => plan.place_of(id) is not none)
 }
 
@@ -114,7 +168,7 @@ pub fn TeamDraft.existing(team: Team) -> TeamDraft {
 }
 
 // They hold the same. A loan's row is only its key, which stays when an earlier loan goes.
-pub fn TeamDraft.is_like(self, other: TeamDraft) -> Bool {
+fn TeamDraft.is_like(self, other: TeamDraft) -> Bool {
   self == TeamDraft { ..other, loans: @loans }
     and @loans.map(it => LoanDraft { ..it, row: 0 })
       == other.loans.map(it => LoanDraft { ..it, row: 0 })
@@ -133,7 +187,7 @@ pub fn TeamDraft.add_loan(edit self, to: Id) {
 }
 
 // Deleting a team removes the loans to it, even from a form that's open in another tab.
-pub fn TeamDraft.loans_left(self, plan: Roadmap) -> List<LoanDraft> {
+fn TeamDraft.loans_left(self, plan: Roadmap) -> List<LoanDraft> {
   @loans.filter(loan => plan.team(loan.to) is not none)
 }
 
