@@ -25,6 +25,9 @@ pub fn Outcome.is_broken(self) -> Bool { @standing().is_late() and not @was_late
 
 pub fn Outcome.is_worsened(self) -> Bool { @was_late() and @is_delayed() }
 
+// Its promise ends late, and later than it would have.
+pub fn Outcome.is_harmed(self) -> Bool { @is_broken() or @is_worsened() }
+
 // Waits can make a team's two forecasts differ even if the newcomer is another team's.
 pub type Impact {
   pub readonly before: Forecast,
@@ -202,7 +205,18 @@ pub fn Impact.newcomer(self) -> Outcome? {
 pub fn Impact.does_harm(self) -> Bool {
   claim result == any rank in 0..@after.team.initiatives.size { @harms(rank) }
 
-  @outcomes().any(outcome => outcome.is_broken() or outcome.is_worsened())
+  @outcomes().any(outcome => outcome.is_harmed())
+}
+
+// How the newcomer itself fares, in whichever team it is.
+pub fn newcomer_in(impacts: [Impact]) -> Outcome? {
+  (try impacts.first_where(impact => impact.newcomer_rank is not none)).newcomer()
+}
+
+// How all the other work fares, in the chart's order.
+pub fn others_in(impacts: [Impact]) -> List<Outcome> {
+  newcomer = newcomer_in(impacts)?.work.id
+  impacts.flat_map(impact => impact.outcomes()).filter(outcome => outcome.work.id != newcomer)
 }
 
 // Whether deleting an initiative would change any other's people on a day before today.

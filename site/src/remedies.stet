@@ -117,16 +117,15 @@ fn Search.attempt(self, remedy: Remedy) -> Offer? {
   impacts = impacts_in(changed)
   if impacts.any(it => it.does_harm()) { return none }
   if remedy is :extra_people(_) and @is_set_back(impacts) { return none }
-  home = try impacts.first_where(it => it.newcomer_rank is not none)
-  setbacks = setbacks_among(@others_now(remedy), Report(impacts, @plan.quarter).others)
-  Offer { remedy, change, newcomer: try home.newcomer(), setbacks }
+  setbacks = setbacks_among(@others_now(remedy), impact.others_in(impacts))
+  Offer { remedy, change, newcomer: try impact.newcomer_in(impacts), setbacks }
 }
 
 // How the other work fares without the remedy, in a forecast that's as long as the one with it.
 fn Search.others_now(self, remedy: Remedy) -> List<Outcome> {
   reach = reach_of(remedy, @plan)
-  if reach == @plan.quarter.span() { return Report(@impacts, @plan.quarter).others }
-  Report(impact.on_teams(@plan, reach), @plan.quarter).others
+  if reach == @plan.quarter.span() { return impact.others_in(@impacts) }
+  impact.others_in(impact.on_teams(@plan, reach))
 }
 
 fn setbacks_among(now: [Outcome], then: [Outcome]) -> List<Outcome> {
@@ -142,9 +141,7 @@ fn Search.is_set_back(self, enlarged: [Impact]) -> Bool {
   for index, impact in enlarged {
     for rank, outcome in impact.outcomes() {
       overall = Outcome { ..outcome, before: @impacts[index].outcome(rank).before }
-      if impact.newcomer_rank != rank and (overall.is_broken() or overall.is_worsened()) {
-        return true
-      }
+      if impact.newcomer_rank != rank and overall.is_harmed() { return true }
     }
   }
 

@@ -54,9 +54,7 @@ pub fn Report.new(impacts: [Impact], quarter: Quarter) -> Report {
     any impact in impacts { impact.outcomes().has(outcome) }
   }
 
-  newcomer = impacts.filter_map(impact => impact.newcomer()).first()
-  all = impacts.flat_map(impact => impact.outcomes())
-  Report { quarter, newcomer, others: all.filter(it => it.work.id != newcomer?.work.id) }
+  Report { quarter, newcomer: impact.newcomer_in(impacts), others: impact.others_in(impacts) }
 }
 
 pub fn Report.under(self, trouble: Trouble) -> List<Outcome> {
@@ -87,7 +85,7 @@ pub fn Report.has_bad_news(self) -> Bool {
 }
 
 // Whether the newcomer breaks a promise, or makes one later that was late already.
-pub fn Report.shows_harm(self) -> Bool { @others.any(it => it.is_broken() or it.is_worsened()) }
+pub fn Report.shows_harm(self) -> Bool { @others.any(it => it.is_harmed()) }
 
 // If there's a newcomer, this follows its name.
 pub fn Report.verdict(self) -> Text {
