@@ -1,4 +1,11 @@
 // Looks for single changes after which the newcomer harms no other promise, in any team.
+//
+// A changed roadmap is compared with three others, each for its own purpose:
+// - With itself less the newcomer. Any harm there rules the remedy out (`attempt`).
+// - For extra people, with the roadmap that has neither them nor the newcomer. Any harm there means
+//   that they backfire, which rules them out too (`fewest_extra_people`).
+// - With the roadmap as it is now. A promise that's worse off is a setback, which the offer only
+//   warns of (`offer`).
 import ./impact { Impact, Outcome }
 import ./report { Report }
 import ./roadmap { Change, Crew, Effort, Initiative, Place, Roadmap }
@@ -18,6 +25,15 @@ pub data Offer { remedy: Remedy, change: Change, newcomer: Outcome, setbacks: Li
 // `impacts` are those of `plan`, before any remedy.
 type Search { plan: Roadmap, impacts: List<Impact>, work: Initiative, place: Place }
   claim identical(@impacts, impacts_in(@plan))
+
+// A remedy that has been tried, and leaves the newcomer blameless. `impacts` are those of the
+// roadmap after `change`.
+data Attempt { remedy: Remedy, change: Change, impacts: List<Impact> }
+
+spec fn has_passed(attempt: Attempt, plan: Roadmap) -> Bool {
+  identical(attempt.impacts, impacts_in(plan.after(attempt.change)))
+    and every impact in attempt.impacts { not impact.does_harm() }
+}
 
 // Once the offer is taken, the newcomer harms no promise, and fares just as the offer says.
 pub spec fn works(offer: Offer, plan: Roadmap) -> Bool {
@@ -62,7 +78,7 @@ pub fn offers(plan: Roadmap) -> List<Offer> {
     search.first_of(longest_wait, step => :start(try workdays.plan_date_of(start + step))),
     search.first_of(peak - 1, step => :crew(peak - step)),
     search.largest_effort(),
-    search.first_of(most_extra_people, step => :extra_people(step)),
+    search.fewest_extra_people(),
   ]
 
   found.filter_map(offer => offer)
@@ -70,19 +86,11 @@ pub fn offers(plan: Roadmap) -> List<Offer> {
 
 fn impacts_in(plan: Roadmap) -> List<Impact> { impact.on_teams(plan, plan.quarter.span()) }
 
-// A start that's past the chart can lengthen the forecast, and two finishes compare only if their
-// forecasts end together. So this is the chart, stretched to any start that the remedy gives.
-fn reach_of(remedy: Remedy, plan: Roadmap) -> Span {
-  chart = plan.quarter.span()
-  :start(start) = remedy else return chart
-  Span { ..chart, last: max(chart.last, workdays.on_or_after(start)) }
-}
-
 fn Search.first_of(self, steps: Int, remedy_at: fn(Int) -> Remedy?) -> Offer? {
   claim if result is some(found) { works(found, @plan) and is_frank(found, @plan) }
 
   for step in 1..=steps {
-    if @attempt(try remedy_at(step)) is some(offer) { return offer }
+    if @attempt(try remedy_at(step)) is some(attempt) { return @offer(attempt) }
   }
 
   none
@@ -97,8 +105,8 @@ fn Search.largest_effort(self) -> Offer? {
   var fits = 0, too_much = Int(@work.effort)
   while too_much - fits > 1 {
     middle = (fits + too_much) / 2
-    if @attempt(:effort(middle)) is some(offer) {
-      (best, fits) = (offer, middle)
+    if @attempt(:effort(middle)) is some(attempt) {
+      (best, fits) = (@offer(attempt), middle)
     } else {
       too_much = middle
     }
@@ -107,37 +115,20 @@ fn Search.largest_effort(self) -> Offer? {
   best
 }
 
-// Every offer comes from here, so each one has been tried on the roadmap.
-fn Search.attempt(self, remedy: Remedy) -> Offer? {
+fn Search.fewest_extra_people(self) -> Offer? {
   claim if result is some(found) { works(found, @plan) and is_frank(found, @plan) }
 
-  change = try @change_for(remedy)
-  changed = @plan.after(change)
-  if screening.does_harm(changed) { return none }
-  impacts = impacts_in(changed)
-  if impacts.any(it => it.does_harm()) { return none }
-  if remedy is :extra_people(_) and @is_set_back(impacts) { return none }
-  setbacks = setbacks_among(@others_now(remedy), impact.others_in(impacts))
-  Offer { remedy, change, newcomer: try impact.newcomer_in(impacts), setbacks }
-}
+  for extra in 1..=most_extra_people {
+    attempt = @attempt(:extra_people(extra)) else continue
+    if not @extra_people_backfire(attempt.impacts) { return @offer(attempt) }
+  }
 
-// How the other work fares without the remedy, in a forecast that's as long as the one with it.
-fn Search.others_now(self, remedy: Remedy) -> List<Outcome> {
-  reach = reach_of(remedy, @plan)
-  if reach == @plan.quarter.span() { return impact.others_in(@impacts) }
-  impact.others_in(impact.on_teams(@plan, reach))
-}
-
-fn setbacks_among(now: [Outcome], then: [Outcome]) -> List<Outcome> {
-  claim are_setbacks(result, now, then)
-
-  finishes = Map.of(now, it => (it.work.id, it.after))
-  then.filter(it => finishes[it.work.id].is_sooner_than(it.after) and it.standing().is_late())
+  none
 }
 
 // Extra people can cost a promise themselves, by freeing work that ranks above it. The newcomer is
 // blameless for that, so this compares with the roadmap that has neither.
-fn Search.is_set_back(self, enlarged: [Impact]) -> Bool {
+fn Search.extra_people_backfire(self, enlarged: [Impact]) -> Bool {
   for index, impact in enlarged {
     for rank, outcome in impact.outcomes() {
       overall = Outcome { ..outcome, before: @impacts[index].outcome(rank).before }
@@ -146,6 +137,18 @@ fn Search.is_set_back(self, enlarged: [Impact]) -> Bool {
   }
 
   false
+}
+
+// Tries a remedy on the roadmap. It's none if the newcomer would still harm a promise.
+fn Search.attempt(self, remedy: Remedy) -> Attempt? {
+  claim if result is some(attempt) { has_passed(attempt, @plan) }
+
+  change = try @change_for(remedy)
+  changed = @plan.after(change)
+  if screening.does_harm(changed) { return none }
+  impacts = impacts_in(changed)
+  if impacts.any(it => it.does_harm()) { return none }
+  Attempt { remedy, change, impacts }
 }
 
 fn Search.change_for(self, remedy: Remedy) -> Change? {
@@ -159,4 +162,39 @@ fn Search.change_for(self, remedy: Remedy) -> Change? {
       :put_team(team.id, team.name, try team.staffing.with_extra(extra, @work.start), team.loans)
     }
   }
+}
+
+// Every offer comes from here, so each one has been tried on the roadmap.
+fn Search.offer(self, attempt: Attempt) -> Offer? {
+  proved require has_passed(attempt, @plan)
+  claim if result is some(found) { works(found, @plan) and is_frank(found, @plan) }
+
+  Offer {
+    remedy: attempt.remedy,
+    change: attempt.change,
+    newcomer: try impact.newcomer_in(attempt.impacts),
+    setbacks: setbacks_among(@others_now(attempt.remedy), impact.others_in(attempt.impacts)),
+  }
+}
+
+// How the other work fares without the remedy, in a forecast that's as long as the one with it.
+fn Search.others_now(self, remedy: Remedy) -> List<Outcome> {
+  reach = reach_of(remedy, @plan)
+  if reach == @plan.quarter.span() { return impact.others_in(@impacts) }
+  impact.others_in(impact.on_teams(@plan, reach))
+}
+
+// A start that's past the chart can lengthen the forecast, and two finishes compare only if their
+// forecasts end together. So this is the chart, stretched to any start that the remedy gives.
+fn reach_of(remedy: Remedy, plan: Roadmap) -> Span {
+  chart = plan.quarter.span()
+  :start(start) = remedy else return chart
+  Span { ..chart, last: max(chart.last, workdays.on_or_after(start)) }
+}
+
+fn setbacks_among(now: [Outcome], then: [Outcome]) -> List<Outcome> {
+  claim are_setbacks(result, now, then)
+
+  finishes = Map.of(now, it => (it.work.id, it.after))
+  then.filter(it => finishes[it.work.id].is_sooner_than(it.after) and it.standing().is_late())
 }
