@@ -1,5 +1,6 @@
 // What the chart shows of each initiative, which is the part of a forecast that's in one quarter.
-import ./forecast { Awaited, Finish, Forecast }
+import ./finishes { Finish }
+import ./forecast { Awaited, Forecast }
 import ./impact { Impact, Outcome }
 import ./roadmap { Id, Team }
 import ./workdays { Day, Span }

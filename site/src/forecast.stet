@@ -1,100 +1,12 @@
 // Puts the teams' work on the calendar, and says when each initiative finishes.
 import ./crowding
+import ./finishes { Finish }
 import ./roadmap { Id, Initiative, Team }
 import ./sharing { Request, Schedule, Share }
 import ./waiting { Spot, Workload }
-import ./workdays { Day, PlanDate, Span }
+import ./workdays { Day, Span }
 
 part proofs/forecast
-
-// A forecast goes on for a year of working days after the last date that matters, so that work
-// which runs off the chart still gets a finish date.
-const look_ahead = 260
-
-// Work that's `beyond` still has effort `left` after the forecast's last day.
-pub type Finish = on(Day) | beyond(last: Day, left: Size)
-
-// Of two finishes that are beyond the same forecast, the later is the one with more effort left.
-pub spec fn Finish.is_later_than(self, other: Finish) -> Bool {
-  match self {
-    :on(day) => other is :on(other_day) and day > other_day
-    :beyond(_, left) => if other is :beyond(_, other_left) { left > other_left } else { true }
-  }
-}
-
-pub fn Finish.is_sooner_than(self, other: Finish) -> Bool {
-  claim result == other.is_later_than(self)
-
-  match (self, other) {
-    (:on(day), :on(other_day)) => day < other_day
-    (:beyond(_, left), :beyond(_, other_left)) => left < other_left
-    else => self is :on(_)
-  }
-}
-
-// The numbers are working days.
-pub type Standing = unpromised | kept(spare: Int) | late(days: Int) | late_by_over(days: Int)
-
-pub fn Standing.is_late(self) -> Bool { self is :late(_) | :late_by_over(_) }
-
-// Finishing on the promised day keeps the promise. One for a weekend is due on the Friday before.
-pub fn Finish.standing(self, promised: PlanDate?) -> Standing {
-  claim (result is :unpromised) == (promised is none)
-  claim if promised is some(date) { measures(result, self, workdays.on_or_before(date)) }
-
-  // The days late are the working days from the promise to the finish.
-  claim if self is :on(day) and promised is some(date) and day > workdays.on_or_before(date) {
-    result is :late(days) and workdays.on_or_before(date) + days == day
-  }
-
-  due = workdays.on_or_before(promised else return :unpromised)
-  match self {
-    :on(day) => if day <= due { :kept(due - day) } else { :late(day - due) }
-    :beyond(last, _) => :late_by_over(last - due)
-  }
-}
-
-// Counting a standing's days from the promise leads to the finish, or to the forecast's last day.
-pub spec fn measures(standing: Standing, finish: Finish, due: Day) -> Bool {
-  match standing {
-    :unpromised => false
-    :kept(spare) => spare >= 0 and finish is :on(day) and day == due - spare
-    :late(days) => days > 0 and finish is :on(day) and day == due + days
-    :late_by_over(days) => finish is :beyond(last, _) and last == due + days
-  }
-}
-
-// The days to schedule, in order to show `chart` and to judge every promise.
-pub fn span_for(initiatives: [Initiative], chart: Span) -> Span {
-  claim result.first <= chart.first and chart.last < result.last
-  claim every work in initiatives { is_covered(work, result.first, result.last) }
-
-  // It ends 260 working days after the latest start or promise, or after the chart if that's later.
-  claim chart.last + 260 <= result.last
-  claim every work in initiatives { latest_date(work) + 260 <= result.last }
-  claim result.last == chart.last + 260
-    or any work in initiatives { result.last == latest_date(work) + 260 }
-
-  var first = chart.first, last = chart.last
-  for work in initiatives {
-    start = workdays.on_or_after(work.start)
-    first = min(first, start)
-    last = max(last, start)
-    if work.promised is some(promised) { last = max(last, workdays.on_or_before(promised)) }
-  }
-
-  Span { first, last: last + look_ahead }
-}
-
-pub spec fn latest_date(work: Initiative) -> Int {
-  start = workdays.on_or_after(work.start)
-  if work.promised is some(promised) { max(start, workdays.on_or_before(promised)) } else { start }
-}
-
-pub spec fn is_covered(work: Initiative, first: Day, last: Day) -> Bool {
-  first <= workdays.on_or_after(work.start) <= last
-    and if work.promised is some(promised) { workdays.on_or_before(promised) <= last } else { true }
-}
 
 // Work that an initiative waits for.
 pub data Awaited { spot: Spot, name: Text, finish: Finish }

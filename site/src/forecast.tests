@@ -1,13 +1,15 @@
 import ./helpers { core, date, day, web, work }
+import ./horizon
 import ./lending
 import ./staffing { Resize }
+import ./workdays { PlanDate }
 
 fn forecasts_of(teams: [Team], span: Span) -> List<Forecast> {
   for_teams(teams, lending.sizes_through(teams, span), span)
 }
 
 fn forecast_of(team: Team) -> Forecast {
-  forecasts_of([team], span_for(team.initiatives, Span {
+  forecasts_of([team], horizon.span_for(team.initiatives, Span {
     first: day("01-01"),
     last: day("03-31"),
   }))[0]
@@ -28,7 +30,7 @@ test "work slows down when the team shrinks" {
 
 test "work that began before the chart carries on from where it was" {
   team = core(1, [work(1, 10, 1, "03-29")])
-  outlook = forecasts_of([team], span_for(team.initiatives, Span {
+  outlook = forecasts_of([team], horizon.span_for(team.initiatives, Span {
     first: day("04-01"),
     last: day("06-30"),
   }))[0]
@@ -40,13 +42,6 @@ test "a team of nobody never finishes, however far off the promise is" {
   promised = PlanDate.of(date("01-04").plus_days(7000) else panic("no such date"))
   team = core(0, [Initiative { ..work(1, 10, 1, "01-04"), promised }])
   expect forecast_of(team).finish(0).standing(promised) == :late_by_over(260)
-}
-
-test "a promise is kept on its day, and one for a weekend is due on Friday" {
-  expect Finish.on(day("01-08")).standing(date("01-08")) == :kept(0)
-  expect Finish.on(day("01-08")).standing(date("01-12")) == :kept(2)
-  expect Finish.on(day("01-11")).standing(date("01-10")) == :late(1)
-  expect Finish.on(day("01-11")).standing(none) == :unpromised
 }
 
 test "waiting work gets nobody until the day after the last thing that it waits for" {

@@ -1,5 +1,7 @@
 // What a newcomer costs a team. That's the difference between two forecasts, with it and without.
-import ./forecast { Finish, Forecast, Standing }
+import ./finishes { Finish, Standing }
+import ./forecast { Forecast }
+import ./horizon
 import ./lending
 import ./roadmap { Id, Initiative, Roadmap }
 import ./workdays { Day, Span }
@@ -37,7 +39,7 @@ pub type Impact {
   // The newcomer, and the waits for it, are the only difference between them.
   claim forecast.has_one_more(@after, @before, @newcomer_rank)
   claim every work in @after.team.initiatives {
-    forecast.is_covered(work, @after.span.first, @after.span.last)
+    horizon.is_covered(work, @after.span.first, @after.span.last)
   }
 
 // Each team's, in the chart's order. They all cover the same days.
@@ -45,7 +47,7 @@ pub fn on_teams(plan: Roadmap, chart: Span) -> List<Impact> {
   claim result.size == plan.teams.size
   claim every index, impact in result {
     impact.after.team == plan.teams[index]
-      and impact.after.span == forecast.span_for(plan.initiatives(), chart)
+      and impact.after.span == horizon.span_for(plan.initiatives(), chart)
   }
 
   // Each team has the people who work for it, given the loans, with the newcomer and without.
@@ -75,11 +77,11 @@ pub fn on_teams(plan: Roadmap, chart: Span) -> List<Impact> {
     }
   }
 
-  span = forecast.span_for(plan.initiatives(), chart)
+  span = horizon.span_for(plan.initiatives(), chart)
 
   // The shared span covers each team's own work.
   prove every team in plan.teams {
-    every work in team.initiatives { forecast.is_covered(work, span.first, span.last) }
+    every work in team.initiatives { horizon.is_covered(work, span.first, span.last) }
   }
 
   sizes = lending.sizes_through(plan.teams, span)
@@ -125,7 +127,7 @@ pub fn Impact.outcome(self, rank: Size) -> Outcome {
   claim if result.work.promised is some(promised) {
     due = workdays.on_or_before(promised)
     result.standing().is_late() == (@after.left_after(rank, due) > 0)
-      and forecast.measures(result.standing(), @after.finish(rank), due)
+      and finishes.measures(result.standing(), @after.finish(rank), due)
   } else {
     result.standing() is :unpromised
   }

@@ -1,7 +1,7 @@
 // The rules in README.md, followed slowly: on a calendar, one person at a time. It works out its
 // answers with none of the program's functions, so that a slip there isn't repeated here.
 import time { Date }
-import ./forecast { Finish, Standing }
+import ./finishes { Finish, Standing }
 import ./helpers { quarter_end }
 import ./roadmap { Id, Initiative, Team }
 import ./workdays

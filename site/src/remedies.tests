@@ -1,5 +1,5 @@
 import time
-import ./forecast { Standing }
+import ./finishes { Standing }
 import ./helpers {
   Few, Pool, Several, Sketch, Tangle, core, date, first_quarter, loan, pooled, quarter_end,
   sketched, tangled, web, work,

@@ -2,7 +2,7 @@
 // of roadmaps. Where a forecast goes day by day, this leaps to the next day on which something
 // changes. It's only tested, so it may rule a remedy out, but the page shows nothing that it works
 // out.
-import ./forecast
+import ./horizon
 import ./lending
 import ./roadmap { Crew, Id, Roadmap, Team }
 import ./staffing { Headcount }
@@ -54,7 +54,7 @@ fn Job.lateness(self) -> (Int, Int) {
 // The jobs at the forecast's end, without the newcomer and with it.
 fn finished_jobs(plan: Roadmap) -> (List<Job>, List<Job>) {
   all = plan.initiatives()
-  span = forecast.span_for(all, plan.quarter.span())
+  span = horizon.span_for(all, plan.quarter.span())
   var rows = Map<Id, Size>()
   for row, work in all { rows[work.id] = row }
   var waiters = all.map(_ => List<Size>())

@@ -1,7 +1,7 @@
 // The page's figures, put into words. A date has its year only if that isn't `year`, the chart's.
 import time
 import ./bars { Lane, Stretch }
-import ./forecast { Finish, Standing }
+import ./finishes { Finish, Standing }
 import ./lending { Listing }
 import ./roadmap { Id }
 import ./workdays { Day, Span }
