@@ -1,6 +1,7 @@
 // What the chart shows of each initiative, which is the part of a forecast that's in one quarter.
 import ./finishes { Finish }
-import ./forecast { Awaited, Forecast }
+import ./forecast { Forecast }
+import ./holdups { Awaited }
 import ./impact { Impact, Outcome }
 import ./roadmap { Id, Team }
 import ./workdays { Day, Span }
@@ -189,7 +190,7 @@ pub spec fn wanted(bar: Bar, chart: Span, offset: Int) -> Int {
 
   work = bar.outcome.work
   if chart.first + offset < workdays.on_or_after(work.start) { return 0 }
-  if forecast.is_held_up(bar.awaited, chart.first + offset) { return 0 }
+  if holdups.is_held_up(bar.awaited, chart.first + offset) { return 0 }
   min(work.most_people, bar.people[offset..].sum() + bar.left)
 }
 

@@ -1,28 +1,13 @@
 // Puts the teams' work on the calendar, and says when each initiative finishes.
 import ./crowding
 import ./finishes { Finish }
+import ./holdups { Awaited, is_held_up }
 import ./roadmap { Id, Initiative, Team }
 import ./sharing { Request, Schedule, Share }
 import ./waiting { Spot, Workload }
 import ./workdays { Day, Span }
 
 part proofs/forecast
-
-// Work that an initiative waits for.
-pub data Awaited { spot: Spot, name: Text, finish: Finish }
-
-// It holds up others on every day up to its finish, including that one.
-pub fn Awaited.holds_up(self, day: Day) -> Bool { not (@finish is :on(last) and last < day) }
-
-// All finishes beyond the forecast count as a tie, which goes to the higher on the chart.
-fn Awaited.outlasts(self, other: Awaited) -> Bool {
-  match (@finish, other.finish) {
-    (:on(day), :on(other_day)) if day != other_day => day > other_day
-    (:beyond(_, _), :on(_)) => true
-    (:on(_), :beyond(_, _)) => false
-    else => (@spot.team, @spot.rank) < (other.spot.team, other.spot.rank)
-  }
-}
 
 // One team's part of the forecast. The schedule's days are those of `span`, and `awaited` has what
 // each initiative waits for.
@@ -51,10 +36,6 @@ pub type Forecast {
         @span,
       )
   }
-
-pub spec fn is_held_up(awaited: [Awaited], day: Int) -> Bool {
-  not every other in awaited { other.finish is :on(last) and last < day }
-}
 
 // For work that's never free, it's the day after the span.
 spec fn is_first_free_day(day: Int, work: Initiative, awaited: [Awaited], span: Span) -> Bool {
@@ -262,33 +243,12 @@ pub fn Forecast.finish(self, rank: Size) -> Finish {
   finish_of(@schedule.shares[rank], @span)
 }
 
-spec fn is_named_over(named: Awaited, other: Awaited) -> Bool {
-  is_higher = named.spot.team < other.spot.team
-    or (named.spot.team == other.spot.team and named.spot.rank <= other.spot.rank)
-  match named.finish {
-    :on(day) =>
-      other.finish is :on(other_day) and (day > other_day or (day == other_day and is_higher))
-    :beyond(_, _) => other.finish is :on(_) or is_higher
-  }
-}
-
-// If an initiative spends any day waiting, this is what it waits for longest. Of several, it's the
-// highest on the chart.
+// If an initiative spends any day waiting, this is what it waits for longest.
 pub fn Forecast.last_awaited(self, rank: Size) -> Awaited? {
-  claim (result is not none)
-    == is_held_up(@awaited[rank], workdays.on_or_after(@team.initiatives[rank].start))
-  claim if result is some(last) {
-    @awaited[rank].has(last) and every other in @awaited[rank] { is_named_over(last, other) }
-  }
+  claim result
+    == holdups.longest(@awaited[rank], workdays.on_or_after(@team.initiatives[rank].start))
 
-  start = workdays.on_or_after(@team.initiatives[rank].start)
-  var found: Awaited? = none
-  for other in @awaited[rank] {
-    is_outlasted = found is some(best) and best.outlasts(other)
-    if other.holds_up(start) and not is_outlasted { found = other }
-  }
-
-  found
+  holdups.longest(@awaited[rank], workdays.on_or_after(@team.initiatives[rank].start))
 }
 
 // Nothing in the team waits.
