@@ -1,13 +1,13 @@
 // Puts the teams' work on the calendar, and says when each initiative finishes.
-import ./crowding
 import ./finishes { Finish }
 import ./holdups { Awaited, is_held_up }
+import ./proofs/crowding
 import ./roadmap { Id, Initiative, Team }
 import ./sharing { Request, Schedule, Share }
 import ./waiting { Spot, Workload }
 import ./workdays { Day, Span }
 
-part proofs/forecast
+part proofs/forecast, proofs/newcomer
 
 // One team's part of the forecast. The schedule's days are those of `span`, and `awaited` has what
 // each initiative waits for.
@@ -249,17 +249,4 @@ pub fn Forecast.last_awaited(self, rank: Size) -> Awaited? {
     == holdups.longest(@awaited[rank], workdays.on_or_after(@team.initiatives[rank].start))
 
   holdups.longest(@awaited[rank], workdays.on_or_after(@team.initiatives[rank].start))
-}
-
-// Nothing in the team waits.
-pub spec fn Forecast.has_no_waits(self) -> Bool {
-  every work in @team.initiatives { work.waits_for.is_empty() }
-}
-
-// `after` is `before` with one more initiative, at the rank `newcomer`, or else with the same ones.
-// Their waits may differ.
-pub spec fn has_one_more(after: Forecast, before: Forecast, newcomer: Size?) -> Bool {
-  after.span == before.span
-    and after.sizes() == before.sizes()
-    and roadmap.is_left_of(before.team, after.team, newcomer)
 }

@@ -1,6 +1,6 @@
 // Proves that one more request never helps any of the others, and leaves higher ranks alone. None
 // of this runs.
-import ./sharing { Schedule, busy, can_use }
+import ../sharing { Schedule, busy, can_use }
 
 // The people that higher ranks leave for a request on a day.
 spec fn free_for(schedule: Schedule, rank: Int, day: Int) -> Int {
