@@ -2,7 +2,7 @@
 import widgets/dialog
 import widgets/toasts
 import ./drafts { Draft, TeamDraft, WorkDraft }
-import ./impact
+import ./past
 import ./plan
 import ./roadmap { Change, Id, Initiative }
 import ./team_form { TeamFields }
@@ -98,7 +98,7 @@ fn may_overrule_other_tab(accept: Str) -> Bool {
 fn work_that_shaped_the_past() -> Initiative? {
   :remove(id) = try @deletion else return none
   work = try plan.saved.initiative(id)
-  if impact.shaped_the_past(plan.saved, id, workdays.on_or_after(plan.today)) { work } else { none }
+  if past.was_shaped_by(plan.saved, id, workdays.on_or_after(plan.today)) { work } else { none }
 }
 
 // Asks, if deleting the form's subject would reschedule days that have passed.

@@ -3,8 +3,8 @@ import ./finishes { Finish, Standing }
 import ./forecast { Forecast }
 import ./horizon
 import ./lending
-import ./roadmap { Id, Initiative, Roadmap }
-import ./workdays { Day, Span }
+import ./roadmap { Initiative, Roadmap }
+import ./workdays { Span }
 
 // When an initiative finishes without the newcomer, and with it. For the newcomer itself, `before`
 // is the same as `after`. If it spends any day waiting, `last_awaited` names what it waits for
@@ -219,43 +219,4 @@ pub fn newcomer_in(impacts: [Impact]) -> Outcome? {
 pub fn others_in(impacts: [Impact]) -> List<Outcome> {
   newcomer = newcomer_in(impacts)?.work.id
   impacts.flat_map(impact => impact.outcomes()).filter(outcome => outcome.work.id != newcomer)
-}
-
-// Whether deleting an initiative would change any other's people on a day before today.
-pub fn shaped_the_past(plan: Roadmap, id: Id, today: Day) -> Bool {
-  claim result
-    == any impact in on_teams(
-      Roadmap { ..plan, newcomer: id },
-      Span { first: today, last: today },
-    ) {
-      not impact.is_same_before(today)
-    }
-
-  // The forecasts have to reach today, whichever quarter is shown.
-  impacts = on_teams(Roadmap { ..plan, newcomer: id }, Span { first: today, last: today })
-  impacts.any(impact => impact.moves_people_before(today))
-}
-
-// On every earlier day, the other work has the same people with the newcomer as without.
-spec fn Impact.is_same_before(self, today: Day) -> Bool {
-  every rank in 0..@after.team.initiatives.size {
-    if @rank_before(rank) is some(old_rank) {
-      every day: Day {
-        day >= today or @after.given_on(rank, day) == @before.given_on(old_rank, day)
-      }
-    }
-  }
-}
-
-fn Impact.moves_people_before(self, today: Day) -> Bool {
-  claim result == not @is_same_before(today)
-
-  for rank in 0..@after.team.initiatives.size {
-    old_rank = @rank_before(rank) else continue
-    for day in @after.span.first..today {
-      if @after.people_on(rank, day) != @before.people_on(old_rank, day) { return true }
-    }
-  }
-
-  false
 }

@@ -1,6 +1,6 @@
 import ./helpers {
-  Few, Pool, Roll, Sketch, Tangle, When, chart, core, day, first_quarter, impact_on, pooled,
-  sketched, tangled, web, work,
+  Few, Pool, Roll, Sketch, Tangle, chart, core, day, first_quarter, impact_on, pooled, sketched,
+  tangled, web, work,
 }
 import ./model
 import ./roadmap { Id, Team }
@@ -152,14 +152,4 @@ test "with loans, every finish, and who's to blame for it, is as the model has i
 ) {
   expect_outcomes_as_modeled(pooled(pool), newcomer)
   expect_the_same_in_autumn(pooled(pool), newcomer)
-}
-
-test "work has shaped the past exactly when the model gives others other people without it" (
-  pool: Pool,
-  id: Roll,
-  today: When,
-) {
-  teams = pooled(pool)
-  expect shaped_the_past(first_quarter(teams), id, workdays.on_or_after(today.date()))
-    == model.shaped_the_past(teams, id, today.date())
 }
