@@ -24,7 +24,7 @@ pub data Stretch {
 
 pub fn Stretch.is_waiting(self) -> Bool { not @waiting_for.is_empty() }
 
-fn Stretch.is_like(self, other: Stretch) -> Bool {
+fn Stretch.is_same_but_for_span(self, other: Stretch) -> Bool {
   @people == other.people
     and @is_short == other.is_short
     and @behind == other.behind
@@ -146,7 +146,7 @@ fn stretches_in(forecast: Forecast, rank: Size, chart: Span) -> List<Stretch> {
     invariant if stretches.last() is some(latest) { latest.span.last == day - 1 }
 
     today = stretch_on(forecast, rank, day)
-    if edit stretches.last() is some(open) and open.is_like(today) {
+    if edit stretches.last() is some(open) and open.is_same_but_for_span(today) {
       open.span.last = day
     } else {
       stretches.push(today)

@@ -122,6 +122,4 @@ fn expect_stretches(lane: Lane, fates: [Fate]) {
   }
 }
 
-fn dates_in(span: Span) -> List<Date> {
-  List.filled_by(span.size(), offset => workdays.date_of(span.first + offset))
-}
+fn dates_in(span: Span) -> List<Date> { span.days().map(day => workdays.date_of(day)) }

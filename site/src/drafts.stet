@@ -38,7 +38,7 @@ pub fn Draft.name_if_changed(self, plan: Roadmap) -> Text? {
     }
     :team(team) => {
       now = TeamDraft.existing(try plan.team(try team.id))
-      if now.is_like(team) { none } else { now.name }
+      if now.is_same_but_for_rows(team) { none } else { now.name }
     }
   }
 }
@@ -167,8 +167,8 @@ pub fn TeamDraft.existing(team: Team) -> TeamDraft {
   draft
 }
 
-// They hold the same. A loan's row is only its key, which stays when an earlier loan goes.
-fn TeamDraft.is_like(self, other: TeamDraft) -> Bool {
+// A loan's row is only its key, which stays when an earlier loan goes.
+fn TeamDraft.is_same_but_for_rows(self, other: TeamDraft) -> Bool {
   self == TeamDraft { ..other, loans: @loans }
     and @loans.map(it => LoanDraft { ..it, row: 0 })
       == other.loans.map(it => LoanDraft { ..it, row: 0 })

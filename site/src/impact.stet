@@ -168,7 +168,7 @@ pub fn Impact.outcome(self, rank: Size) -> Outcome {
 
   // An initiative is only ever compared with itself.
   claim if @rank_before(rank) is some(old_rank) {
-    @before.team.initiatives[old_rank].is_like(result.work)
+    @before.team.initiatives[old_rank].is_same_but_for_waits(result.work)
   }
 
   after = @after.finish(rank)

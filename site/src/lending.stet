@@ -147,7 +147,7 @@ pub fn listed(teams: [Team], chart: Span) -> List<Listing> {
   for team in teams {
     by_day = List.filled_by(chart.size(), offset => lent_on(team, chart.first + offset))
     for at, loan in team.loans {
-      days = chart.map(day => day).filter(day => is_running(loan, workdays.date_of(day)))
+      days = chart.days().filter(day => is_running(loan, workdays.date_of(day)))
       if days.is_empty() { continue }
       listings.push(Listing {
         loan,

@@ -61,12 +61,11 @@ pub spec fn is_left_of(rest: Team, team: Team, gone: Size?) -> Bool {
     and every rank, work in rest.initiatives {
       original =
         team.initiatives[if gone is some(above) and above <= rank { rank + 1 } else { rank }]
-      work.is_like(original) and work.waits_for.size <= original.waits_for.size
+      work.is_same_but_for_waits(original) and work.waits_for.size <= original.waits_for.size
     }
 }
 
-// They're the same, apart from what they wait for.
-pub spec fn Initiative.is_like(self, other: Initiative) -> Bool {
+pub spec fn Initiative.is_same_but_for_waits(self, other: Initiative) -> Bool {
   self == Initiative { ..other, waits_for: @waits_for }
 }
 

@@ -25,13 +25,13 @@ data Job {
 
 // A team's jobs are those in `first..end`. They keep the people that they got on the day `since`,
 // until the team is shared out again on the day `until`.
-data Shift { first: Size, end: Size, since: Day, until: Day }
+data Roster { first: Size, end: Size, since: Day, until: Day }
 
 // A team has this many people working for it, until its next level.
 data Level { from: Day, size: Size }
 
-// The jobs are in the chart's order, and so are the teams' shifts.
-data Run { jobs: List<Job> = [], shifts: List<Shift> = [] }
+// The jobs are in the chart's order, and so are the teams' rosters.
+data Run { jobs: List<Job> = [], rosters: List<Roster> = [] }
 
 // Whether the newcomer makes any promise late, or later.
 pub fn does_harm(plan: Roadmap) -> Bool {
@@ -112,7 +112,7 @@ fn Run.new(plan: Roadmap, today: Day) -> Run {
       })
     }
 
-    run.shifts.push(Shift { first, end: run.jobs.size, since: today, until: today })
+    run.rosters.push(Roster { first, end: run.jobs.size, since: today, until: today })
   }
 
   run
@@ -120,18 +120,19 @@ fn Run.new(plan: Roadmap, today: Day) -> Run {
 
 // `waiters` has the jobs that wait for each job.
 fn Run.run_through(edit self, last: Day, levels: [List<Level>], waiters: [List<Size>]) {
-  while @shifts.find_min_by(shift => shift.until) is some(team) and @shifts[team].until <= last {
-    today = @shifts[team].until
+  while @rosters.find_min_by(roster => roster.until) is some(team)
+      and @rosters[team].until <= last {
+    today = @rosters[team].until
     @work_until(team, today, waiters)
     @share_out(team, today, last, levels[team])
   }
 
-  for team in 0..@shifts.size { @work_until(team, last + 1, waiters) }
+  for team in 0..@rosters.size { @work_until(team, last + 1, waiters) }
 }
 
 fn Run.work_until(edit self, team: Size, today: Day, waiters: [List<Size>]) {
-  days = today - @shifts[team].since
-  for row in @shifts[team].first..@shifts[team].end {
+  days = today - @rosters[team].since
+  for row in @rosters[team].first..@rosters[team].end {
     edit job = @jobs[row]
     if job.people == 0 { continue }
     job.left -= job.people * days
@@ -145,7 +146,7 @@ fn Run.release(edit self, waiters: [Size], today: Day) {
   for row in waiters {
     edit job = @jobs[row]
     job.blockers -= 1
-    if job.blockers == 0 { @shifts[job.team].until = today }
+    if job.blockers == 0 { @rosters[job.team].until = today }
   }
 }
 
@@ -153,8 +154,8 @@ fn Run.share_out(edit self, team: Size, today: Day, last: Day, levels: [Level]) 
   next = levels.partition_point(level => level.from <= today)
   var until: Day = levels.get(next)?.from else (last + 1)
   var free = levels[next - 1].size
-  edit shift = @shifts[team]
-  for row in shift.first..shift.end {
+  edit roster = @rosters[team]
+  for row in roster.first..roster.end {
     edit job = @jobs[row]
     is_ready = job.start <= today and job.blockers == 0
     job.people = if is_ready { min(free, min(job.most_people, job.left)) } else { 0 }
@@ -163,5 +164,5 @@ fn Run.share_out(edit self, team: Size, today: Day, last: Day, levels: [Level]) 
     if job.people > 0 { until = min(until, today + job.left / job.people) }
   }
 
-  (shift.since, shift.until) = (today, until)
+  (roster.since, roster.until) = (today, until)
 }

@@ -42,14 +42,10 @@ pub fn left(chart: Span, day: Day) -> F64 { width(chart, day - chart.first) }
 
 pub fn width(chart: Span, days: Int) -> F64 { F64(days) * 100.0 / F64(chart.size()) }
 
-pub fn mondays(chart: Span) -> List<Int> {
-  chart.map(day => day).filter(day => workdays.is_monday(day))
-}
+pub fn mondays(chart: Span) -> List<Int> { chart.days().filter(day => workdays.is_monday(day)) }
 
 pub fn month_starts(chart: Span) -> List<Int> {
-  chart
-    .map(day => day)
-    .filter(day => workdays.date_of(day).month != workdays.date_of(day - 1).month)
+  chart.days().filter(day => workdays.date_of(day).month != workdays.date_of(day - 1).month)
 }
 
 expect ribbon([2, 0]) == "M0 -2L10 -2L10 0L20 0L20 0L10 0L10 2L0 2Z"

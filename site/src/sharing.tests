@@ -32,7 +32,7 @@ test "work that doesn't fit has effort left, and no last day" {
 
 type UpToSix = Int where 0 <= it <= 6
 
-// The model goes a day at a time, as a manager would, where the code goes a request at a time.
+// The model hands out one person at a time, where the code gives a request its whole day's share.
 test "matches handing people out each morning" (
   sizes: List<UpToSix>,
   asks: List<(UpToSix, UpToSix, UpToSix)>,

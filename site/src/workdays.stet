@@ -51,6 +51,8 @@ pub fn Span.slide(self, from: Day, days: Int) -> PlanDate? {
   if to == from { none } else { plan_date_of(to) }
 }
 
+pub fn Span.days(self) -> List<Int> { @map(day => day) }
+
 pub fn Span.map(self, number_on: fn(Day) -> Int) -> List<Int> {
   List.filled_by(@size(), offset => number_on(@first + offset))
 }
