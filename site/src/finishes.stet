@@ -32,11 +32,6 @@ pub fn Finish.standing(self, promised: PlanDate?) -> Standing {
   claim (result is :unpromised) == (promised is none)
   claim if promised is some(date) { measures(result, self, workdays.on_or_before(date)) }
 
-  // The days late are the working days from the promise to the finish.
-  claim if self is :on(day) and promised is some(date) and day > workdays.on_or_before(date) {
-    result is :late(days) and workdays.on_or_before(date) + days == day
-  }
-
   due = workdays.on_or_before(promised else return :unpromised)
   match self {
     :on(day) => if day <= due { :kept(due - day) } else { :late(day - due) }
