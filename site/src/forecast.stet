@@ -245,8 +245,8 @@ pub fn Forecast.finish(self, rank: Size) -> Finish {
 
 // If an initiative spends any day waiting, this is what it waits for longest.
 pub fn Forecast.last_awaited(self, rank: Size) -> Awaited? {
-  claim result
-    == holdups.longest(@awaited[rank], workdays.on_or_after(@team.initiatives[rank].start))
+  spec start = workdays.on_or_after(@team.initiatives[rank].start)
+  claim holdups.is_longest(result, @awaited[rank], start)
 
   holdups.longest(@awaited[rank], workdays.on_or_after(@team.initiatives[rank].start))
 }

@@ -16,10 +16,7 @@ pub spec fn is_held_up(awaited: [Awaited], day: Int) -> Bool {
 // What holds up work longest, if anything holds it up on the day of its `start`. Of several, it's
 // the highest on the chart.
 pub fn longest(awaited: [Awaited], start: Day) -> Awaited? {
-  claim (result is not none) == is_held_up(awaited, start)
-  claim if result is some(last) {
-    awaited.has(last) and every other in awaited { is_named_over(last, other) }
-  }
+  claim is_longest(result, awaited, start)
 
   var found: Awaited? = none
   for other in awaited {
@@ -38,6 +35,15 @@ fn Awaited.outlasts(self, other: Awaited) -> Bool {
     (:on(_), :beyond(_, _)) => false
     else => (@spot.team, @spot.rank) < (other.spot.team, other.spot.rank)
   }
+}
+
+pub spec fn is_longest(named: Awaited?, awaited: [Awaited], start: Day) -> Bool {
+  (named is not none) == is_held_up(awaited, start)
+    and if named is some(last) {
+      awaited.has(last) and every other in awaited { is_named_over(last, other) }
+    } else {
+      true
+    }
 }
 
 spec fn is_named_over(named: Awaited, other: Awaited) -> Bool {
