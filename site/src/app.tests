@@ -1,10 +1,59 @@
 import test_tabs { BrowserTab, css, open_blank_tab, open_tab, wait }
 import time { Date }
 import ./helpers { called, core, first_quarter, loan, work }
-import ./pages { Edit, click_each, headline, make, on_screen, open, part, result, sample }
+import ./pages {
+  Edit, click_each, first_visit_on, headline, make, on_screen, open, part, result, sample,
+}
 import ./roadmap { Id, Roadmap, Team }
 
 with test_tabs
+
+fn fill_in(tab: BrowserTab, name: Str, effort: Int) {
+  tab.type("Name", name)
+  tab.type("Effort in person-days", "{effort}")
+  tab.type("Most people at once", "4")
+}
+
+test "the worked example in README.md runs as shown, whichever day it's tried" {
+  set_time_limit(120s)
+
+  // The quarters after these begin on each day of the week. Some are weekends, or end a quarter.
+  (year, month, day) = each(
+    (2027, 1, 8),
+    (2027, 9, 30),
+    (2028, 9, 30),
+    (2028, 12, 31),
+    (2028, 1, 1),
+    (2030, 6, 15),
+    (2030, 7, 1),
+    (2031, 1, 1),
+    (2031, 10, 31),
+    (2030, 12, 25),
+  )
+
+  today = Date { year, month, day }
+  tab = first_visit_on(today)
+  click_each(tab, ["Next quarter", "More", "Start a blank roadmap", "Add your first team"])
+  expect tab.value("People to begin with") == "4"
+  click_each(tab, ["Save", "Add an initiative to New team"])
+  fill_in(tab, "Launch", 20)
+  first_day = Date.parse(tab.value("Start")) else panic("not a date")
+  expect first_day > today
+  tab.type("Promised (optional)", "{first_day.plus_days(7) else panic("not a date")}")
+  tab.click("Save")
+  expect result(tab, "Launch").ends_with(", 1 workday early")
+  tab.click("Squeeze one in")
+  fill_in(tab, "Rush", 12)
+  tab.click("Save")
+  expect headline(tab) == "Rush breaks 1 promise"
+  expect result(tab, "Launch").ends_with(", 2 workdays late")
+  [rank, start, cut, people] = tab.texts(css(".remedies b")) else panic("there are four offers")
+  expect rank == "Move it down to rank 2" and start.starts_with("Start it on ")
+  expect cut == "Cut it to 4 person-days" and people.starts_with("Add 3 people to the team from ")
+  tab.click(css(".remedies b", text: cut))
+  expect headline(tab) == "Rush fits, and breaks no promises"
+  expect result(tab, "Launch").ends_with(", Just in time")
+}
 
 test "the page fits a phone and a tablet, even with long names" {
   var wordy = sample()

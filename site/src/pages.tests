@@ -1,7 +1,7 @@
 // What the page tests share.
 import clock { FakeClock }
 import json
-import test_tabs { BrowserTab, css, open_blank_tab }
+import test_tabs { BrowserTab, css, open_blank_tab, open_tab }
 import time { Date }
 import ./helpers { core, first_quarter, web, work }
 import ./roadmap { Roadmap }
@@ -30,9 +30,15 @@ pub fn open(plan: Roadmap) -> BrowserTab {
   tab
 }
 
+fn noon_on(today: Date) -> FakeClock { FakeClock { ms: (24h * today.day_number() + 12h).ms() } }
+
 // Opens it at noon on a date. Otherwise today is March 1.
 pub fn open_on(today: Date, plan: Roadmap) -> BrowserTab {
-  with Clock = FakeClock { ms: (24h * today.day_number() + 12h).ms() } { open(plan) }
+  with Clock = noon_on(today) { open(plan) }
+}
+
+pub fn first_visit_on(today: Date) -> BrowserTab {
+  with Clock = noon_on(today) { open_tab("/") }
 }
 
 // Part of the chart's row for the initiative with this name.
